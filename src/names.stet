@@ -1,0 +1,68 @@
+// Splits names into words, and tells the names that say something from those that don't.
+import unicode
+
+// Words that could describe any value, and so say nothing about this one.
+const filler_words: List<Text> = [
+  "self", "cls", "this", "my", "the", "get", "arg", "args", "argument", "param",
+  "params", "parameter", "var", "variable", "val", "value", "values", "data", "item", "obj",
+  "object", "thing", "stuff", "tmp", "temp", "res", "ret", "result", "dummy", "foo",
+  "bar", "baz",
+]
+
+// The name of an argument that says something about its value. There's none for `tmp` or `a1`.
+pub type Name {
+  pub readonly words: List<Text>,        // From the last part: angle, in `arm.bucket.angle`.
+  pub readonly owner_words: List<Text>,  // From the parts before it: arm and bucket.
+}
+  claim @words.any(is_informative) or @owner_words.any(is_informative)
+
+// Reads a name from its dotted parts. Returns none if it's uninformative.
+pub fn Name.of(parts: [Text]) -> Name? {
+  words = words_of(try parts.last())
+  owner_words = words_of(parts[..parts.size - 1].join("_"))
+  if not words.any(is_informative) and not owner_words.any(is_informative) { return none }
+  Name { words, owner_words }
+}
+
+// A number or a single letter helps to tell `link_a` from `link_b`, but means nothing by itself,
+// unless it's an axis or a letter such as θ that was chosen for its meaning.
+fn is_informative(word: Text) -> Bool {
+  if filler_words.has(word) or word.bytes.all(byte => byte.is_digit()) { return false }
+  word.size > 1 or word is "x" | "y" | "z"
+}
+
+// Returns an identifier's words in lower case, each once, without the filler words.
+pub fn words_of(identifier: Str) -> List<Text> {
+  var words = List<Text>()
+  for word in split(identifier) {
+    if not filler_words.has(word) { words.push_unique(word) }
+  }
+
+  words
+}
+
+fn split(identifier: Str) -> List<Text> {
+  var words = List<Text>()
+  for piece in unicode.split_where(identifier, char => char is '_' | '-' | ' ') {
+    chars = piece.char_list()
+    var word = ""
+    for at, char in chars {
+      if at > 0 and starts_word(chars[at - 1], char, chars.get(at + 1)) {
+        words.push(replace(edit word, ""))
+      }
+
+      word.push_char(unicode.lower_char(char))
+    }
+
+    if not word.is_empty() { words.push(word) }
+  }
+
+  words
+}
+
+// A word starts at the 2 of `pin2`, the A of `boomAngle` and the P of `HTTPPort`.
+fn starts_word(previous: Char, char: Char, next: Char?) -> Bool {
+  if previous.is_digit() != char.is_digit() { return true }
+  if not unicode.is_upper(char) { return false }
+  not unicode.is_upper(previous) or (next is some(following) and unicode.is_lower(following))
+}
