@@ -1,0 +1,58 @@
+// Finds the order of a call's arguments that scores the most. It knows nothing about names.
+//
+// A slot is a parameter that the call fills, and argument i is the one that's written in slot i.
+// `points[slot][argument]` is how well that argument would fit that slot, and `order[slot]` is the
+// argument that an order puts there.
+import graph
+
+pub const max_points = 150
+
+pub type Points = Int where 0 <= it <= max_points
+pub type Margin = Int where it >= 1, "must be at least 1"
+
+pub data Improvement { order: List<Size>, gain: Int }
+
+// How many more points an order scores than the one that's written.
+pub spec fn gain_of(points: [List<Points>], order: [Size]) -> Int {
+  range_list(0, order.size).sum(slot => points[slot][order[slot]] - points[slot][slot])
+}
+
+// Returns the best order, if it beats the one that's written by the margin.
+pub fn improve(points: [List<Points>], margin: Margin) -> Improvement? {
+  require points.all(row => row.size == points.size)
+  claim if result is some(better) { better.order.size == points.size }
+  claim if result is some(better) { is_permutation(better.order, range_list(0, points.size)) }
+  claim if result is some(better) {
+    better.gain == gain_of(points, better.order) and better.gain >= margin
+  }
+
+  order = best_order(points)
+  var gain = 0
+  for slot, argument in order { gain += points[slot][argument] - points[slot][slot] }
+  if gain >= margin { Improvement { order, gain } } else { none }
+}
+
+// Of the orders with the most points, returns one that moves the fewest arguments.
+fn best_order(points: [List<Points>]) -> List<Size> {
+  claim result.size == points.size
+  claim is_permutation(result, range_list(0, points.size))
+
+  // A point outweighs moving every argument, so moves only break ties.
+  count = points.size
+  var costs = List<u32>()
+  for slot, row in points {
+    for argument, fit in row {
+      costs.push(u32((max_points - fit) * (count + 1) + if argument == slot { 0 } else { 1 }))
+    }
+  }
+
+  // The solver's answer is reached by swaps, so that no argument can be lost or repeated.
+  var order = List<Size>()
+  for slot in 0..count { order.push(slot) }
+  for slot, chosen in graph.min_cost_assignment(count, count, costs) {
+    argument = chosen else panic("a square table leaves no slot empty")
+    order.swap(slot, order.find(Int(argument)) else panic("the solver chose an unknown argument"))
+  }
+
+  order
+}
