@@ -1,0 +1,86 @@
+// Measures how well an argument's name fits each of a function's parameters.
+import ./names { Name }
+
+// The weight of a word that only one parameter has.
+const full_weight = 3600
+const min_abbreviation_size = 3
+
+pub type Percent = Int where 0 <= it <= 100
+
+// The words of one function's parameters.
+pub type Vocabulary {
+  pub readonly parameters: List<List<Text>>,
+  parameter_counts: Map<Text, Int>,  // How many of the parameters have each word.
+}
+
+pub fn Vocabulary.of(parameter_names: [Text]) -> Vocabulary {
+  parameters = parameter_names.map(name => names.words_of(name))
+  var parameter_counts = Map<Text, Int>()
+  for words in parameters {
+    for word in words { parameter_counts.increment(word) }
+  }
+
+  Vocabulary { parameters, parameter_counts }
+}
+
+// An argument's name, in the words of a Vocabulary.
+pub data Reading {
+  known_words: List<Text>,
+  stray_count: Size,  // How many of its words no parameter has.
+}
+
+pub fn Vocabulary.read(self, name: Name) -> Reading {
+  var known_words = List<Text>(), stray_count = 0
+
+  // An owner is often just a container, as in `config.boom_angle`, so its words are never strays.
+  for word in name.owner_words {
+    if @parameter_counts.has(word) { known_words.push_unique(word) }
+  }
+
+  for word in name.words {
+    if @known_form(word) is some(known) { known_words.push_unique(known) } else { stray_count += 1 }
+  }
+
+  Reading { known_words, stray_count }
+}
+
+// Returns the parameters' spelling of a word: the word itself, or else the only one that it's short
+// for, or that's short for it.
+fn Vocabulary.known_form(self, word: Str) -> Text? {
+  if @parameter_counts.has(word) { return word }
+  [only] = @parameter_counts.keys()
+      .filter(known => { abbreviates(word, known) or abbreviates(known, word) })
+    else return none
+  only
+}
+
+fn abbreviates(short: Str, long: Str) -> Bool {
+  short.size >= min_abbreviation_size and long.starts_with(short) and not short[0].is_digit()
+}
+
+// The fewer parameters have a word, the better it tells them apart. In `boom_angle, bucket_angle`,
+// boom weighs four times as much as angle.
+fn Vocabulary.weight(self, word: Str) -> Int {
+  count = @parameter_counts.get(word) else panic("only the parameters' words are weighed")
+  full_weight.ceil_div(count * count)
+}
+
+// Returns the weight of the words that both names have, as a share of those that either has. Stray
+// words dilute that, since `file_size` isn't a `file`.
+pub fn Vocabulary.fit(self, reading: Reading, parameter: Size) -> Percent {
+  require parameter < @parameters.size
+
+  parameter_words = @parameters[parameter]
+  var shared = 0, unshared = 0
+  for word in reading.known_words {
+    if parameter_words.has(word) { shared += @weight(word) } else { unshared += @weight(word) }
+  }
+
+  if shared == 0 { return 0 }
+  for word in parameter_words {
+    if not reading.known_words.has(word) { unshared += @weight(word) }
+  }
+
+  known_count = reading.known_words.size
+  100 * shared * known_count / ((shared + unshared) * (known_count + reading.stray_count))
+}

@@ -1,0 +1,48 @@
+// Returns how well a dotted name fits each of the parameters, which have spaces between them.
+fn fits(argument: Str, parameters: Str) -> List<Int> {
+  vocabulary = Vocabulary.of(parameters.words().map(word => copy word))
+  name = Name.of(argument.split('.').map(part => copy part)) else panic("it's uninformative")
+  List.filled_by(vocabulary.parameters.size, at => Int(vocabulary.fit(vocabulary.read(name), at)))
+}
+
+test "the same words fit fully, in any order and style" {
+  argument = each("bucket_angle", "angleBucket", "self.bucket_angle", "arm.bucket.angle")
+  expect fits(argument, "boom_angle bucket_angle load") == [11, 100, 0]
+}
+
+test "a word that tells parameters apart outweighs one that they share" {
+  expect fits("bucket", "boom_angle bucket_angle") == [0, 80]
+  expect fits("angle", "boom_angle bucket_angle") == [20, 20]
+  expect fits("angle", "boom_angle bucket_length") == [50, 0]
+  expect fits("bucket_angle", "boom_angle stick_angle bucket_angle bucket_length")
+    == [8, 8, 100, 18]
+}
+
+test "stray words dilute a fit, unless they're the owner's" {
+  expect fits("file_size", "file mode") == [50, 0]
+  expect fits("new_boom_angle", "boom_angle load") == [66, 0]
+  expect fits("config.boom_angle", "boom_angle load") == [100, 0]
+  expect fits("pressure", "boom_angle load") == [0, 0]
+}
+
+test "a word matches its abbreviation, if only one word could be meant" {
+  expect fits("boom_len", "boom_length load") == [100, 0]
+  expect fits("angles", "ang load") == [100, 0]
+  expect fits("path", "paths path") == [0, 100]
+  expect fits("pos", "position posture") == [0, 0]
+  expect fits("bo", "boom load") == [0, 0]
+  expect fits("pin_100", "link_1000 load") == [0, 0]
+}
+
+test "letters and numbers tell related names apart" {
+  expect fits("link_b", "link_a link_b") == [11, 100]
+  expect fits("p2.x", "x1 y1 x2 y2") == [33, 0, 100, 33]
+}
+
+expect fits("boom", "value _") == [0, 0]
+
+test "a parameter's own name always fits it fully" (first: Text, others: List<Text>) {
+  name = Name.of([first]) else return
+  vocabulary = Vocabulary.of([first] + others)
+  expect vocabulary.fit(vocabulary.read(name), 0) == 100
+}
