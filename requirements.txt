@@ -1,0 +1,1 @@
+# syntax.py needs only Python's standard library.

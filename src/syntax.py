@@ -1,0 +1,271 @@
+"""The Python side of syntax.stet: lists a file's scopes, definitions and calls."""
+import ast
+import warnings
+from collections import namedtuple
+from importlib.util import decode_source
+
+from stet import (
+    Argument, Binding, Call, Function, Module, NotPython, Parameter, ParameterKind, Passing,
+    Reference, Scope, Step,
+)
+
+# The parser warns about such things as unknown escapes, which aren't this tool's business.
+warnings.simplefilter("ignore")
+
+# A value that passes through one of these is still what its name says.
+CONVERSIONS = {"abs", "deg2rad", "degrees", "float", "int", "rad2deg", "radians", "round", "str"}
+
+# A binding to an expression. It can't be made a Reference until every scope's names are known.
+Alias = namedtuple("Alias", "node block")
+
+
+def parse(source: bytes) -> Module:
+    try:
+        text = decode_source(source)
+        tree = ast.parse(text)
+    except SyntaxError as error:
+        raise NotPython(error.lineno, printable(error.msg))
+    except (ValueError, LookupError) as error:  # The bytes don't fit the file's encoding.
+        raise NotPython(None, printable(str(error)))
+    except (RecursionError, MemoryError):
+        raise NotPython(None, "too deeply nested for Python's parser")
+    return Reader(text).read(tree)
+
+
+class Block:
+    """A scope that's being read. Its kind is module, class, function or comprehension."""
+
+    def __init__(self, index, kind, parent):
+        self.index, self.kind, self.parent = index, kind, parent
+        self.names, self.globals, self.nonlocals = {}, set(), set()
+
+    def bind(self, name, *bindings):
+        self.names.setdefault(name, []).extend(bindings)
+
+    def owner_of(self, name):
+        """Returns the index of the scope that a name used here belongs to, by Python's rules."""
+        block = self
+        while block.parent:
+            if block is self or block.kind != "class":
+                if name in block.globals:
+                    break
+                if name in block.names and name not in block.nonlocals:
+                    return block.index
+            block = block.parent
+        return 0
+
+
+class Reader:
+    """Walks a tree without recursion, since a long sum is a very deep one."""
+
+    def __init__(self, text):
+        self.lines = text.encode().split(b"\n")  # The tree's columns count UTF-8 bytes.
+        self.blocks, self.functions, self.calls, self.pending = [], [], [], []
+
+    def read(self, tree):
+        self.visit(self.new_block("module", None), tree)
+        while self.pending:
+            node, block = self.pending.pop()
+            getattr(self, "read_" + type(node).__name__, self.read_children)(node, block)
+
+        scopes = [Scope({}) for _ in self.blocks]
+        for block in self.blocks:
+            for name, bindings in block.names.items():
+                owned = scopes[block.owner_of(name)].names.setdefault(name, [])
+                owned.extend(map(finished_binding, bindings))
+
+        calls = [self.finished_call(node, block) for node, block in self.calls]
+        calls.sort(key=lambda call: (call.line, call.column))
+        return Module(scopes, self.functions, calls)
+
+    def new_block(self, kind, parent):
+        self.blocks.append(Block(len(self.blocks), kind, parent))
+        return self.blocks[-1]
+
+    def visit(self, block, *nodes):
+        self.pending.extend((node, block) for node in reversed(nodes) if node)
+
+    def read_children(self, node, block):
+        self.visit(block, *ast.iter_child_nodes(node))
+
+    def read_Call(self, node, block):
+        self.calls.append((node, block))
+        self.read_children(node, block)
+
+    def read_FunctionDef(self, node, block):
+        parameters = parameters_of(node.args)
+        if "overload" not in map(last_name, node.decorator_list):
+            block.bind(node.name, Binding.function(len(self.functions)))
+        self.functions.append(Function(node.name, node.lineno, parameters))
+
+        body = self.new_block("function", block)
+        for parameter in parameters:
+            body.bind(parameter.name, Binding.unknown)
+        self.visit(block, *node.decorator_list, node.args, node.returns)
+        self.visit(body, *node.body)
+
+    read_AsyncFunctionDef = read_FunctionDef
+
+    def read_Lambda(self, node, block):
+        body = self.new_block("function", block)
+        for parameter in parameters_of(node.args):
+            body.bind(parameter.name, Binding.unknown)
+        self.visit(block, node.args)
+        self.visit(body, node.body)
+
+    def read_ClassDef(self, node, block):
+        block.bind(node.name, Binding.unknown)
+        self.visit(block, *node.decorator_list, *node.bases, *node.keywords)
+        self.visit(self.new_block("class", block), *node.body)
+
+    def read_ListComp(self, node, block):
+        first = node.generators[0]
+        rest = [child for child in ast.iter_child_nodes(node) if child is not first]
+        self.visit(block, first.iter)
+        self.visit(self.new_block("comprehension", block), first.target, *first.ifs, *rest)
+
+    read_SetComp = read_DictComp = read_GeneratorExp = read_ListComp
+
+    def read_Assign(self, node, block):
+        for target in node.targets:
+            self.assign(target, node.value, block)
+        self.visit(block, node.value)
+
+    def assign(self, target, value, block):
+        if not isinstance(target, ast.Name):
+            self.visit(block, target)
+        elif is_constant(value, None):  # None can't be called, so it's never what a call reaches.
+            block.bind(target.id)
+        else:
+            block.bind(target.id, Alias(value, block))
+
+    def read_NamedExpr(self, node, block):
+        self.visit(block, node.value)
+        while block.kind == "comprehension":
+            block = block.parent
+        block.bind(node.target.id, Binding.unknown)
+
+    def read_Name(self, node, block):
+        if isinstance(node.ctx, ast.Store):
+            block.bind(node.id, Binding.unknown)
+
+    def read_alias(self, node, block):
+        block.bind(node.asname or node.name.split(".")[0], Binding.unknown)
+
+    def read_ExceptHandler(self, node, block):
+        if name := node.rest if isinstance(node, ast.MatchMapping) else node.name:
+            block.bind(name, Binding.unknown)
+        self.read_children(node, block)
+
+    read_MatchAs = read_MatchStar = read_MatchMapping = read_ExceptHandler
+
+    def read_Global(self, node, block):
+        block.globals.update(node.names)
+
+    def read_Nonlocal(self, node, block):
+        block.nonlocals.update(node.names)
+
+    def finished_call(self, node, block):
+        callee = reference_to(node.func, block)
+        written = sorted(node.args + node.keywords, key=lambda each: (each.lineno, each.col_offset))
+        return Call(
+            line=node.lineno,
+            column=len(self.lines[node.lineno - 1][:node.col_offset].decode()) + 1,
+            callee=callee,
+            callee_text=self.text_of(node.func) if callee else "",
+            arguments=[self.argument_of(each) for each in written],
+        )
+
+    def argument_of(self, node):
+        if isinstance(node, ast.keyword):
+            passing = Passing.keyword(node.arg) if node.arg else Passing.double_star
+            node = node.value
+        elif isinstance(node, ast.Starred):
+            passing, node = Passing.star, node.value
+        else:
+            passing = Passing.position
+        return Argument(passing, self.text_of(node), name_parts_of(node))
+
+    def text_of(self, node):
+        """Returns an expression on one line, in a form that's valid as any argument."""
+        lines = self.lines[node.lineno - 1:node.end_lineno]
+        if len(lines) == 1:
+            text = lines[0][node.col_offset:node.end_col_offset].decode()
+        else:
+            try:
+                return printable(ast.unparse(node))
+            except (RecursionError, ValueError):  # It can't be put on one line, so keep its lines.
+                text = b"\n".join([lines[0][node.col_offset:], *lines[1:-1], lines[-1][:node.end_col_offset]]).decode()
+        return f"({text})" if isinstance(node, (ast.NamedExpr, ast.Yield, ast.YieldFrom)) else text
+
+
+def finished_binding(binding):
+    if not isinstance(binding, Alias):
+        return binding
+    reference = reference_to(binding.node, binding.block)
+    return Binding.alias(reference) if reference else Binding.unknown
+
+
+def reference_to(node, block):
+    steps = []
+    while isinstance(node, (ast.Attribute, ast.Call)):
+        if isinstance(node, ast.Attribute):
+            steps.append(Step.attribute(node.attr))
+            node = node.value
+        else:
+            steps.append(Step.call)
+            node = node.func
+    if isinstance(node, ast.Name):
+        return Reference(block.owner_of(node.id), node.id, steps[::-1])
+    return None
+
+
+def parameters_of(arguments):
+    positional = [(each, ParameterKind.positional_only) for each in arguments.posonlyargs]
+    positional += [(each, ParameterKind.ordinary) for each in arguments.args]
+    first_default = len(positional) - len(arguments.defaults)
+    parameters = [Parameter(each.arg, kind, at >= first_default) for at, (each, kind) in enumerate(positional)]
+    if arguments.vararg:
+        parameters.append(Parameter(arguments.vararg.arg, ParameterKind.extra_positions, True))
+    for each, default in zip(arguments.kwonlyargs, arguments.kw_defaults):
+        parameters.append(Parameter(each.arg, ParameterKind.keyword_only, default is not None))
+    if arguments.kwarg:
+        parameters.append(Parameter(arguments.kwarg.arg, ParameterKind.extra_keywords, True))
+    return parameters
+
+
+def name_parts_of(node):
+    """Returns the names that describe a value: arm and boom for `-radians(arm["boom"])`."""
+    parts = []
+    while True:
+        match node:
+            case ast.Name(id=name):
+                return [name, *reversed(parts)]
+            case ast.Attribute(value=node, attr=name):
+                parts.append(name)
+            case ast.Subscript(value=node, slice=ast.Constant(value=str(key))):
+                parts.append(printable(key))
+            case ast.Subscript(value=node) | ast.Await(value=node) | ast.UnaryOp(op=ast.USub(), operand=node):
+                pass
+            case ast.Call(func=node, args=[], keywords=[]):
+                pass
+            case ast.Call(func=function, args=[first, *_]) if last_name(function) in CONVERSIONS:
+                node = first
+            case _:
+                return parts[::-1]
+
+
+def last_name(node):
+    """Returns cache for `cache`, `functools.cache` or `cache()`, and None if there's no such name."""
+    if isinstance(node, ast.Call):
+        node = node.func
+    return getattr(node, "id", None) or getattr(node, "attr", None)
+
+
+def is_constant(node, value):
+    return isinstance(node, ast.Constant) and node.value is value
+
+
+def printable(text):
+    """Escapes lone surrogates, which Stet's text can't hold."""
+    return text.encode(errors="backslashreplace").decode()

@@ -1,0 +1,52 @@
+// What Python's ast finds in one source file. syntax.py answers the port. It's given only the
+// file's bytes, and never runs them. What a name refers to is worked out in resolver.stet.
+
+pub data Module {
+  scopes: List<Scope>,  // The first is the module's own.
+  functions: List<Function>,
+  calls: List<Call>,
+}
+
+// Each name that's bound in a scope, with everything that it's ever bound to.
+pub data Scope { names: Map<Text, List<Binding>> }
+
+pub type Binding =
+  | function(Size)  // An index in the module's functions.
+  | alias(Reference)
+  | unknown
+
+// An expression such as `arm.links().solve`: a name, the scope that owns it, and what follows it.
+pub data Reference { scope: Size, name: Text, steps: List<Step> }
+pub type Step = attribute(Text) | call
+
+pub data Function { name: Text, line: Int, parameters: List<Parameter> }
+pub data Parameter { name: Text, kind: ParameterKind = :ordinary, has_default: Bool = false }
+
+pub type ParameterKind =
+  | positional_only
+  | ordinary
+  | keyword_only
+  | extra_positions  // *args
+  | extra_keywords   // **kwargs
+
+pub data Call {
+  line: Int,
+  column: Int,
+  callee: Reference?,  // None if it's some other expression, such as `handlers[0]`.
+  callee_text: Text,
+  arguments: List<Argument>,
+}
+
+pub data Argument {
+  passing: Passing,
+  text: Text,              // The value as it's written, without a keyword or stars.
+  name_parts: List<Text>,  // Such as arm and angle for `arm.angle`. A literal or a sum has none.
+}
+
+pub type Passing = position | keyword(Text) | star | double_star
+
+pub data NotPython { line: Int?, message: Text }
+
+pub port Syntax {
+  parse(source: [u8]) readonly -> Module fails NotPython
+}
