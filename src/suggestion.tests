@@ -1,0 +1,71 @@
+import ./syntax { Syntax }
+
+fn suggestion_for(parameter_list: Str, argument_list: Str, margin: Margin = 60) -> Suggestion? {
+  module = Syntax.parse("def f({parameter_list}): pass\nf({argument_list})")
+  arguments = module.calls[0].arguments
+  parameters = module.functions[0].parameters
+  slots = landing.land(arguments, parameters) else panic("the call doesn't fit")
+  suggest(arguments, slots, Vocabulary.of(parameters.map(each => each.name)), margin)
+}
+
+fn better(parameter_list: Str, argument_list: Str, margin: Margin = 60) -> Text? {
+  suggestion_for(parameter_list, argument_list, margin)?.values.join(", ")
+}
+
+test "a swap is suggested with its evidence" {
+  wrong = Evidence { name_fit: 11 }
+  right = Evidence { name_fit: 100 }
+  expect suggestion_for("boom_angle, load, bucket_angle", "bucket_angle, 5, boom_angle")
+    == Suggestion {
+      values: ["boom_angle", "5", "bucket_angle"],
+      gain: 178,
+      moves: [
+        Move { argument: 0, from: 0, to: 2, before: wrong, after: right },
+        Move { argument: 2, from: 2, to: 0, before: wrong, after: right },
+      ],
+    }
+}
+
+test "the margin decides" {
+  expect better("boom_angle, bucket_angle", "bucket_angle, boom_angle", 178) is not none
+  expect better("boom_angle, bucket_angle", "bucket_angle, boom_angle", 179) is none
+}
+
+test "rotations and two swaps at once are undone" {
+  expect better("boom, stick, bucket", each("stick, bucket, boom", "bucket, boom, stick"))
+    == "boom, stick, bucket"
+  expect better("x1, y1, x2, y2", "y1, x1, y2, x2") == "x1, y1, x2, y2"
+}
+
+test "values move between keywords, and around what doesn't land" {
+  expect better("boom, bucket", "boom=bucket, bucket=boom") == "boom, bucket"
+  expect better("boom, bucket", "bucket=bucket, boom=boom", 1) is none
+  expect better("boom, *rest, bucket", "bucket, 1, *xs, bucket=boom") == "boom, 1, xs, bucket"
+}
+
+test "uninformative names are no evidence, even when they match" {
+  expect better("a, b", "b, a", 1) is none
+  expect better("arg1, arg2", "arg2, arg1", 1) is none
+  expect better("link_a, link_b", "b, a", 1) is none
+}
+
+test "an uninformative argument makes room, and doesn't hold its place" {
+  expect better("boom_angle, bucket_angle", "bucket_angle, 0.5") == "0.5, bucket_angle"
+  expect better("a, bucket", "bucket, a") == "a, bucket"
+}
+
+test "the same argument twice has no better order" {
+  expect better("boom_angle, bucket_angle", "boom_angle, boom_angle", 1) is none
+}
+
+const linkage = [
+  "boom_angle", "stick_angle", "bucket_angle", "boom_length", "stick_length", "bucket_length",
+  "pin_x", "pin_y",
+]
+
+test "any shuffle of a long row is put right" (swaps: List<(u8, u8)>) {
+  var shuffled = linkage
+  for (first, second) in swaps { shuffled.swap(first % 8, second % 8) }
+  right = linkage.join(", ")
+  expect better(right, shuffled.join(", ")) == if shuffled == linkage { none } else { some(right) }
+}
