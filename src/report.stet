@@ -1,0 +1,76 @@
+// Words an analysis for the person who ran the command.
+import printf
+import ./analysis { Analysis, Finding, Site }
+import ./names { Name }
+import ./source { Source }
+import ./suggestion { Move }
+import ./syntax { Call }
+
+pub fn text(found: Analysis, sources: [Source]) -> Text {
+  lines = section("Suspicious calls", found.suspicious, sources) + [summary(found, sources)]
+
+  // Names and code come from other people's files, and mustn't be able to drive the terminal.
+  lines.map(line => printf.replace_control_chars(line) + "\n").join("")
+}
+
+fn section(title: Str, findings: [Finding], sources: [Source]) -> List<Text> {
+  if findings.is_empty() { return [] }
+  var lines: List<Text> = ["{title}:", ""]
+  for finding in findings { lines.append(describe(finding, sources) + [""]) }
+  lines
+}
+
+fn describe(finding: Finding, sources: [Source]) -> List<Text> {
+  site = finding.site
+  call = site.call
+  place = "{sources[site.source].name}:{call.line}:{call.column}"
+  callee_place = "{sources[site.callee.id.source].name}:{site.callee.line}"
+  var lines: List<Text> = [
+    "{place}: another order is better by {finding.suggestion.gain.with_noun("point")}",
+    "  written: {call_text(call, call.arguments.map(argument => argument.text))}",
+    "  better:  {call_text(call, finding.suggestion.values)}",
+    "  reaches: {site.callee.name} at {callee_place}",
+  ]
+  for move in finding.suggestion.moves { lines.append(explain(move, site)) }
+  lines
+}
+
+fn call_text(call: Call, values: [Text]) -> Text {
+  var arguments = List<Text>()
+  for at, argument in call.arguments {
+    arguments.push(match argument.passing {
+      :position => values[at]
+      :keyword(name) => "{name}={values[at]}"
+      :star => "*{values[at]}"
+      :double_star => "**{values[at]}"
+    })
+  }
+
+  "{call.callee_text}({arguments.join(", ")})"
+}
+
+fn explain(move: Move, site: Site) -> List<Text> {
+  argument = site.call.arguments[move.argument]
+  from = site.callee.parameters[move.from].name
+  to = site.callee.parameters[move.to].name
+  heading = "  move {argument.text} from {from} to {to}"
+  if Name.of(argument.name_parts) is none {
+    return [heading, "    it has no informative name, and only makes room"]
+  }
+
+  [
+    heading,
+    "    {signed(move.after.name_fit - move.before.name_fit)} its name fits {to} "
+      + "{move.after.name_fit}%, and {from} {move.before.name_fit}%",
+  ]
+}
+
+fn signed(points: Int) -> Text {
+  if points < 0 { "{points}" } else { "+{points}" }
+}
+
+fn summary(found: Analysis, sources: [Source]) -> Text {
+  call_count = sources.sum(source => source.module.calls.size)
+  "Checked {found.checked_count.with_commas()} of {call_count.with_noun("call")} in "
+    + "{sources.size.with_noun("file")}: {found.suspicious.size.with_commas()} suspicious."
+}
