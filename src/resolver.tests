@@ -68,3 +68,72 @@ test "a chain of aliases is followed in linear time, and never fills the stack" 
   aliases = List.filled_by(count, at => "f{at + 1} = f{at}\n".repeat(2)).join("")
   expect reached("def f0(): pass\n{aliases}f{count}()") == expected
 }
+
+const defines_f = "def f(): pass"
+
+test "every form of import is followed" {
+  importer = each(
+    "import arm.links\narm.links.f()",
+    "import arm.links as l\nl.f()",
+    "from arm import links\nlinks.f()",
+    "from arm.links import f as g\ng()",
+    "from arm.links import *\nf()",
+    "from arm import *\nf()",
+    "from arm import f\nf()",
+    "from .links import f\nf()",
+    "from . import links\nlinks.f()",
+    "from ..arm.links import f\nf()",
+  )
+  package = each("from .links import f", "from . import links\nfrom .links import *")
+  expect reached_in([
+    ("arm/a.py", importer),
+    ("arm/__init__.py", package),
+    ("arm/links.py", defines_f),
+  ]) == "arm/links.py:1"
+}
+
+test "a package's function hides its submodule of the same name" {
+  expect reached_in([
+    ("a.py", "from arm import f\nf()"),
+    ("arm/__init__.py", "from .f import f"),
+    ("arm/f.py", defines_f),
+  ]) == "arm/f.py:1"
+}
+
+test "an import finds the nearest module, or else the only one" {
+  importer = ("arm/tests/a.py", "from arm import f\nf()")
+  expect reached_in([importer, ("other/arm.py", defines_f), ("arm/arm.py", defines_f)])
+    == "arm/arm.py:1"
+  expect reached_in([importer, ("arm/src/arm/__init__.py", defines_f)])
+    == "arm/src/arm/__init__.py:1"
+  expect reached_in([importer, ("one/arm.py", defines_f), ("two/arm.py", defines_f)])
+    == "unresolved"
+  expect reached_in([("a.py", "import arm.b\narm.b.f()"), ("arm/b.py", defines_f)]) == "arm/b.py:1"
+}
+
+test "a module in a package isn't taken for the standard one of that name" {
+  expect reached_in([
+    ("arm/a.py", "from math import f\nf()"),
+    ("arm/__init__.py", ""),
+    ("arm/math.py", defines_f),
+  ]) == "unresolved"
+}
+
+test "a star brings only what's exported, and the last one wins" {
+  importer = ("a.py", "from b import *\nfrom c import *\nf()")
+  (exports, expected) = each(
+    ("", "c.py:1"),
+    ("__all__ = ['f']", "c.py:1"),
+    ("__all__ = ['g']", "b.py:1"),
+    ("__all__ = []\n__all__.append('f')", "c.py:1"),
+  )
+  expect reached_in([importer, ("b.py", defines_f), ("c.py", "{defines_f}\n{exports}")]) == expected
+  expect reached_in([("a.py", "from b import *\n_f()"), ("b.py", "def _f(): pass")]) == "unresolved"
+}
+
+test "imports that go round, or above the root, resolve to nothing" {
+  name = each("f", "*")
+  expect reached_in([("a.py", "from b import {name}\nf()"), ("b.py", "from a import {name}")])
+    == "unresolved"
+  expect reached("from ..... import f\nf()") == "unresolved"
+}

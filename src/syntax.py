@@ -5,8 +5,8 @@ from collections import namedtuple
 from importlib.util import decode_source
 
 from stet import (
-    Argument, Binding, Call, Function, Module, NotPython, Parameter, ParameterKind, Passing,
-    Reference, Scope, Step,
+    Argument, Binding, Call, Function, Module, ModuleName, NotPython, Parameter, ParameterKind,
+    Passing, Reference, Scope, Step,
 )
 
 # The parser warns about such things as unknown escapes, which aren't this tool's business.
@@ -61,6 +61,7 @@ class Reader:
     def __init__(self, text):
         self.lines = text.encode().split(b"\n")  # The tree's columns count UTF-8 bytes.
         self.blocks, self.functions, self.calls, self.pending = [], [], [], []
+        self.star_imports = []
 
     def read(self, tree):
         self.visit(self.new_block("module", None), tree)
@@ -76,7 +77,16 @@ class Reader:
 
         calls = [self.finished_call(node, block) for node, block in self.calls]
         calls.sort(key=lambda call: (call.line, call.column))
-        return Module(scopes, self.functions, calls)
+        return Module(scopes, self.functions, calls, self.star_imports, self.exports())
+
+    def exports(self):
+        if any(last_name(getattr(call.func, "value", None)) == "__all__" for call, _ in self.calls):
+            return None  # It's changed by a call such as `__all__.extend(...)`.
+        match self.blocks[0].names.get("__all__"):
+            case [Alias(node=ast.List(elts=items) | ast.Tuple(elts=items))]:
+                if all(isinstance(item, ast.Constant) and isinstance(item.value, str) for item in items):
+                    return [printable(item.value) for item in items]
+        return None
 
     def new_block(self, kind, parent):
         self.blocks.append(Block(len(self.blocks), kind, parent))
@@ -149,8 +159,18 @@ class Reader:
         if isinstance(node.ctx, ast.Store):
             block.bind(node.id, Binding.unknown)
 
-    def read_alias(self, node, block):
-        block.bind(node.asname or node.name.split(".")[0], Binding.unknown)
+    def read_Import(self, node, block):
+        for each in node.names:
+            parts = each.name.split(".")
+            block.bind(each.asname or parts[0], Binding.module(ModuleName(0, parts if each.asname else parts[:1])))
+
+    def read_ImportFrom(self, node, block):
+        module = ModuleName(node.level, node.module.split(".") if node.module else [])
+        for each in node.names:
+            if each.name == "*":
+                self.star_imports.append(module)
+            else:
+                block.bind(each.asname or each.name, Binding.imported(module, each.name))
 
     def read_ExceptHandler(self, node, block):
         if name := node.rest if isinstance(node, ast.MatchMapping) else node.name:

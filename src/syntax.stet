@@ -5,13 +5,19 @@ pub data Module {
   scopes: List<Scope>,  // The first is the module's own.
   functions: List<Function>,
   calls: List<Call>,
+  star_imports: List<ModuleName>,
+  exports: List<Text>?,  // Its `__all__`, if that's one plain list.
 }
+
+pub data ModuleName { leading_dots: Size, parts: List<Text> }
 
 // Each name that's bound in a scope, with everything that it's ever bound to.
 pub data Scope { names: Map<Text, List<Binding>> }
 
 pub type Binding =
   | function(Size)  // An index in the module's functions.
+  | module(ModuleName)
+  | imported(ModuleName, Text)
   | alias(Reference)
   | unknown
 
