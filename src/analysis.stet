@@ -39,7 +39,8 @@ fn resolved_sites(sources: [Source]) -> List<Site> {
   for source, file in sources {
     for call in file.module.calls {
       callee = resolver.callee(source, call) else continue
-      slots = landing.land(call.arguments, callee.parameters) else continue
+      slots =
+        landing.land(call.arguments, callee.parameters, callee.is_receiver_written) else continue
       sites.push(Site { source, call, callee, slots })
     }
   }

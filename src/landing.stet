@@ -6,10 +6,16 @@ pub data Landing { argument: Size, parameter: Size }
 // Returns the arguments that land in a named parameter, in the order that they're written. That
 // leaves out those that go to `*args` or `**kwargs`, and positions after a `*list` of unknown size.
 // Returns none if the call can't fit, which suggests that it reaches some other function.
-pub fn land(arguments: [Argument], parameters: [Parameter]) -> List<Landing>? {
+// A receiver that's written, as in `Arm.solve(arm, boom)`, has no parameter and is passed over.
+pub fn land(
+  arguments: [Argument],
+  parameters: [Parameter],
+  is_receiver_written: Bool = false,
+) -> List<Landing>? {
   var landings = List<Landing>(), is_filled = List.filled(parameters.size, false)
   var position = 0, is_after_star = false
   for index, argument in arguments {
+    if is_receiver_written and index == 0 and argument.passing is :position { continue }
     parameter = match argument.passing {
       :position if not is_after_star => {
         position += 1

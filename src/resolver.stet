@@ -1,16 +1,33 @@
 // Finds the function that a call reaches. It doesn't follow the order of statements, so a name
 // resolves only if everything that it's ever bound to agrees. When in doubt, it gives no answer.
+part classes
+
 import ./packages { Packages }
 import ./source { Source }
-import ./syntax { Binding, Call, Module, ModuleName, Parameter, Reference, Step }
+import ./syntax { Binding, Call, Class, Function, Module, ModuleName, Parameter, Reference, Step }
+
+// A longer chain of aliases or of subclasses is left unresolved, so that it can't fill the stack.
+const max_chain = 1000
 
 // A definition: its source, and its index among that module's definitions of the same kind.
 pub data Id { source: Size, index: Size }
 
-pub data Callee { id: Id, name: Text, line: Int, parameters: List<Parameter> }
+pub data Callee {
+  id: Id,
+  name: Text,
+  line: Int,
+  parameters: List<Parameter>,  // Without `self` or `cls`.
+  is_receiver_written: Bool,    // The first argument is `self`, as in `Arm.solve(arm, boom)`.
+}
 
 // What an expression stands for.
-type Target = function(Id) | module(path: Text)
+type Target =
+  | function(Id)
+  | method(Id)  // A function whose first parameter is already filled.
+  | class(Id)
+  | instance(Id)
+  | parents(Id)  // What `super()` gives in this class.
+  | module(path: Text)
 
 pub type Resolver {
   sources: [Source],
@@ -18,6 +35,7 @@ pub type Resolver {
 
   // By source, scope and name. An entry is none while it's being worked out, which ends a cycle.
   known_names: Map<(Size, Size, Text), Target?> = Map(),
+  known_lineages: Map<Id, List<Ancestor>?> = Map(),
 }
 
 pub fn Resolver.new(sources: [Source]) -> Resolver {
@@ -25,16 +43,33 @@ pub fn Resolver.new(sources: [Source]) -> Resolver {
 }
 
 pub fn Resolver.callee(edit self, source: Size, call: Call) -> Callee? {
-  target = @resolve(source, try call.callee) catch TooDeep(_) { return none }
-  match try target {
-    :function(id) => @function_callee(id)
-    :module(_) => none
+  target = @called_target(source, try call.callee) catch TooDeep(_) { return none }
+  (id, is_bound) = match try target {
+    :function(id) => (id, false)
+    :method(id) => (id, true)
+    else => return none
+  }
+
+  function = @function(id)
+  is_receiver_written = not is_bound and function.kind is :method
+  var parameters = copy function.parameters
+  if is_bound or is_receiver_written {
+    if (try parameters.first()).kind is not :extra_positions { _ = parameters.remove(0) }
+  }
+
+  Callee { id, name: function.name, line: function.line, parameters, is_receiver_written }
+}
+
+fn Resolver.called_target(edit self, source: Size, callee: Reference) -> Target? {
+  match try @resolve(source, callee) {
+    :class(id) => @constructor(id)
+    :instance(id) => @bound_member(try @lineage(id), "__call__")
+    other => other
   }
 }
 
-fn Resolver.function_callee(self, id: Id) -> Callee {
-  function = @sources[id.source].module.functions[id.index]
-  Callee { id, name: function.name, line: function.line, parameters: function.parameters }
+fn Resolver.function(self, id: Id) -> read Function {
+  @sources[id.source].module.functions[id.index]
 }
 
 fn Resolver.resolve(edit self, source: Size, reference: Reference) -> Target? {
@@ -44,10 +79,14 @@ fn Resolver.resolve(edit self, source: Size, reference: Reference) -> Target? {
 }
 
 fn Resolver.follow(edit self, target: Target, step: Step) -> Target? {
-  :attribute(name) = step else return none
-  match target {
-    :module(path) => @module_attribute(path, name)
-    :function(_) => none
+  match (target, step) {
+    (:module(path), :attribute(name)) => @module_attribute(path, name)
+    (:class(id), :attribute(name)) => @class_attribute(id, name)
+    (:instance(id), :attribute(name)) => @instance_attribute(id, name)
+    (:parents(id), :attribute(name)) => @bound_member((try @lineage(id))[1..], name)
+    (:class(id), :call) => :instance(id)
+    (:parents(id), :call) => :parents(id)
+    else => none
   }
 }
 
@@ -60,7 +99,7 @@ fn Resolver.module_attribute(edit self, path: Str, name: Str) -> Target? {
 }
 
 fn Resolver.look_up(edit self, source: Size, scope: Size, name: Str) -> Target? {
-  max_depth 1000  // A longer chain of aliases is left unresolved, so that it can't fill the stack.
+  max_depth max_chain
 
   key = (source, scope, copy name)
   if @known_names.get(key) is some(known) { return known }
@@ -107,6 +146,9 @@ fn Resolver.locate(self, source: Size, name: ModuleName) -> Text? {
 fn Resolver.bound_to(edit self, source: Size, binding: Binding) -> Target? {
   match binding {
     :function(index) => :function(Id { source, index })
+    :class(index) => :class(Id { source, index })
+    :instance(index) => :instance(Id { source, index })
+    :parents(index) => :parents(Id { source, index })
     :module(module) => :module(try @locate(source, module))
     :imported(module, name) => @module_attribute(try @locate(source, module), name)
     :alias(reference) => @resolve(source, reference)

@@ -137,3 +137,65 @@ test "imports that go round, or above the root, resolve to nothing" {
     == "unresolved"
   expect reached("from ..... import f\nf()") == "unresolved"
 }
+
+const arm = """
+  class Arm(ABC):
+    def __init__(self): pass
+    def solve(self): pass
+    def __call__(self): pass
+
+  """
+
+test "a class, an instance and a method can each be called" {
+  (call, line) = each(
+    ("Arm()", 2),
+    ("Arm().solve(1)", 3),
+    ("Arm.solve()", 3),
+    ("a = Arm()\na.solve()", 3),
+    ("s = Arm().solve\ns()", 3),
+    ("a = Arm()\na()", 4),
+    ("class B:\n  def __new__(cls): pass\nB()", 6),
+  )
+  expect reached(arm + call) == "a.py:{line}"
+}
+
+test "self, cls and super lead to inherited methods" {
+  method = each(
+    "def f(this): this.solve()",
+    "def f(self): lambda: self.solve()",
+    "@classmethod\n  def f(cls): cls.solve()",
+    "def solve(self): super().solve(1)",
+    "def solve(self): super(Long, self).solve(1, 2, 3)",
+  )
+  expect reached(arm + "class Long(Arm[int]):\n  {method}") == "a.py:3"
+}
+
+test "what's assigned to self is followed" {
+  expect reached(
+    arm + "class Cab:\n  def f(self): self.arm = Arm()\n  def g(self): self.arm.solve()"
+  ) == "a.py:3"
+}
+
+test "a method isn't assumed where something else may answer" {
+  subclass = each(
+    "class B(Foreign, Arm):\n  def f(self): self.solve()",
+    "class B(Arm):\n  @staticmethod\n  def f(other): other.solve()",
+    "class B(Arm):\n  def f(self, p): self.solve, _ = p; self.solve()",
+    "class B(Arm):\n  @property\n  def solve(self): self.solve()",
+    "class B(Arm):\n  def f(self): super(Arm, self).solve(1, 2, 3)",
+    "class B(B):\n  def f(self): self.solve()",
+  )
+  expect reached(arm + subclass) == "unresolved"
+}
+
+test "a diamond is searched in Python's order" {
+  diamond = arm + "class L(Arm): pass\nclass R(Arm):\n  def solve(self): pass\n"
+  expect reached(diamond + "class D(L, R): pass\nD.solve()") == "a.py:7"
+  expect reached(diamond + "class D(Arm, R): pass\nD.solve()") == "unresolved"
+}
+
+test "a long chain of subclasses never fills the stack" {
+  (count, expected) = each((500, "a.py:3"), (5000, "unresolved"))
+  chain = List.filled_by(count, at => "class A{at + 1}(A{at}): pass\n").join("")
+  expect reached(arm + "A0 = Arm\n{chain}A{count}.solve()") == expected
+}

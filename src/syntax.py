@@ -5,8 +5,8 @@ from collections import namedtuple
 from importlib.util import decode_source
 
 from stet import (
-    Argument, Binding, Call, Function, Module, ModuleName, NotPython, Parameter, ParameterKind,
-    Passing, Reference, Scope, Step,
+    Argument, Binding, Call, Class, Function, FunctionKind, Module, ModuleName, NotPython,
+    Parameter, ParameterKind, Passing, Reference, Scope, Step,
 )
 
 # The parser warns about such things as unknown escapes, which aren't this tool's business.
@@ -15,8 +15,17 @@ warnings.simplefilter("ignore")
 # A value that passes through one of these is still what its name says.
 CONVERSIONS = {"abs", "deg2rad", "degrees", "float", "int", "rad2deg", "radians", "round", "str"}
 
+# These bases add no method that could hide one in the sources.
+EMPTY_BASES = {"ABC", "Generic", "Protocol", "object"}
+
+# A function with one of these decorators isn't what a call of its name reaches.
+PROPERTIES = {"abstractproperty", "cached_property", "deleter", "getter", "property", "setter"}
+
 # A binding to an expression. It can't be made a Reference until every scope's names are known.
 Alias = namedtuple("Alias", "node block")
+
+# A class that's being read: its index, its node, and the blocks that `Class` has the scopes of.
+OpenClass = namedtuple("OpenClass", "index node body instance")
 
 
 def parse(source: bytes) -> Module:
@@ -33,11 +42,13 @@ def parse(source: bytes) -> Module:
 
 
 class Block:
-    """A scope that's being read. Its kind is module, class, function or comprehension."""
+    """A scope that's being read. Its kind is module, class, function, comprehension or hidden."""
 
     def __init__(self, index, kind, parent):
         self.index, self.kind, self.parent = index, kind, parent
         self.names, self.globals, self.nonlocals = {}, set(), set()
+        self.open_class = parent and parent.open_class
+        self.receiver = None  # In a method, the name of its `self`.
 
     def bind(self, name, *bindings):
         self.names.setdefault(name, []).extend(bindings)
@@ -61,7 +72,7 @@ class Reader:
     def __init__(self, text):
         self.lines = text.encode().split(b"\n")  # The tree's columns count UTF-8 bytes.
         self.blocks, self.functions, self.calls, self.pending = [], [], [], []
-        self.star_imports = []
+        self.classes, self.star_imports = [], []
 
     def read(self, tree):
         self.visit(self.new_block("module", None), tree)
@@ -77,7 +88,8 @@ class Reader:
 
         calls = [self.finished_call(node, block) for node, block in self.calls]
         calls.sort(key=lambda call: (call.line, call.column))
-        return Module(scopes, self.functions, calls, self.star_imports, self.exports())
+        classes = [finished_class(open_class, block) for open_class, block in self.classes]
+        return Module(scopes, self.functions, classes, calls, self.star_imports, self.exports())
 
     def exports(self):
         if any(last_name(getattr(call.func, "value", None)) == "__all__" for call, _ in self.calls):
@@ -104,13 +116,24 @@ class Reader:
 
     def read_FunctionDef(self, node, block):
         parameters = parameters_of(node.args)
-        if "overload" not in map(last_name, node.decorator_list):
+        decorators = set(map(last_name, node.decorator_list))
+        if decorators & PROPERTIES:
+            block.bind(node.name, Binding.unknown)
+        elif "overload" not in decorators:
             block.bind(node.name, Binding.function(len(self.functions)))
-        self.functions.append(Function(node.name, node.lineno, parameters))
+        kind = function_kind(node.name, decorators, block)
+        name = node.name if kind == FunctionKind.plain else f"{block.open_class.node.name}.{node.name}"
+        self.functions.append(Function(name, node.lineno, kind, parameters))
 
         body = self.new_block("function", block)
+        for first in (node.args.posonlyargs + node.args.args)[:1]:
+            if kind == FunctionKind.method:
+                body.receiver = first.arg
+                body.bind(first.arg, Binding.instance(block.open_class.index))
+            elif kind == FunctionKind.class_method:
+                body.bind(first.arg, Binding.class_(block.open_class.index))
         for parameter in parameters:
-            body.bind(parameter.name, Binding.unknown)
+            body.names.setdefault(parameter.name, [Binding.unknown])
         self.visit(block, *node.decorator_list, node.args, node.returns)
         self.visit(body, *node.body)
 
@@ -124,9 +147,17 @@ class Reader:
         self.visit(body, node.body)
 
     def read_ClassDef(self, node, block):
-        block.bind(node.name, Binding.unknown)
+        index = len(self.classes)
+        block.bind(node.name, Binding.class_(index))
+
+        # Methods can't see the names in the body, so `super` needs a scope around it.
+        around = self.new_block("hidden", block)
+        around.bind("super", Binding.parents(index))
+        body = self.new_block("class", around)
+        body.open_class = OpenClass(index, node, body, self.new_block("hidden", around))
+        self.classes.append((body.open_class, block))
         self.visit(block, *node.decorator_list, *node.bases, *node.keywords)
-        self.visit(self.new_block("class", block), *node.body)
+        self.visit(body, *node.body)
 
     def read_ListComp(self, node, block):
         first = node.generators[0]
@@ -142,12 +173,19 @@ class Reader:
         self.visit(block, node.value)
 
     def assign(self, target, value, block):
-        if not isinstance(target, ast.Name):
-            self.visit(block, target)
-        elif is_constant(value, None):  # None can't be called, so it's never what a call reaches.
-            block.bind(target.id)
-        else:
-            block.bind(target.id, Alias(value, block))
+        # None can't be called, so it's never what a call reaches.
+        self.store(target, [] if is_constant(value, None) else [Alias(value, block)], block)
+
+    def store(self, target, bindings, block):
+        match target:
+            case ast.Name(id=name):
+                block.bind(name, *bindings)
+            case ast.Attribute(value=ast.Name(id=block.receiver), attr=name):
+                block.open_class.instance.bind(name, *bindings)
+            case ast.Attribute(value=owner):
+                self.visit(block, owner)
+            case _:
+                self.visit(block, target)
 
     def read_NamedExpr(self, node, block):
         self.visit(block, node.value)
@@ -157,7 +195,11 @@ class Reader:
 
     def read_Name(self, node, block):
         if isinstance(node.ctx, ast.Store):
-            block.bind(node.id, Binding.unknown)
+            self.store(node, [Binding.unknown], block)
+        elif isinstance(node, ast.Attribute):
+            self.visit(block, node.value)
+
+    read_Attribute = read_Name
 
     def read_Import(self, node, block):
         for each in node.names:
@@ -219,6 +261,20 @@ class Reader:
         return f"({text})" if isinstance(node, (ast.NamedExpr, ast.Yield, ast.YieldFrom)) else text
 
 
+def function_kind(name, decorators, block):
+    if block.kind != "class":
+        return FunctionKind.plain
+    if "staticmethod" in decorators or name == "__new__":
+        return FunctionKind.static
+    return FunctionKind.class_method if "classmethod" in decorators else FunctionKind.method
+
+
+def finished_class(open_class, block):
+    bases = [base.value if isinstance(base, ast.Subscript) else base for base in open_class.node.bases]
+    references = [reference_to(base, block) for base in bases if last_name(base) not in EMPTY_BASES]
+    return Class(references, open_class.body.index, open_class.instance.index)
+
+
 def finished_binding(binding):
     if not isinstance(binding, Alias):
         return binding
@@ -232,12 +288,18 @@ def reference_to(node, block):
         if isinstance(node, ast.Attribute):
             steps.append(Step.attribute(node.attr))
             node = node.value
+        elif last_name(node) == "super" and node.args and not is_own_class(node.args[0], block):
+            return None
         else:
             steps.append(Step.call)
             node = node.func
     if isinstance(node, ast.Name):
         return Reference(block.owner_of(node.id), node.id, steps[::-1])
     return None
+
+
+def is_own_class(node, block):
+    return block.open_class and last_name(node) == block.open_class.node.name
 
 
 def parameters_of(arguments):

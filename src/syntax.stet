@@ -4,6 +4,7 @@
 pub data Module {
   scopes: List<Scope>,  // The first is the module's own.
   functions: List<Function>,
+  classes: List<Class>,
   calls: List<Call>,
   star_imports: List<ModuleName>,
   exports: List<Text>?,  // Its `__all__`, if that's one plain list.
@@ -16,6 +17,9 @@ pub data Scope { names: Map<Text, List<Binding>> }
 
 pub type Binding =
   | function(Size)  // An index in the module's functions.
+  | class(Size)     // An index in its classes, as are the next two.
+  | instance(Size)  // A method's `self`.
+  | parents(Size)   // A method's `super`.
   | module(ModuleName)
   | imported(ModuleName, Text)
   | alias(Reference)
@@ -25,7 +29,14 @@ pub type Binding =
 pub data Reference { scope: Size, name: Text, steps: List<Step> }
 pub type Step = attribute(Text) | call
 
-pub data Function { name: Text, line: Int, parameters: List<Parameter> }
+pub data Class {
+  bases: List<Reference?>,
+  scope: Size,
+  instance_scope: Size,  // What its methods assign to `self`.
+}
+
+pub type FunctionKind = plain | method | class_method | static
+pub data Function { name: Text, line: Int, kind: FunctionKind, parameters: List<Parameter> }
 pub data Parameter { name: Text, kind: ParameterKind = :ordinary, has_default: Bool = false }
 
 pub type ParameterKind =

@@ -1,0 +1,95 @@
+// Finds the members of classes and of their instances.
+part of resolver
+
+// A base that isn't among the sources is foreign. It might define anything, so a search ends there.
+type Ancestor = known(Id) | foreign(subclass: Id, position: Size)
+
+fn Resolver.class(self, id: Id) -> read Class { @sources[id.source].module.classes[id.index] }
+
+fn Resolver.constructor(edit self, class: Id) -> Target? {
+  lineage = try @lineage(class)
+  name = if @definer(lineage, "__init__") is none { "__new__" } else { "__init__" }
+  :function(id) = try @member(lineage, name) else return none
+  :method(id)
+}
+
+fn Resolver.class_attribute(edit self, class: Id, name: Str) -> Target? {
+  match try @member(try @lineage(class), name) {
+    :function(id) if @function(id).kind is :class_method => :method(id)
+    other => other
+  }
+}
+
+fn Resolver.instance_attribute(edit self, class: Id, name: Str) -> Target? {
+  lineage = try @lineage(class)
+  for ancestor in lineage {
+    :known(id) = ancestor else continue
+    scope = @class(id).instance_scope
+    if @binds(id.source, scope, name) { return @look_up(id.source, scope, name) }
+  }
+
+  @bound_member(lineage, name)
+}
+
+fn Resolver.bound_member(edit self, lineage: [Ancestor], name: Str) -> Target? {
+  match try @member(lineage, name) {
+    :function(id) if @function(id).kind is not :static => :method(id)
+    other => other
+  }
+}
+
+fn Resolver.member(edit self, lineage: [Ancestor], name: Str) -> Target? {
+  id = try @definer(lineage, name)
+  @look_up(id.source, @class(id).scope, name)
+}
+
+fn Resolver.definer(self, lineage: [Ancestor], name: Str) -> Id? {
+  for ancestor in lineage {
+    :known(id) = ancestor else return none
+    if @binds(id.source, @class(id).scope, name) { return id }
+  }
+
+  none
+}
+
+fn Resolver.binds(self, source: Size, scope: Size, name: Str) -> Bool {
+  @sources[source].module.scopes[scope].names.has(name)
+}
+
+// Returns the class and then its ancestors, in Python's method resolution order.
+fn Resolver.lineage(edit self, class: Id) -> List<Ancestor>? {
+  max_depth max_chain
+
+  if @known_lineages.get(class) is some(known) { return known }
+  @known_lineages[class] = none
+
+  var lineages = List<List<Ancestor>>()
+  for position, base in @sources[class.source].module.classes[class.index].bases {
+    if base is some(reference) and @resolve(class.source, reference) is some(:class(id)) {
+      lineages.push(try @lineage(id))
+    } else {
+      lineages.push([:foreign(class, position)])
+    }
+  }
+
+  lineage = [Ancestor.known(class)] + try merged(lineages)
+  @known_lineages[class] = lineage
+  lineage
+}
+
+// Merges the lineages of a class's bases by the C3 rule. Returns none if Python would refuse them.
+fn merged(take lineages: List<List<Ancestor>>) -> List<Ancestor>? {
+  if lineages is [only] { return only }
+  if not lineages.is_empty() { lineages.push(lineages.map(lineage => lineage[0])) }
+
+  var order = List<Ancestor>()
+  while not lineages.is_empty() {
+    heads = lineages.map(lineage => lineage[0])
+    next = try heads.first_where(head => lineages.all(lineage => not lineage[1..].has(head)))
+    order.push(next)
+    for edit lineage in lineages { lineage.retain(ancestor => ancestor != next) }
+    lineages.retain(lineage => not lineage.is_empty())
+  }
+
+  order
+}
