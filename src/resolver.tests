@@ -199,3 +199,19 @@ test "a long chain of subclasses never fills the stack" {
   chain = List.filled_by(count, at => "class A{at + 1}(A{at}): pass\n").join("")
   expect reached(arm + "A0 = Arm\n{chain}A{count}.solve()") == expected
 }
+
+test "an annotation says what a name holds" {
+  annotation = each("Arm", "'Arm'", "Optional[Arm]", "Arm | None", "Arm[int]", "Annotated[Arm, 1]")
+  use = each(
+    "def f(*, a: {annotation} = None): a.solve()",
+    "a: {annotation} = load[0]\na.solve()",
+    "class Cab:\n  def f(self, a: {annotation}): self.a = a\n  def g(self): self.a.solve()",
+    "class Cab:\n  a: {annotation}\n  def g(self): self.a.solve()",
+  )
+  expect reached(arm + use) == "a.py:3"
+}
+
+test "an annotation that isn't one class says nothing" {
+  parameter = each("a: list[Arm]", "a: Arm | Cab", "a: 'an arm'", "a: Optional[()]", "*a: Arm")
+  expect reached(arm + "def f({parameter}): a.solve()") == "unresolved"
+}

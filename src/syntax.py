@@ -21,6 +21,9 @@ EMPTY_BASES = {"ABC", "Generic", "Protocol", "object"}
 # A function with one of these decorators isn't what a call of its name reaches.
 PROPERTIES = {"abstractproperty", "cached_property", "deleter", "getter", "property", "setter"}
 
+# An annotation such as Optional[Arm] means the class in its brackets.
+TYPE_WRAPPERS = {"Annotated", "ClassVar", "Final", "Optional"}
+
 # A binding to an expression. It can't be made a Reference until every scope's names are known.
 Alias = namedtuple("Alias", "node block")
 
@@ -132,6 +135,9 @@ class Reader:
                 body.bind(first.arg, Binding.instance(block.open_class.index))
             elif kind == FunctionKind.class_method:
                 body.bind(first.arg, Binding.class_(block.open_class.index))
+        for each in node.args.posonlyargs + node.args.args + node.args.kwonlyargs:
+            if each.annotation:
+                body.names.setdefault(each.arg, [instance_of(each.annotation, block)])
         for parameter in parameters:
             body.names.setdefault(parameter.name, [Binding.unknown])
         self.visit(block, *node.decorator_list, node.args, node.returns)
@@ -171,6 +177,10 @@ class Reader:
         for target in node.targets:
             self.assign(target, node.value, block)
         self.visit(block, node.value)
+
+    def read_AnnAssign(self, node, block):
+        self.store(node.target, [instance_of(node.annotation, block)], block)
+        self.visit(block, node.annotation, node.value)
 
     def assign(self, target, value, block):
         # None can't be called, so it's never what a call reaches.
@@ -267,6 +277,26 @@ def function_kind(name, decorators, block):
     if "staticmethod" in decorators or name == "__new__":
         return FunctionKind.static
     return FunctionKind.class_method if "classmethod" in decorators else FunctionKind.method
+
+
+def instance_of(annotation, block):
+    """Returns the binding for a name with this annotation, which is as if the class were called."""
+    node = annotation
+    while True:
+        match node:
+            case ast.Constant(value=str(text)):
+                try:
+                    node = ast.parse(text, mode="eval").body
+                except (SyntaxError, ValueError, RecursionError, MemoryError):
+                    return Binding.unknown  # An annotation may be any text.
+            case ast.BinOp(op=ast.BitOr(), left=left, right=right) if is_constant(left, None) or is_constant(right, None):
+                node = right if is_constant(left, None) else left
+            case ast.Subscript(value=wrapper, slice=inner) if last_name(wrapper) in TYPE_WRAPPERS:
+                node = inner.elts[0] if isinstance(inner, ast.Tuple) and inner.elts else inner
+            case ast.Subscript(value=node):
+                pass
+            case _:
+                return Alias(ast.Call(node, [], []), block)
 
 
 def finished_class(open_class, block):
