@@ -13,6 +13,18 @@ fn Resolver.constructor(edit self, class: Id) -> Target? {
   :method(id)
 }
 
+// Inherited fields come first, and keep their places if they're declared again. Returns none if a
+// base is foreign, since it may have fields too.
+fn Resolver.dataclass_fields(edit self, class: Id) -> List<Parameter>? {
+  var fields = Map<Text, Parameter>()
+  for ancestor in reverse try @lineage(class) {
+    :known(id) = ancestor else return none
+    for field in @class(id).fields { fields[field.name] = field }
+  }
+
+  fields.values().sorted_by(field => field.kind is :keyword_only)
+}
+
 fn Resolver.class_attribute(edit self, class: Id, name: Str) -> Target? {
   match try @member(try @lineage(class), name) {
     :function(id) if @function(id).kind is :class_method => :method(id)

@@ -43,18 +43,25 @@ pub fn Resolver.new(sources: [Source]) -> Resolver {
 }
 
 pub fn Resolver.callee(edit self, source: Size, call: Call) -> Callee? {
-  target = @called_target(source, try call.callee) catch TooDeep(_) { return none }
-  (id, is_bound) = match try target {
+  @callee_named(source, try call.callee) catch TooDeep(_) { none }
+}
+
+fn Resolver.callee_named(edit self, source: Size, reference: Reference) -> Callee? {
+  (id, is_bound) = match try @called_target(source, reference) {
     :function(id) => (id, false)
     :method(id) => (id, true)
     else => return none
   }
 
-  function = @function(id)
-  is_receiver_written = not is_bound and function.kind is :method
+  function = @sources[id.source].module.functions[id.index]
+  is_receiver_written = not is_bound and function.kind is :method | :dataclass_init(_)
   var parameters = copy function.parameters
   if is_bound or is_receiver_written {
     if (try parameters.first()).kind is not :extra_positions { _ = parameters.remove(0) }
+  }
+
+  if function.kind is :dataclass_init(index) {
+    parameters.append(try @dataclass_fields(Id { source: id.source, index }))
   }
 
   Callee { id, name: function.name, line: function.line, parameters, is_receiver_written }

@@ -215,3 +215,53 @@ test "an annotation that isn't one class says nothing" {
   parameter = each("a: list[Arm]", "a: Arm | Cab", "a: 'an arm'", "a: Optional[()]", "*a: Arm")
   expect reached(arm + "def f({parameter}): a.solve()") == "unresolved"
 }
+
+// Lists the parameters of `P()`, with * before a keyword-only one and = after one with a default.
+fn constructor_parameters(code: Str) -> Text {
+  sources = sources_of([("a.py", "P()\n{code}")])
+  var resolver = Resolver.new(sources)
+  callee = resolver.callee(0, sources[0].module.calls[0]) else return "unresolved"
+  callee.parameters
+    .map(each => {
+      star = if each.kind is :keyword_only { "*" } else { "" }
+      star + each.name + if each.has_default { "=" } else { "" }
+    })
+    .join(" ")
+}
+
+test "a dataclass takes its fields, the inherited ones first" {
+  code = """
+    @dataclass(kw_only=True)
+    class Tagged:
+      tag: str
+    @dataclasses.dataclass
+    class Base(Tagged):
+      x: float
+      y: float
+      count: ClassVar[int] = 0
+    @dataclass(frozen=True)
+    class P(Base):
+      z: float = field(default=0)
+      y: float = 0
+      cache: dict = field(init=False)
+      _: KW_ONLY
+      unit: str = field(repr=False)
+    """
+  expect constructor_parameters(code) == "x y= z= *tag *unit"
+}
+
+test "a dataclass's fields aren't assumed to be its constructor's" {
+  expect constructor_parameters("@dataclass\nclass P:\n  x: int\n  def __init__(self, y): pass")
+    == "y"
+  heading = each("@dataclass(init=False)\nclass P", "@dataclass\nclass P(Foreign)", "class P")
+  expect constructor_parameters("{heading}:\n  x: int") == "unresolved"
+}
+
+test "a named tuple takes its fields" {
+  code = each(
+    "class P(NamedTuple):\n  x: int\n  y: int",
+    "P = namedtuple('P', 'x, y')",
+    "P = collections.namedtuple('P', ['x', 'y'])",
+  )
+  expect constructor_parameters(code) == "x y"
+}

@@ -16,7 +16,7 @@ warnings.simplefilter("ignore")
 CONVERSIONS = {"abs", "deg2rad", "degrees", "float", "int", "rad2deg", "radians", "round", "str"}
 
 # These bases add no method that could hide one in the sources.
-EMPTY_BASES = {"ABC", "Generic", "Protocol", "object"}
+EMPTY_BASES = {"ABC", "Generic", "NamedTuple", "Protocol", "object"}
 
 # A function with one of these decorators isn't what a call of its name reaches.
 PROPERTIES = {"abstractproperty", "cached_property", "deleter", "getter", "property", "setter"}
@@ -98,14 +98,17 @@ class Reader:
         if any(last_name(getattr(call.func, "value", None)) == "__all__" for call, _ in self.calls):
             return None  # It's changed by a call such as `__all__.extend(...)`.
         match self.blocks[0].names.get("__all__"):
-            case [Alias(node=ast.List(elts=items) | ast.Tuple(elts=items))]:
-                if all(isinstance(item, ast.Constant) and isinstance(item.value, str) for item in items):
-                    return [printable(item.value) for item in items]
+            case [Alias(node=node)]:
+                return strings_in(node)
         return None
 
     def new_block(self, kind, parent):
         self.blocks.append(Block(len(self.blocks), kind, parent))
         return self.blocks[-1]
+
+    def add_function(self, name, node, kind, parameters):
+        self.functions.append(Function(name, node.lineno, kind, parameters))
+        return len(self.functions) - 1
 
     def visit(self, block, *nodes):
         self.pending.extend((node, block) for node in reversed(nodes) if node)
@@ -120,13 +123,13 @@ class Reader:
     def read_FunctionDef(self, node, block):
         parameters = parameters_of(node.args)
         decorators = set(map(last_name, node.decorator_list))
+        kind = function_kind(node.name, decorators, block)
+        name = node.name if kind == FunctionKind.plain else f"{block.open_class.node.name}.{node.name}"
+        index = self.add_function(name, node, kind, parameters)
         if decorators & PROPERTIES:
             block.bind(node.name, Binding.unknown)
         elif "overload" not in decorators:
-            block.bind(node.name, Binding.function(len(self.functions)))
-        kind = function_kind(node.name, decorators, block)
-        name = node.name if kind == FunctionKind.plain else f"{block.open_class.node.name}.{node.name}"
-        self.functions.append(Function(name, node.lineno, kind, parameters))
+            block.bind(node.name, Binding.function(index))
 
         body = self.new_block("function", block)
         for first in (node.args.posonlyargs + node.args.args)[:1]:
@@ -162,8 +165,18 @@ class Reader:
         body = self.new_block("class", around)
         body.open_class = OpenClass(index, node, body, self.new_block("hidden", around))
         self.classes.append((body.open_class, block))
+        self.add_generated_constructor(node, index, body)
         self.visit(block, *node.decorator_list, *node.bases, *node.keywords)
         self.visit(body, *node.body)
+
+    def add_generated_constructor(self, node, index, body):
+        if "NamedTuple" in map(last_name, node.bases):
+            parameters = [Parameter("cls"), *fields_of(node)]
+            body.bind("__new__", Binding.function(self.add_function(node.name, node, FunctionKind.static, parameters)))
+        elif (decorator := dataclass_decorator(node)) and not has_option(decorator, "init", False):
+            if not any(isinstance(each, ast.FunctionDef) and each.name == "__init__" for each in node.body):
+                kind = FunctionKind.dataclass_init(index)
+                body.bind("__init__", Binding.function(self.add_function(node.name, node, kind, [Parameter("self")])))
 
     def read_ListComp(self, node, block):
         first = node.generators[0]
@@ -183,8 +196,14 @@ class Reader:
         self.visit(block, node.annotation, node.value)
 
     def assign(self, target, value, block):
-        # None can't be called, so it's never what a call reaches.
-        self.store(target, [] if is_constant(value, None) else [Alias(value, block)], block)
+        if is_constant(value, None):  # None can't be called, so it's never what a call reaches.
+            bindings = []
+        elif fields := named_tuple_fields(value):
+            name = last_name(target) or "namedtuple"
+            bindings = [Binding.function(self.add_function(name, value, FunctionKind.plain, fields))]
+        else:
+            bindings = [Alias(value, block)]
+        self.store(target, bindings, block)
 
     def store(self, target, bindings, block):
         match target:
@@ -302,7 +321,8 @@ def instance_of(annotation, block):
 def finished_class(open_class, block):
     bases = [base.value if isinstance(base, ast.Subscript) else base for base in open_class.node.bases]
     references = [reference_to(base, block) for base in bases if last_name(base) not in EMPTY_BASES]
-    return Class(references, open_class.body.index, open_class.instance.index)
+    fields = fields_of(open_class.node) if dataclass_decorator(open_class.node) else []
+    return Class(fields, references, open_class.body.index, open_class.instance.index)
 
 
 def finished_binding(binding):
@@ -344,6 +364,52 @@ def parameters_of(arguments):
     if arguments.kwarg:
         parameters.append(Parameter(arguments.kwarg.arg, ParameterKind.extra_keywords, True))
     return parameters
+
+
+def dataclass_decorator(node):
+    return next((each for each in node.decorator_list if last_name(each) == "dataclass"), None)
+
+
+def fields_of(node):
+    """Returns the parameters that the annotations in a dataclass or a NamedTuple declare."""
+    fields, is_keyword_only = [], has_option(dataclass_decorator(node), "kw_only", True)
+    for each in node.body:
+        if not isinstance(each, ast.AnnAssign) or not isinstance(each.target, ast.Name):
+            continue
+        marker = last_name(each.annotation.value if isinstance(each.annotation, ast.Subscript) else each.annotation)
+        field = each.value if isinstance(each.value, ast.Call) and last_name(each.value) == "field" else None
+        if marker == "KW_ONLY":
+            is_keyword_only = True
+        elif marker != "ClassVar" and not has_option(field, "init", False):
+            by_keyword = has_option(field, "kw_only", True) or is_keyword_only and not has_option(field, "kw_only", False)
+            has_default = any(option.arg in ("default", "default_factory") for option in field.keywords) if field else bool(each.value)
+            fields.append(Parameter(each.target.id, ParameterKind.keyword_only if by_keyword else ParameterKind.ordinary, has_default))
+    return fields
+
+
+def named_tuple_fields(node):
+    """Returns the parameters of `namedtuple("Pin", "x y")`, and None for any other expression."""
+    match node:
+        case ast.Call(args=[_, ast.Constant(value=str(text))]) if last_name(node) == "namedtuple":
+            names = text.replace(",", " ").split()
+        case ast.Call(args=[_, items]) if last_name(node) == "namedtuple":
+            names = strings_in(items)
+        case _:
+            return None
+    has_default = any(option.arg == "defaults" for option in node.keywords)
+    return names and [Parameter(printable(name), has_default=has_default) for name in names]
+
+
+def strings_in(node):
+    """Returns the items of a list or a tuple of string literals, and None for anything else."""
+    if isinstance(node, (ast.List, ast.Tuple)):
+        if all(isinstance(item, ast.Constant) and isinstance(item.value, str) for item in node.elts):
+            return [printable(item.value) for item in node.elts]
+    return None
+
+
+def has_option(node, name, value):
+    return any(option.arg == name and is_constant(option.value, value) for option in getattr(node, "keywords", []))
 
 
 def name_parts_of(node):

@@ -30,12 +30,19 @@ pub data Reference { scope: Size, name: Text, steps: List<Step> }
 pub type Step = attribute(Text) | call
 
 pub data Class {
+  fields: List<Parameter>,  // A dataclass's own fields, without those that it inherits.
   bases: List<Reference?>,
   scope: Size,
   instance_scope: Size,  // What its methods assign to `self`.
 }
 
-pub type FunctionKind = plain | method | class_method | static
+pub type FunctionKind =
+  | plain
+  | method
+  | class_method
+  | static
+  | dataclass_init(class: Size)  // Its parameters after `self` are that class's fields.
+
 pub data Function { name: Text, line: Int, kind: FunctionKind, parameters: List<Parameter> }
 pub data Parameter { name: Text, kind: ParameterKind = :ordinary, has_default: Bool = false }
 
