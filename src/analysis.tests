@@ -1,12 +1,13 @@
 import ./helpers { sources_of }
 
-fn analysis_of(code: Str, margin: Margin = 60) -> Analysis {
-  analyze(sources_of([("a.py", code)]), margin)
+// Returns each finding's line and its better order.
+fn outline(findings: [Finding], sites: [Site]) -> List<Text> {
+  findings.map(each => "{sites[each.site].call.line}: {each.suggestion.values.join(", ")}")
 }
 
-// Returns each finding's line and its better order.
-fn outline(findings: [Finding]) -> List<Text> {
-  findings.map(finding => "{finding.site.call.line}: {finding.suggestion.values.join(", ")}")
+fn suspicious_in(code: Str, margin: Margin = 60) -> List<Text> {
+  found = analyze(sources_of([("a.py", code)]), margin)
+  outline(found.suspicious, found.sites)
 }
 
 test "self and cls take no argument, unless the call writes one" {
@@ -23,8 +24,40 @@ test "self and cls take no argument, unless the call writes one" {
 
     """
   callee = each("Arm", "arm.solve", "Arm.make", "arm.make", "Arm.check", "arm.check")
-  expect outline(analysis_of(code + "{callee}(bucket, boom)").suspicious) == ["10: boom, bucket"]
-  expect outline(analysis_of(code + "Arm.solve(arm, bucket, boom)").suspicious)
-    == ["10: arm, boom, bucket"]
-  expect analysis_of(code + "Arm.copy(arm, 1, 2)").suspicious.is_empty()
+  expect suspicious_in(code + "{callee}(bucket, boom)") == ["10: boom, bucket"]
+  expect suspicious_in(code + "Arm.solve(arm, bucket, boom)") == ["10: arm, boom, bucket"]
+  expect suspicious_in(code + "Arm.copy(arm, 1, 2)").is_empty()
+}
+
+test "other callers show the order where the parameters' names don't" {
+  code = "def f(a, b): pass\nf(curl, lift)\n"
+  usual = each("f(lift, curl)\n", "f(b=self.curl, a=self.lift)\n")
+  expect suspicious_in(code + usual.repeat(2), 66) == ["2: lift, curl"]
+  expect suspicious_in(code + usual.repeat(2), 67).is_empty()
+  expect suspicious_in(code + usual).is_empty()  // One against one settles nothing.
+}
+
+test "only the same function's callers are consulted" {
+  code = "def f(a, b): pass\ndef g(a, b): pass\nf(curl, lift)\n" + "g(lift, curl)\n".repeat(9)
+  expect suspicious_in(code, 1).is_empty()
+}
+
+test "uninformative names, and names that are passed twice, form no habit" {
+  usual = each("f(tmp, p1)\n", "f(lift, lift)\n")
+  code = "def f(a, b): pass\nf(p1, tmp)\nf(0, lift)\n" + usual.repeat(9)
+  expect suspicious_in(code, 1).is_empty()
+}
+
+test "other callers can excuse a weak mismatch" {
+  code = "def f(boom_angle, bucket_angle): pass\n"
+  expect suspicious_in(code + "f(bucket, 0)") == ["2: 0, bucket"]
+  expect suspicious_in(code + "f(bucket, 0)\n".repeat(2)).is_empty()
+}
+
+test "a plain swap is flagged however often it's copied, and the right call never is" {
+  (first, second, margin) =
+    each(("boom_angle", "bucket_angle", 60), ("left_arm_pin_x", "left_arm_pin_y", 1))
+  code = "def f({first}, {second}): pass\nf({first}, {second})\n"
+  found = suspicious_in(code + "f({second}, {first})\n".repeat(200), margin)
+  expect found == List.filled_by(200, at => "{at + 3}: {first}, {second}")
 }

@@ -7,32 +7,37 @@ import ./suggestion { Move }
 import ./syntax { Call }
 
 pub fn text(found: Analysis, sources: [Source]) -> Text {
-  lines = section("Suspicious calls", found.suspicious, sources) + [summary(found, sources)]
+  lines =
+    section("Suspicious calls", found.suspicious, found.sites, sources) + [summary(found, sources)]
 
   // Names and code come from other people's files, and mustn't be able to drive the terminal.
   lines.map(line => printf.replace_control_chars(line) + "\n").join("")
 }
 
-fn section(title: Str, findings: [Finding], sources: [Source]) -> List<Text> {
+fn section(title: Str, findings: [Finding], sites: [Site], sources: [Source]) -> List<Text> {
   if findings.is_empty() { return [] }
   var lines: List<Text> = ["{title}:", ""]
-  for finding in findings { lines.append(describe(finding, sources) + [""]) }
+  for finding in findings { lines.append(describe(finding, sites, sources) + [""]) }
   lines
 }
 
-fn describe(finding: Finding, sources: [Source]) -> List<Text> {
-  site = finding.site
+fn describe(finding: Finding, sites: [Site], sources: [Source]) -> List<Text> {
+  site = sites[finding.site]
   call = site.call
-  place = "{sources[site.source].name}:{call.line}:{call.column}"
+  gain = finding.suggestion.gain.with_noun("point")
   callee_place = "{sources[site.callee.id.source].name}:{site.callee.line}"
   var lines: List<Text> = [
-    "{place}: another order is better by {finding.suggestion.gain.with_noun("point")}",
+    "{place_of(site, sources)}: another order is better by {gain}",
     "  written: {call_text(call, call.arguments.map(argument => argument.text))}",
     "  better:  {call_text(call, finding.suggestion.values)}",
     "  reaches: {site.callee.name} at {callee_place}",
   ]
-  for move in finding.suggestion.moves { lines.append(explain(move, site)) }
+  for move in finding.suggestion.moves { lines.append(explain(move, site, sites, sources)) }
   lines
+}
+
+fn place_of(site: Site, sources: [Source]) -> Text {
+  "{sources[site.source].name}:{site.call.line}:{site.call.column}"
 }
 
 fn call_text(call: Call, values: [Text]) -> Text {
@@ -49,7 +54,7 @@ fn call_text(call: Call, values: [Text]) -> Text {
   "{call.callee_text}({arguments.join(", ")})"
 }
 
-fn explain(move: Move, site: Site) -> List<Text> {
+fn explain(move: Move, site: Site, sites: [Site], sources: [Source]) -> List<Text> {
   argument = site.call.arguments[move.argument]
   from = site.callee.parameters[move.from].name
   to = site.callee.parameters[move.to].name
@@ -58,11 +63,21 @@ fn explain(move: Move, site: Site) -> List<Text> {
     return [heading, "    it has no informative name, and only makes room"]
   }
 
-  [
+  Move { before, after, .. } = move
+  var lines: List<Text> = [
     heading,
-    "    {signed(move.after.name_fit - move.before.name_fit)} its name fits {to} "
-      + "{move.after.name_fit}%, and {from} {move.before.name_fit}%",
+    "    {signed(after.name_fit - before.name_fit)} its name fits {to} {after.name_fit}%, "
+      + "and {from} {before.name_fit}%",
   ]
+  if after.votes.total > 0 {
+    example = after.votes.example.map(other => " (as at {place_of(sites[other], sources)})") else ""
+    lines.push(
+      "    {signed(after.votes.points() - before.votes.points())} it's {to} in {after.votes.count} "
+        + "of {after.votes.total.with_noun("other call")}{example}, and {from} in {before.votes.count}"
+    )
+  }
+
+  lines
 }
 
 fn signed(points: Int) -> Text {
@@ -71,6 +86,6 @@ fn signed(points: Int) -> Text {
 
 fn summary(found: Analysis, sources: [Source]) -> Text {
   call_count = sources.sum(source => source.module.calls.size)
-  "Checked {found.checked_count.with_commas()} of {call_count.with_noun("call")} in "
+  "Checked {found.sites.size.with_commas()} of {call_count.with_noun("call")} in "
     + "{sources.size.with_noun("file")}: {found.suspicious.size.with_commas()} suspicious."
 }

@@ -25,12 +25,13 @@ test "suspicious calls are listed with their evidence, the clearest first" {
       move boom from bucket_angle to boom_angle
         +80 its name fits boom_angle 80%, and bucket_angle 0%
 
-    a.py:2:1: another order is better by 89 points
+    a.py:2:1: another order is better by 114 points
       written: solve(bucket_angle, 0.5, *extra, **options)
       better:  solve(0.5, bucket_angle, *extra, **options)
       reaches: solve at a.py:1
       move bucket_angle from boom_angle to bucket_angle
         +89 its name fits bucket_angle 100%, and boom_angle 11%
+        +25 it's bucket_angle in 1 of 1 other call (as at a.py:3:1), and boom_angle in 0
       move 0.5 from bucket_angle to boom_angle
         it has no informative name, and only makes room
 

@@ -1,15 +1,16 @@
 // Weighs the evidence for each place that each argument of a call could have, and suggests a better
 // order if there's one.
 import ./fit { Percent, Vocabulary }
+import ./habits { Habits, Votes }
 import ./landing { Landing }
 import ./names { Name }
 import ./ordering { Margin, Points }
 import ./syntax { Argument }
 
 // Why an argument belongs in a parameter.
-pub data Evidence { name_fit: Percent = 0 }
+pub data Evidence { name_fit: Percent = 0, votes: Votes = Votes {} }
 
-pub fn Evidence.points(self) -> Points { @name_fit }
+pub fn Evidence.points(self) -> Points { @name_fit + @votes.points() }
 
 // An argument that the suggestion moves, with the evidence for its old and its new parameter.
 pub data Move { argument: Size, from: Size, to: Size, before: Evidence, after: Evidence }
@@ -20,46 +21,60 @@ pub data Suggestion {
   moves: List<Move>,
 }
 
-// Returns the evidence for one argument in each of the call's slots.
-fn weigh(argument: Argument, slots: [Landing], vocabulary: Vocabulary) -> List<Evidence> {
-  claim result.size == slots.size
-  claim if Name.of(argument.name_parts) is none { result.all(evidence => evidence.points() == 0) }
-
-  name = Name.of(argument.name_parts) else return List.filled(slots.size, Evidence {})
-  reading = vocabulary.read(name)
-  slots.map(slot => Evidence { name_fit: vocabulary.fit(reading, slot.parameter) })
-}
-
-pub fn suggest(
+// One call, with what's known about its function.
+pub data Question {
+  caller: Size,  // The call's number in `habits`.
   arguments: [Argument],
   slots: [Landing],
-  vocabulary: Vocabulary,
-  margin: Margin,
-) -> Suggestion? {
+  vocabulary: read Vocabulary,
+  habits: read Habits,
+}
+
+// Returns the evidence for putting one slot's argument in each of the slots.
+fn Question.weigh(self, own: Landing) -> List<Evidence> {
+  claim result.size == @slots.size
+  claim if Name.of(@arguments[own.argument].name_parts) is none {
+    result.all(evidence => evidence.points() == 0)
+  }
+
+  var evidence = List.filled(@slots.size, Evidence {})
+  name = Name.of(@arguments[own.argument].name_parts) else return evidence
+  reading = @vocabulary.read(name)
+  for at, slot in @slots {
+    evidence[at].name_fit = @vocabulary.fit(reading, slot.parameter)
+  }
+
+  // Other callers' mistakes mustn't pull a name out of a parameter that it fits fully.
+  if @vocabulary.fit(reading, own.parameter) == 100 { return evidence }
+  for at, votes in @habits.votes(@caller, name, @slots) { evidence[at].votes = votes }
+  evidence
+}
+
+pub fn Question.suggest(self, margin: Margin) -> Suggestion? {
   claim if result is some(better) {
-    is_permutation(better.values, arguments.map(argument => argument.text))
+    is_permutation(better.values, @arguments.map(argument => argument.text))
   }
 
   claim if result is some(better) { better.gain >= margin }
 
-  evidence = slots.map(slot => weigh(arguments[slot.argument], slots, vocabulary))
-  points = List.filled_by(slots.size, slot => evidence.map(row => row[slot].points()))
+  evidence = @slots.map(slot => @weigh(slot))
+  points = List.filled_by(@slots.size, slot => evidence.map(row => row[slot].points()))
   better = try ordering.improve(points, margin)
 
   var moves = List<Move>()
   for to, from in better.order {
     if from == to { continue }
     moves.push(Move {
-      argument: slots[from].argument,
-      from: slots[from].parameter,
-      to: slots[to].parameter,
+      argument: @slots[from].argument,
+      from: @slots[from].parameter,
+      to: @slots[to].parameter,
       before: evidence[from][from],
       after: evidence[from][to],
     })
   }
 
   moves.sort_by(move => move.argument)
-  values = rearranged(arguments.map(argument => argument.text), slots, better.order)
+  values = rearranged(@arguments.map(argument => argument.text), @slots, better.order)
   Suggestion { values, gain: better.gain, moves }
 }
 

@@ -5,7 +5,9 @@ fn suggestion_for(parameter_list: Str, argument_list: Str, margin: Margin = 60) 
   arguments = module.calls[0].arguments
   parameters = module.functions[0].parameters
   slots = landing.land(arguments, parameters) else panic("the call doesn't fit")
-  suggest(arguments, slots, Vocabulary.of(parameters.map(each => each.name)), margin)
+  vocabulary = Vocabulary.of(parameters.map(each => each.name))
+  no_habits = Habits.new()
+  Question { caller: 0, arguments, slots, vocabulary, habits: no_habits }.suggest(margin)
 }
 
 fn better(parameter_list: Str, argument_list: Str, margin: Margin = 60) -> Text? {
