@@ -14,17 +14,35 @@ pub data Site { source: Size, call: Call, callee: Callee, slots: List<Landing> }
 // The site, like each example in the suggestion's votes, is an index in the analysis's sites.
 pub data Finding { site: Size, suggestion: Suggestion }
 
+// Each list of findings has the greatest gain first.
 pub data Analysis {
-  sites: List<Site>,          // Every call that was checked.
-  suspicious: List<Finding>,  // The greatest gain comes first.
+  sites: List<Site>,  // Every call that was checked.
+  suspicious: List<Finding>,
+  deliberate: List<Finding>,
 }
 
 pub fn analyze(sources: [Source], margin: Margin) -> Analysis {
   sites = resolved_sites(sources)
-  var suspicious = List<Finding>()
-  for callers in callers_by_function(sites) { suspicious.append(judge(callers, sites, margin)) }
-  suspicious.sort_by(finding => (-finding.suggestion.gain, finding.site))
-  Analysis { sites, suspicious }
+  var findings = List<Finding>()
+  for callers in callers_by_function(sites) { findings.append(judge(callers, sites, margin)) }
+  findings.sort_by(finding => (-finding.suggestion.gain, finding.site))
+  suspicious = findings.filter(finding => not is_deliberate(finding, sites))
+  deliberate = findings.filter(finding => is_deliberate(finding, sites))
+  Analysis { sites, suspicious, deliberate }
+}
+
+fn Site.is_recursive(self) -> Bool {
+  @callee.id.source == @source and @call.within == @callee.id.index
+}
+
+// A function that hands its own parameters back to itself in other places means to, as in
+// `search(-beta, -alpha)`. An argument that gains nothing by moving only makes room.
+fn is_deliberate(finding: Finding, sites: [Site]) -> Bool {
+  site = sites[finding.site]
+  site.is_recursive() and finding.suggestion.moves.all(move => {
+    origin = site.call.arguments[move.argument].name_parts.first()
+    origin == site.callee.parameters[move.to].name or move.after.points() <= move.before.points()
+  })
 }
 
 // A function that's also used as a method has other parameters there, so those callers are apart.
@@ -42,7 +60,9 @@ fn judge(callers: [Size], sites: [Site], margin: Margin) -> List<Finding> {
   vocabulary = Vocabulary.of(sites[callers[0]].callee.parameters.map(parameter => parameter.name))
   var habits = Habits.new()
   for caller in callers {
-    habits.record(caller, sites[caller].call.arguments, sites[caller].slots)
+    // A function's calls to itself may swap on purpose, so they set no example.
+    site = sites[caller]
+    if not site.is_recursive() { habits.record(caller, site.call.arguments, site.slots) }
   }
 
   callers.filter_map(caller => {

@@ -61,3 +61,42 @@ test "a plain swap is flagged however often it's copied, and the right call neve
   found = suspicious_in(code + "f({second}, {first})\n".repeat(200), margin)
   expect found == List.filled_by(200, at => "{at + 3}: {first}, {second}")
 }
+
+test "a function that swaps its own parameters is listed apart" {
+  code = each(
+    "def f(count, source, target, spare): f(count - 1, source, spare, target)",
+    "def f(alpha, beta): return max(-f(-beta, -alpha) for _ in moves)",
+    "def f(dividend, divisor): remainder = dividend % divisor; f(divisor, remainder)",
+    "def f(left, right): f(right.next, left[1:])",
+    "class A:\n  def f(self, low, high): self.f(high, low)",
+  )
+  found = analyze(sources_of([("a.py", code)]), 60)
+  expect found.suspicious.is_empty() and found.deliberate.size == 1
+}
+
+test "any other swap in or of a recursive function is suspicious" {
+  code = each(
+    "def f(boom, bucket): f(next_bucket, next_boom)",
+    "def f(arm, boom, bucket): f(arm, arm.bucket, arm.boom)",
+    "def f(boom, bucket): f(boom, bucket)\ndef g(boom, bucket): f(bucket, boom)",
+    "class A:\n  def f(self, low, high): pass\nclass B(A):\n  def f(self, low, high): super().f(high, low)",
+  )
+  found = analyze(sources_of([("a.py", code)]), 60)
+  expect found.suspicious.size == 1 and found.deliberate.is_empty()
+}
+
+test "a function in another file isn't taken for the caller itself" {
+  found = analyze(
+    sources_of([
+      ("a.py", "import b\ndef f(low, high): b.f(high, low)"),
+      ("b.py", "def f(low, high): pass"),
+    ]),
+    60,
+  )
+  expect found.suspicious.size == 1 and found.deliberate.is_empty()
+}
+
+test "a function's calls to itself set no example" {
+  code = "def f(a, b):\n" + "  f(curl, lift)\n".repeat(9) + "f(lift, curl)"
+  expect not suspicious_in(code, 1).has("11: curl, lift")
+}

@@ -62,3 +62,19 @@ test "a path is required" with scenarios {
     expect run_command("--help").stdout.contains("--margin POINTS")
   })
 }
+
+test "a deliberate swap is listed apart, and exits with 0" with scenarios {
+  with_tool(() => {
+    write_file("span.py", "def span(low, high):\n  return span(high, low) if low > high else 0\n")
+    ended = run_command("span.py")
+    expect ended.exit_code == 0 and not ended.stdout.contains("Suspicious")
+    expect ended.stdout.starts_with(
+      "Deliberate swaps, where a function calls itself:\n\nspan.py:2:10"
+    )
+    expect ended.stdout.ends_with("0 suspicious, and 1 deliberate swap.\n")
+
+    both = run_command("span.py code")
+    expect both.exit_code == 1 and both.stdout.starts_with("Suspicious calls:\n\ncode/deep")
+    expect both.stdout.contains("calls itself:\n\nspan.py:2:10")
+  })
+}

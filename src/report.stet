@@ -7,8 +7,10 @@ import ./suggestion { Move }
 import ./syntax { Call }
 
 pub fn text(found: Analysis, sources: [Source]) -> Text {
-  lines =
-    section("Suspicious calls", found.suspicious, found.sites, sources) + [summary(found, sources)]
+  var lines = section("Suspicious calls", found.suspicious, found.sites, sources)
+  title = "Deliberate swaps, where a function calls itself"
+  lines.append(section(title, found.deliberate, found.sites, sources))
+  lines.push(summary(found, sources))
 
   // Names and code come from other people's files, and mustn't be able to drive the terminal.
   lines.map(line => printf.replace_control_chars(line) + "\n").join("")
@@ -86,6 +88,8 @@ fn signed(points: Int) -> Text {
 
 fn summary(found: Analysis, sources: [Source]) -> Text {
   call_count = sources.sum(source => source.module.calls.size)
+  deliberate = found.deliberate.size
   "Checked {found.sites.size.with_commas()} of {call_count.with_noun("call")} in "
-    + "{sources.size.with_noun("file")}: {found.suspicious.size.with_commas()} suspicious."
+    + "{sources.size.with_noun("file")}: {found.suspicious.size.with_commas()} suspicious"
+    + if deliberate > 0 { ", and {deliberate.with_noun("deliberate swap")}." } else { "." }
 }

@@ -51,6 +51,7 @@ class Block:
         self.index, self.kind, self.parent = index, kind, parent
         self.names, self.globals, self.nonlocals = {}, set(), set()
         self.open_class = parent and parent.open_class
+        self.function = parent and parent.function  # The index of the innermost `def`.
         self.receiver = None  # In a method, the name of its `self`.
 
     def bind(self, name, *bindings):
@@ -132,6 +133,7 @@ class Reader:
             block.bind(node.name, Binding.function(index))
 
         body = self.new_block("function", block)
+        body.function = index
         for first in (node.args.posonlyargs + node.args.args)[:1]:
             if kind == FunctionKind.method:
                 body.receiver = first.arg
@@ -262,6 +264,7 @@ class Reader:
         return Call(
             line=node.lineno,
             column=len(self.lines[node.lineno - 1][:node.col_offset].decode()) + 1,
+            within=block.function,
             callee=callee,
             callee_text=self.text_of(node.func) if callee else "",
             arguments=[self.argument_of(each) for each in written],

@@ -56,6 +56,7 @@ pub type ParameterKind =
 pub data Call {
   line: Int,
   column: Int,
+  within: Size?,       // The innermost function whose body has the call.
   callee: Reference?,  // None if it's some other expression, such as `handlers[0]`.
   callee_text: Text,
   arguments: List<Argument>,
