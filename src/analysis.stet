@@ -12,7 +12,7 @@ import ./syntax { Call }
 pub data Site { source: Size, call: Call, callee: Callee, slots: List<Landing> }
 
 // The site, like each example in the suggestion's votes, is an index in the analysis's sites.
-pub data Finding { site: Size, suggestion: Suggestion }
+pub data Finding { site: Size, suggestion: Suggestion, is_deliberate: Bool }
 
 // Each list of findings has the greatest gain first.
 pub data Analysis {
@@ -21,13 +21,29 @@ pub data Analysis {
   deliberate: List<Finding>,
 }
 
+// A finding has its call's own arguments, each once, and wins by the margin. Only a function's call
+// to itself is excused as deliberate.
+spec fn is_sound(finding: Finding, sites: [Site], margin: Margin) -> Bool {
+  site = sites.get(finding.site) else return false
+  is_permutation(finding.suggestion.values, site.call.arguments.map(argument => argument.text))
+    and finding.suggestion.gain >= margin
+    and (site.is_recursive() or not finding.is_deliberate)
+}
+
 pub fn analyze(sources: [Source], margin: Margin) -> Analysis {
+  claim every finding in result.suspicious + result.deliberate {
+    is_sound(finding, result.sites, margin)
+  }
+
+  claim every finding in result.deliberate { finding.is_deliberate }
+  claim every finding in result.suspicious { not finding.is_deliberate }
+
   sites = resolved_sites(sources)
   var findings = List<Finding>()
   for callers in callers_by_function(sites) { findings.append(judge(callers, sites, margin)) }
   findings.sort_by(finding => (-finding.suggestion.gain, finding.site))
-  suspicious = findings.filter(finding => not is_deliberate(finding, sites))
-  deliberate = findings.filter(finding => is_deliberate(finding, sites))
+  suspicious = findings.filter(finding => not finding.is_deliberate)
+  deliberate = findings.filter(finding => finding.is_deliberate)
   Analysis { sites, suspicious, deliberate }
 }
 
@@ -37,9 +53,8 @@ fn Site.is_recursive(self) -> Bool {
 
 // A function that hands its own parameters back to itself in other places means to, as in
 // `search(-beta, -alpha)`. An argument that gains nothing by moving only makes room.
-fn is_deliberate(finding: Finding, sites: [Site]) -> Bool {
-  site = sites[finding.site]
-  site.is_recursive() and finding.suggestion.moves.all(move => {
+fn is_deliberate(site: Site, better: Suggestion) -> Bool {
+  site.is_recursive() and better.moves.all(move => {
     origin = site.call.arguments[move.argument].name_parts.first()
     origin == site.callee.parameters[move.to].name or move.after.points() <= move.before.points()
   })
@@ -57,6 +72,8 @@ fn callers_by_function(sites: [Site]) -> List<List<Size>> {
 
 // Checks all the calls of one function, each in the light of the others.
 fn judge(callers: [Size], sites: [Site], margin: Margin) -> List<Finding> {
+  claim every finding in result { is_sound(finding, sites, margin) }
+
   vocabulary = Vocabulary.of(sites[callers[0]].callee.parameters.map(parameter => parameter.name))
   var habits = Habits.new()
   for caller in callers {
@@ -75,7 +92,8 @@ fn judge(callers: [Size], sites: [Site], margin: Margin) -> List<Finding> {
       habits,
     }
 
-    Finding { site: caller, suggestion: try question.suggest(margin) }
+    better = try question.suggest(margin)
+    Finding { site: caller, suggestion: better, is_deliberate: is_deliberate(site, better) }
   })
 }
 

@@ -12,9 +12,17 @@ pub type Margin = Int where it >= 1, "must be at least 1"
 
 pub data Improvement { order: List<Size>, gain: Int }
 
-// How many more points an order scores than the one that's written.
+// How many more points the arguments score in an order's slots than where they're written.
 pub spec fn gain_of(points: [List<Points>], order: [Size]) -> Int {
-  range_list(0, order.size).sum(slot => points[slot][order[slot]] - points[slot][slot])
+  range_list(0, order.size)
+    .sum(slot => points[slot][order[slot]] - points[order[slot]][order[slot]])
+}
+
+// Whether each argument is already in a slot where it fits best.
+pub spec fn is_best_as_written(points: [List<Points>]) -> Bool {
+  every row in points {
+    every argument, fit in row { fit <= (points.get(argument)?.get(argument) else 0) }
+  }
 }
 
 // Returns the best order, if it beats the one that's written by the margin.
@@ -26,9 +34,11 @@ pub fn improve(points: [List<Points>], margin: Margin) -> Improvement? {
     better.gain == gain_of(points, better.order) and better.gain >= margin
   }
 
+  claim if is_best_as_written(points) { result is none }
+
   order = best_order(points)
   var gain = 0
-  for slot, argument in order { gain += points[slot][argument] - points[slot][slot] }
+  for slot, argument in order { gain += points[slot][argument] - points[argument][argument] }
   if gain >= margin { Improvement { order, gain } } else { none }
 }
 

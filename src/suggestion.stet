@@ -30,11 +30,25 @@ pub data Question {
   habits: read Habits,
 }
 
+// An argument gives no reason to move it if its name is uninformative, or fits fully where it is.
+spec fn Question.is_settled(self, own: Landing) -> Bool {
+  argument = @arguments.get(own.argument) else return false
+  name = Name.of(argument.name_parts) else return true
+  own.parameter < @vocabulary.parameters.size
+    and @vocabulary.fit(@vocabulary.read(name), own.parameter) == 100
+}
+
 // Returns the evidence for putting one slot's argument in each of the slots.
 fn Question.weigh(self, own: Landing) -> List<Evidence> {
   claim result.size == @slots.size
   claim if Name.of(@arguments[own.argument].name_parts) is none {
     result.all(evidence => evidence.points() == 0)
+  }
+
+  claim if @is_settled(own) {
+    every at in 0..@slots.size {
+      if @slots[at] == own { result.all(other => other.points() <= result[at].points()) }
+    }
   }
 
   var evidence = List.filled(@slots.size, Evidence {})
@@ -56,6 +70,11 @@ pub fn Question.suggest(self, margin: Margin) -> Suggestion? {
   }
 
   claim if result is some(better) { better.gain >= margin }
+  claim if result is some(better) {
+    better.gain == better.moves.sum(move => move.after.points() - move.before.points())
+  }
+
+  claim if every slot in @slots { @is_settled(slot) } { result is none }
 
   evidence = @slots.map(slot => @weigh(slot))
   points = List.filled_by(@slots.size, slot => evidence.map(row => row[slot].points()))
@@ -63,6 +82,9 @@ pub fn Question.suggest(self, margin: Margin) -> Suggestion? {
 
   var moves = List<Move>()
   for to, from in better.order {
+    invariant moves.sum(move => move.after.points() - move.before.points())
+      == ordering.gain_of(points, better.order[..to])
+
     if from == to { continue }
     moves.push(Move {
       argument: @slots[from].argument,
