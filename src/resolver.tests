@@ -201,7 +201,15 @@ test "a long chain of subclasses never fills the stack" {
 }
 
 test "an annotation says what a name holds" {
-  annotation = each("Arm", "'Arm'", "Optional[Arm]", "Arm | None", "Arm[int]", "Annotated[Arm, 1]")
+  annotation = each(
+    "Arm",
+    "'Arm'",
+    "Optional[Arm]",
+    "Arm | None",
+    "None | Arm",
+    "Arm[int]",
+    "Annotated[Arm, 1]",
+  )
   use = each(
     "def f(*, a: {annotation} = None): a.solve()",
     "a: {annotation} = load[0]\na.solve()",

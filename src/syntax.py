@@ -172,13 +172,15 @@ class Reader:
         self.visit(body, *node.body)
 
     def add_generated_constructor(self, node, index, body):
+        decorator = dataclass_decorator(node)
+        has_init = any(isinstance(each, ast.FunctionDef) and each.name == "__init__" for each in node.body)
         if "NamedTuple" in map(last_name, node.bases):
-            parameters = [Parameter("cls"), *fields_of(node)]
-            body.bind("__new__", Binding.function(self.add_function(node.name, node, FunctionKind.static, parameters)))
-        elif (decorator := dataclass_decorator(node)) and not has_option(decorator, "init", False):
-            if not any(isinstance(each, ast.FunctionDef) and each.name == "__init__" for each in node.body):
-                kind = FunctionKind.dataclass_init(index)
-                body.bind("__init__", Binding.function(self.add_function(node.name, node, kind, [Parameter("self")])))
+            method, kind, parameters = "__new__", FunctionKind.static, [Parameter("cls"), *fields_of(node)]
+        elif decorator and not has_init and not has_option(decorator, "init", False):
+            method, kind, parameters = "__init__", FunctionKind.dataclass_init(index), [Parameter("self")]
+        else:
+            return
+        body.bind(method, Binding.function(self.add_function(node.name, node, kind, parameters)))
 
     def read_ListComp(self, node, block):
         first = node.generators[0]
@@ -235,7 +237,8 @@ class Reader:
     def read_Import(self, node, block):
         for each in node.names:
             parts = each.name.split(".")
-            block.bind(each.asname or parts[0], Binding.module(ModuleName(0, parts if each.asname else parts[:1])))
+            module = ModuleName(0, parts if each.asname else parts[:1])
+            block.bind(each.asname or parts[0], Binding.module(module))
 
     def read_ImportFrom(self, node, block):
         module = ModuleName(node.level, node.module.split(".") if node.module else [])
@@ -289,7 +292,8 @@ class Reader:
             try:
                 return printable(ast.unparse(node))
             except (RecursionError, ValueError):  # It can't be put on one line, so keep its lines.
-                text = b"\n".join([lines[0][node.col_offset:], *lines[1:-1], lines[-1][:node.end_col_offset]]).decode()
+                first, last = lines[0][node.col_offset:], lines[-1][:node.end_col_offset]
+                text = b"\n".join([first, *lines[1:-1], last]).decode()
         return f"({text})" if isinstance(node, (ast.NamedExpr, ast.Yield, ast.YieldFrom)) else text
 
 
@@ -311,8 +315,10 @@ def instance_of(annotation, block):
                     node = ast.parse(text, mode="eval").body
                 except (SyntaxError, ValueError, RecursionError, MemoryError):
                     return Binding.unknown  # An annotation may be any text.
-            case ast.BinOp(op=ast.BitOr(), left=left, right=right) if is_constant(left, None) or is_constant(right, None):
-                node = right if is_constant(left, None) else left
+            case ast.BinOp(op=ast.BitOr(), left=ast.Constant(value=None), right=node):
+                pass
+            case ast.BinOp(op=ast.BitOr(), left=node, right=ast.Constant(value=None)):
+                pass
             case ast.Subscript(value=wrapper, slice=inner) if last_name(wrapper) in TYPE_WRAPPERS:
                 node = inner.elts[0] if isinstance(inner, ast.Tuple) and inner.elts else inner
             case ast.Subscript(value=node):
@@ -322,7 +328,7 @@ def instance_of(annotation, block):
 
 
 def finished_class(open_class, block):
-    bases = [base.value if isinstance(base, ast.Subscript) else base for base in open_class.node.bases]
+    bases = map(without_subscript, open_class.node.bases)
     references = [reference_to(base, block) for base in bases if last_name(base) not in EMPTY_BASES]
     fields = fields_of(open_class.node) if dataclass_decorator(open_class.node) else []
     return Class(fields, references, open_class.body.index, open_class.instance.index)
@@ -359,7 +365,9 @@ def parameters_of(arguments):
     positional = [(each, ParameterKind.positional_only) for each in arguments.posonlyargs]
     positional += [(each, ParameterKind.ordinary) for each in arguments.args]
     first_default = len(positional) - len(arguments.defaults)
-    parameters = [Parameter(each.arg, kind, at >= first_default) for at, (each, kind) in enumerate(positional)]
+    parameters = []
+    for at, (each, kind) in enumerate(positional):
+        parameters.append(Parameter(each.arg, kind, at >= first_default))
     if arguments.vararg:
         parameters.append(Parameter(arguments.vararg.arg, ParameterKind.extra_positions, True))
     for each, default in zip(arguments.kwonlyargs, arguments.kw_defaults):
@@ -379,14 +387,15 @@ def fields_of(node):
     for each in node.body:
         if not isinstance(each, ast.AnnAssign) or not isinstance(each.target, ast.Name):
             continue
-        marker = last_name(each.annotation.value if isinstance(each.annotation, ast.Subscript) else each.annotation)
+        marker = last_name(without_subscript(each.annotation))
         field = each.value if isinstance(each.value, ast.Call) and last_name(each.value) == "field" else None
         if marker == "KW_ONLY":
             is_keyword_only = True
         elif marker != "ClassVar" and not has_option(field, "init", False):
-            by_keyword = has_option(field, "kw_only", True) or is_keyword_only and not has_option(field, "kw_only", False)
-            has_default = any(option.arg in ("default", "default_factory") for option in field.keywords) if field else bool(each.value)
-            fields.append(Parameter(each.target.id, ParameterKind.keyword_only if by_keyword else ParameterKind.ordinary, has_default))
+            is_overridden = has_option(field, "kw_only", not is_keyword_only)
+            kind = ParameterKind.keyword_only if is_keyword_only != is_overridden else ParameterKind.ordinary
+            has_default = options_of(field).keys() & {"default", "default_factory"} if field else each.value
+            fields.append(Parameter(each.target.id, kind, bool(has_default)))
     return fields
 
 
@@ -399,7 +408,7 @@ def named_tuple_fields(node):
             names = strings_in(items)
         case _:
             return None
-    has_default = any(option.arg == "defaults" for option in node.keywords)
+    has_default = "defaults" in options_of(node)
     return names and [Parameter(printable(name), has_default=has_default) for name in names]
 
 
@@ -411,8 +420,17 @@ def strings_in(node):
     return None
 
 
+def options_of(node):
+    """Returns a call's keyword arguments by name. Anything else has none."""
+    return {option.arg: option.value for option in getattr(node, "keywords", [])}
+
+
 def has_option(node, name, value):
-    return any(option.arg == name and is_constant(option.value, value) for option in getattr(node, "keywords", []))
+    return is_constant(options_of(node).get(name), value)
+
+
+def without_subscript(node):
+    return node.value if isinstance(node, ast.Subscript) else node
 
 
 def name_parts_of(node):

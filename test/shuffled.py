@@ -10,7 +10,8 @@ import subprocess
 import sys
 from pathlib import Path
 
-NAMES = [f"{part}_{measure}" for part in ("boom", "stick", "bucket", "link") for measure in ("angle", "length", "x", "y")]
+PARTS, MEASURES = ("boom", "stick", "bucket", "link"), ("angle", "length", "x", "y")
+NAMES = [f"{part}_{measure}" for part in PARTS for measure in MEASURES]
 MODULE_COUNT, CALLS_PER_MODULE, WIDEST_CALL = 200, 200, 1000
 rng = random.Random(1)
 
