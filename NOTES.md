@@ -19,3 +19,26 @@
 6. No order fits better than the one that's suggested.
 7. A file that couldn't be checked is never passed over in silence, and my code is never run or
    changed.
+
+## Other rules
+- A folder is searched for .py files, except in hidden folders, site-packages, node_modules and
+  links to folders. A folder with none, or a linked file that leads out of it, is an error.
+- A file that's reached twice is checked once. Syntax newer than the build's Python is an error.
+- Calls are resolved through scopes, aliases, imports, inheritance, `self`, `cls`, `super()`,
+  annotations of variables and parameters, dataclasses and named tuples. Return values aren't
+  followed, nor is a chain of over 1,000 aliases or subclasses.
+- A call isn't checked if its name is ever bound to two different things, if a base class outside
+  the files might answer it, or if its arguments don't fit the function.
+- A decorated function is taken to keep its parameters, and a method not to be overridden.
+- An absolute import means the nearest such module in a folder above the importer that isn't a
+  package, or else the only top-level module of that name among the files.
+- Arguments only trade places among the parameters that the call fills, by position or keyword.
+  What goes to `*args` or `**kwargs`, and positions after a `*list`, stay where they are.
+- A name is seen through attributes, subscripts, a minus sign, calls with no arguments, and
+  conversions such as `float` and `radians`.
+- A word of three letters or more matches a longer one that it begins, as `len` does `length`, if
+  only one of the parameters' words could be meant.
+- Other callers aren't consulted about a name that already fits 100%. A function's calls to itself,
+  and a name that's passed twice in one call, set no example.
+- Of equally good orders, the one that moves the fewest arguments is suggested. Findings are listed
+  with the greatest gain first.
