@@ -36,6 +36,9 @@
   What goes to `*args` or `**kwargs`, and positions after a `*list`, stay where they are.
 - A name is seen through attributes, subscripts, a minus sign, calls with no arguments, and
   conversions such as `float` and `radians`.
+- An argument that spans lines is shown on one, as Python would write it. So is each argument in an
+  f-string that has a string of several lines in its braces, and such a call is listed at the place
+  of that f-string. If Python can't write one of those arguments, the file is an error.
 - A word of three letters or more matches a longer one that it begins, as `len` does `length`, if
   only one of the parameters' words could be meant.
 - Other callers aren't consulted about a name that already fits 100%. A function's calls to itself,

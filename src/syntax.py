@@ -77,6 +77,7 @@ class Reader:
         self.lines = text.encode().split(b"\n")  # The tree's columns count UTF-8 bytes.
         self.blocks, self.functions, self.calls, self.pending = [], [], [], []
         self.classes, self.star_imports = [], []
+        self.misplaced = {}  # For each node whose position may be wrong, the f-string that has it.
 
     def read(self, tree):
         self.visit(self.new_block("module", None), tree)
@@ -119,6 +120,12 @@ class Reader:
 
     def read_Call(self, node, block):
         self.calls.append((node, block))
+        self.read_children(node, block)
+
+    def read_JoinedStr(self, node, block):
+        # Before 3.12, Python misplaces a string of several lines in a field, and all that it holds.
+        if node not in self.misplaced and any(map(has_string_of_lines, expressions_in(node))):
+            self.misplaced.update((inner, node) for inner in ast.walk(node) if inner is not node)
         self.read_children(node, block)
 
     def read_FunctionDef(self, node, block):
@@ -263,10 +270,13 @@ class Reader:
 
     def finished_call(self, node, block):
         callee = reference_to(node.func, block)
-        written = sorted(node.args + node.keywords, key=lambda each: (each.lineno, each.col_offset))
+        place = self.misplaced.get(node, node)
+
+        # The arguments' ends are in order, even where their starts are misplaced.
+        written = sorted(node.args + node.keywords, key=lambda each: (each.end_lineno, each.end_col_offset))
         return Call(
-            line=node.lineno,
-            column=len(self.lines[node.lineno - 1][:node.col_offset].decode()) + 1,
+            line=place.lineno,
+            column=len(self.lines[place.lineno - 1][:place.col_offset].decode()) + 1,
             within=block.function,
             callee=callee,
             callee_text=self.text_of(node.func) if callee else "",
@@ -286,15 +296,27 @@ class Reader:
     def text_of(self, node):
         """Returns an expression on one line, in a form that's valid as any argument."""
         lines = self.lines[node.lineno - 1:node.end_lineno]
-        if len(lines) == 1:
+        if len(lines) == 1 and node not in self.misplaced:
             text = lines[0][node.col_offset:node.end_col_offset].decode()
         else:
             try:
                 return printable(ast.unparse(node))
             except (RecursionError, ValueError):  # It can't be put on one line, so keep its lines.
+                if node in self.misplaced:
+                    raise NotPython(self.misplaced[node].lineno, "an f-string is too deeply nested to quote")
                 first, last = lines[0][node.col_offset:], lines[-1][:node.end_col_offset]
                 text = b"\n".join([first, *lines[1:-1], last]).decode()
         return f"({text})" if isinstance(node, (ast.NamedExpr, ast.Yield, ast.YieldFrom)) else text
+
+
+def expressions_in(string):
+    """Returns what an f-string has in braces, including in its formats."""
+    return [each.value for each in ast.walk(string) if isinstance(each, ast.FormattedValue)]
+
+
+def has_string_of_lines(node):
+    strings = (each for each in ast.walk(node) if isinstance(each, (ast.Constant, ast.JoinedStr)))
+    return any(string.lineno != string.end_lineno for string in strings)
 
 
 def function_kind(name, decorators, block):

@@ -63,3 +63,91 @@ test "damaged source is read or refused" (position: u8, new_byte: u8) {
   source[Int(position) % source.size] = new_byte
   _ = Syntax.parse(source) catch NotPython(_) { return }
 }
+
+// Returns the call of `solve`, in code that may have others.
+fn solve_in(code: Str) -> Call {
+  Syntax.parse(code).calls.first_where(call => call.callee?.name == "solve")
+    else panic("the call wasn't found")
+}
+
+test "a call in an f-string has its own place and text" {
+  (before, after, line, column) = each(
+    (`f"é {solve(`, `)!r:>9}"`, 1, 6),
+    (`f"{load(1)} {{ {width:{solve(`, `)}}"`, 1, 24),
+    (`f"\N{DEGREE SIGN}\n{solve(`, `)=}"`, 1, 21),
+    ("('é'\n  " + `f'{f"{solve(`, `)}"}')`, 2, 9),
+    ("f'''é\n é \{solve(", ")}'''", 2, 5),
+    ("f'''é \{\n solve(", "\n)}'''", 2, 2),
+  )
+  call = solve_in(before + "hö.he, k=0x10" + after)
+  expect (call.line, call.column) == (line, column) and call.callee_text == "solve"
+  expect call.arguments.map(each => each.text) == ["hö.he", "0x10"]
+}
+
+// Before 3.12, Python misplaces a string of several lines that's inside an f-string.
+test "a string of several lines in an f-string keeps its place among the arguments" {
+  call = solve_in("label = f\"\"\"the tip: \{solve(boom, '''a\nb''', k=bucket)}\"\"\"")
+  expect call.arguments.map(each => each.text) == ["boom", `'a\nb'`, "bucket"]
+}
+
+test "a call that Python misplaces has its own text, and its f-string's place" {
+  call =
+    solve_in("label = f\"\"\"{each("eeee", "éééé")} \{f'''é \{solve(boom, bucket)}\n'''}\"\"\"")
+  expect (call.line, call.column) == (1, 9) and call.callee_text == "solve"
+  expect call.arguments.map(each => each.text) == ["boom", "bucket"]
+}
+
+test "a misplaced argument that can't be quoted is refused, and never misquoted" {
+  sum = "a + ".repeat(900) + "a"
+  expect Syntax.parse("\nf\"\"\"\{solve({sum}, '''\n''')}\"\"\"") fails NotPython {
+    line: some(2),
+    ..,
+  }
+}
+
+table Filler | text: Str {
+  nothing    | ""
+  ascii      | "tip at "
+  accents    | "ééé"
+  braces     | "\{\{"
+  field      | "\{load(x, y)}"
+  line_break | "é\n  "
+}
+
+table Value | written: Str | shown: Str {
+  name      | "bucket"     | "bucket"
+  accented  | "hö.he"      | "hö.he"
+  nested    | "g(x, k=1)"  | "g(x, k=1)"
+  pair      | "(x, y)"     | "(x, y)"
+  broken    | "x +\n y"    | "x + y"
+  walrus    | "(x := 1)"   | "(x := 1)"
+  string    | "'''a\nb'''" | `'a\nb'`
+}
+
+// One f-string around the call, with what it has before and after the call's field.
+data Layer { before: List<Filler>, after: Filler, is_in_format: Bool }
+type Layers = List<Layer> where 1 <= it.size <= 4
+
+test "arguments keep their order and text in any nest of f-strings" (
+  layers: Layers,
+  values: List<Value>,
+  last: Value,
+) {
+  var code = "solve({values.map(each => "{each.written}, ").join("")}k={last.written}, *rest)"
+
+  // Each layer needs a quote that it doesn't hold, and only a triple one can hold a line break.
+  for layer in layers {
+    before = layer.before.map(each => copy each.text).join("")
+    field = if layer.is_in_format { "\{width:\{{code}}}" } else { "\{{code}}" }
+    body = before + field + layer.after.text
+    quotes: List<Text> = if body.contains("\n") { ["'''", `"""`] } else { ["'", `"`, "'''", `"""`] }
+    quote = quotes.first_where(each => not body.contains(each)) else break
+    code = "f{quote}{body}{quote}"
+  }
+
+  call = solve_in("é = {code}")
+  expect call.callee_text == "solve"
+  expect call.arguments.map(each => each.text)
+    == values.map(each => copy each.shown) + [copy last.shown, "rest"]
+  expect call.arguments.last_items(2).map(each => each.passing) == [:keyword("k"), :star]
+}
