@@ -29,7 +29,12 @@
   followed, nor is a chain of over 1,000 aliases or subclasses.
 - A call isn't checked if its name is ever bound to two different things, if a base class outside
   the files might answer it, or if its arguments don't fit the function.
-- A decorated function is taken to keep its parameters, and a method not to be overridden.
+- That counts what `import *` brings, a class's member beside what's assigned to `self`, a global or
+  a builtin beside a name that's used in a class's body, and what a subclass may inherit if it binds
+  a name only under a condition.
+- A decorated function is taken to keep its parameters, and a method not to be overridden. Patching
+  from outside, as in `arm.solve = f`, isn't seen, nor is `import *` from outside the files. A base
+  that can't be resolved is taken to leave alone what its subclass defines or assigns to `self`.
 - An absolute import means the nearest such module in a folder above the importer that isn't a
   package, or else the only top-level module of that name among the files.
 - Arguments only trade places among the parameters that the call fills, by position or keyword.

@@ -34,13 +34,19 @@ fn Resolver.class_attribute(edit self, class: Id, name: Str) -> Target? {
 
 fn Resolver.instance_attribute(edit self, class: Id, name: Str) -> Target? {
   lineage = try @lineage(class)
+  var targets = List<Target>()
   for ancestor in lineage {
     :known(id) = ancestor else continue
     scope = @class(id).instance_scope
-    if @binds(id.source, scope, name) { return @look_up(id.source, scope, name) }
+    if @gives_value(id.source, scope, name) { targets.push(try @look_up(id.source, scope, name)) }
   }
 
-  @bound_member(lineage, name)
+  // The class answers until something is assigned to `self`.
+  if @definer(lineage, name) is some(id) and @gives_value(id.source, @class(id).scope, name) {
+    targets.push(try @bound_member(lineage, name))
+  }
+
+  unanimous(targets)
 }
 
 fn Resolver.bound_member(edit self, lineage: [Ancestor], name: Str) -> Target? {
@@ -68,6 +74,11 @@ fn Resolver.binds(self, source: Size, scope: Size, name: Str) -> Bool {
   @sources[source].module.scopes[scope].names.has(name)
 }
 
+// A name that's only ever set to None has no bindings.
+fn Resolver.gives_value(self, source: Size, scope: Size, name: Str) -> Bool {
+  @sources[source].module.scopes[scope].names.get(name) is some([_, ..])
+}
+
 // Returns the class and then its ancestors, in Python's method resolution order.
 fn Resolver.lineage(edit self, class: Id) -> List<Ancestor>? {
   max_depth max_chain
@@ -77,7 +88,8 @@ fn Resolver.lineage(edit self, class: Id) -> List<Ancestor>? {
 
   var lineages = List<List<Ancestor>>()
   for position, base in @sources[class.source].module.classes[class.index].bases {
-    if base is some(reference) and @resolve(class.source, reference) is some(:class(id)) {
+    target = if base is some(reference) { @resolve(class.source, reference) } else { none }
+    if target.map(each => uncovered(each)) is some(:class(id)) {
       lineages.push(try @lineage(id))
     } else {
       lineages.push([:foreign(class, position)])

@@ -28,13 +28,14 @@ type Target =
   | instance(Id)
   | parents(Id)  // What `super()` gives in this class.
   | module(path: Text)
+  // A package's name that meant its submodule until it was bound.
+  | hiding(submodule: Text, Target)
 
 pub type Resolver {
   sources: [Source],
   packages: Packages,
 
-  // By source, scope and name. An entry is none while it's being worked out, which ends a cycle.
-  known_names: Map<(Size, Size, Text), Target?> = Map(),
+  known_names: Map<(Size, Size, Text), Target?> = Map(),  // By source, scope and name.
   known_lineages: Map<Id, List<Ancestor>?> = Map(),
 }
 
@@ -68,7 +69,7 @@ fn Resolver.callee_named(edit self, source: Size, reference: Reference) -> Calle
 }
 
 fn Resolver.called_target(edit self, source: Size, callee: Reference) -> Target? {
-  match try @resolve(source, callee) {
+  match uncovered(try @resolve(source, callee)) {
     :class(id) => @constructor(id)
     :instance(id) => @bound_member(try @lineage(id), "__call__")
     other => other
@@ -93,16 +94,31 @@ fn Resolver.follow(edit self, target: Target, step: Step) -> Target? {
     (:parents(id), :attribute(name)) => @bound_member((try @lineage(id))[1..], name)
     (:class(id), :call) => :instance(id)
     (:parents(id), :call) => :parents(id)
+    (:hiding(submodule, _), :attribute(name)) if @has_attribute(submodule, name) => none
+    (:hiding(_, other), _) => @follow(other, step)
     else => none
   }
 }
 
-fn Resolver.module_attribute(edit self, path: Str, name: Str) -> Target? {
-  if @packages.source_of(path) is some(source) and @look_up(source, 0, name) is some(target) {
-    return target
-  }
+// A module can't be called or inherited from, so there it's only what hides it that can be meant.
+fn uncovered(target: Target) -> Target {
+  if target is :hiding(_, other) { uncovered(other) } else { target }
+}
 
+fn Resolver.has_attribute(self, module: Str, name: Str) -> Bool {
+  if @packages.submodule(module, name) is not none { return true }
+  source = @packages.source_of(module) else return false
+  not @binders(source, name, is_early: true).is_empty()
+}
+
+fn Resolver.module_attribute(edit self, path: Str, name: Str) -> Target? {
+  if @packages.source_of(path) is some(source) { return @look_up(source, 0, name) }
   :module(try @packages.submodule(path, name))
+}
+
+// Importing a submodule binds its name in its package.
+fn Resolver.own_submodule(self, source: Size, name: Str) -> Text? {
+  @packages.submodule(try @sources[source].real_path.strip_suffix("/__init__.py"), name)
 }
 
 fn Resolver.look_up(edit self, source: Size, scope: Size, name: Str) -> Target? {
@@ -110,40 +126,72 @@ fn Resolver.look_up(edit self, source: Size, scope: Size, name: Str) -> Target? 
 
   key = (source, scope, copy name)
   if @known_names.get(key) is some(known) { return known }
-  @known_names[key] = none
 
-  binder = if scope == 0 { try @global_binder(source, name) } else { source }
-  var agreed: Target? = none
-  for binding in try @sources[binder].module.scopes[scope].names.get(name) {
-    target = try @bound_to(binder, binding)
-    if agreed is some(earlier) and earlier != target { return none }
-    agreed = target
-  }
-
-  @known_names[key] = agreed
-  agreed
+  // This answer ends a cycle. It's what Python finds for a package's own `from . import links`.
+  submodule = if scope == 0 { @own_submodule(source, name) } else { none }
+  @known_names[key] = submodule.map(path => Target.module(path))
+  target = if scope == 0 { @global(source, name) } else { @bound_in(source, scope, name) }
+  @known_names[key] = target
+  target
 }
 
-// Returns the source that binds one of a module's globals: the module itself, or else the last one
-// that it gets the name from by `import *`.
-fn Resolver.global_binder(self, importer: Size, name: Str) -> Size? {
+fn Resolver.bound_in(edit self, source: Size, scope: Size, name: Str) -> Target? {
+  var targets = List<Target>()
+  for binding in try @sources[source].module.scopes[scope].names.get(name) {
+    targets.push(try @bound_to(source, binding))
+  }
+
+  unanimous(targets)
+}
+
+fn unanimous(targets: [Target]) -> Target? {
+  first = try targets.first()
+  if targets.all(target => target == first) { first } else { none }
+}
+
+// What a module binds has to agree with all that `import *` may bring it.
+fn Resolver.global(edit self, importer: Size, name: Str) -> Target? {
+  if @binders(importer, name, is_early: false).is_empty() { return none }
+  var targets = List<Target>()
+  for source in @binders(importer, name, is_early: true) {
+    own = if @gives_value(source, 0, name) { some(try @bound_in(source, 0, name)) } else { none }
+    targets.push(match (own, @own_submodule(source, name)) {
+      (some(:module(path)), some(submodule)) if path == submodule => :module(path)
+      (some(target), some(submodule)) => :hiding(submodule, target)
+      (some(target), none) => target
+      (none, some(submodule)) => :module(submodule)
+      (none, none) => panic("a binder has a value or a submodule")
+    })
+  }
+
+  unanimous(targets)
+}
+
+// Returns the sources that bind a module's global: itself, and those that it imports `*` from.
+// An import that's early, in a cycle, also gets what a late `__all__` leaves out.
+fn Resolver.binders(self, importer: Size, name: Str, is_early: Bool) -> List<Size> {
   var waiting: List<Size> = [importer], seen = Set<Size>()
   while waiting.pop() is some(source) {
-    if seen.has(source) { continue }
-    seen.add(source)
     module = @sources[source].module
-    if source != importer and not is_exported(name, module) { continue }
-    if module.scopes[0].names.has(name) { return source }
+    if seen.has(source) or (source != importer and not is_exported(name, module, is_early)) {
+      continue
+    }
+
+    seen.add(source)
     waiting.append(
       module.star_imports.filter_map(each => @packages.source_of(try @locate(source, each)))
     )
   }
 
-  none
+  seen.keys().filter(source => {
+    @gives_value(source, 0, name) or @own_submodule(source, name) is not none
+  })
 }
 
-fn is_exported(name: Str, module: Module) -> Bool {
-  if module.exports is some(exports) { exports.has(name) } else { not name.starts_with("_") }
+fn is_exported(name: Str, module: Module, is_early: Bool) -> Bool {
+  is_public = not name.starts_with("_")
+  exports = module.exports else return is_public
+  exports.names.has(name) or (is_public and is_early and exports.is_late)
 }
 
 fn Resolver.locate(self, source: Size, name: ModuleName) -> Text? {

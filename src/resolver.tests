@@ -49,6 +49,12 @@ test "a method doesn't see the names in its class's body" {
   expect reached("def f(): pass\nclass C:\n  def f(self): f()") == "a.py:1"
 }
 
+test "a name in a class's body isn't assumed where a global may answer" {
+  expect reached("class C:\n  def f(self): pass\n  f()") == "a.py:2"
+  (before, name) = each(("def f(): pass", "f"), ("from b import *", "f"), ("", "max"))
+  expect reached("{before}\nclass C:\n  def {name}(self): pass\n  {name}()") == "unresolved"
+}
+
 test "global and nonlocal are followed" {
   expect reached("def f(): pass\ndef g(f):\n  def h():\n    global f\n    f()") == "a.py:1"
   expect reached("def f(): pass\ndef g():\n  global f\n  f = 1\nf()") == "unresolved"
@@ -119,15 +125,41 @@ test "a module in a package isn't taken for the standard one of that name" {
   ]) == "unresolved"
 }
 
-test "a star brings only what's exported, and the last one wins" {
-  importer = ("a.py", "from b import *\nfrom c import *\nf()")
-  (exports, expected) = each(
-    ("", "c.py:1"),
-    ("__all__ = ['f']", "c.py:1"),
-    ("__all__ = ['g']", "b.py:1"),
-    ("__all__ = []\n__all__.append('f')", "c.py:1"),
+test "a package's name that hides a submodule is followed, unless the submodule may answer" {
+  (call, expected) = each(
+    ("from arm import Arm\nArm(1)", "arm/Arm.py:2"),
+    ("from arm import Arm\nclass B(Arm): pass\nB.solve(1)", "arm/Arm.py:3"),
+    ("import arm.Arm as A\nA.solve(1)", "arm/Arm.py:3"),
+    ("import arm.Arm as A\nA.f(1)", "unresolved"),
+    ("from arm import engine\nengine.f(1)", "unresolved"),
+    ("from arm import *\nlinks.f(1)", "arm/links.py:1"),
   )
-  expect reached_in([importer, ("b.py", defines_f), ("c.py", "{defines_f}\n{exports}")]) == expected
+  expect reached_in([
+    ("a.py", call),
+    ("arm/__init__.py", "from .Arm import Arm\nfrom .engine import engine\nfrom .links import f"),
+    ("arm/Arm.py", arm + "  def f(self): pass\n{defines_f}"),
+    ("arm/engine.py", "{defines_f}\nengine = load()"),
+    ("arm/links.py", defines_f),
+  ]) == expected
+}
+
+test "a star brings only what's exported, and has to agree with the name's other bindings" {
+  (exports, alone, beside_another) = each(
+    ("", "c.py:1", "unresolved"),
+    ("__all__ = ['f']", "c.py:1", "unresolved"),
+    ("__all__ = ['g']", "unresolved", "b.py:1"),
+    ("__all__ = []\n__all__.append('f')", "c.py:1", "unresolved"),
+    ("import a\n__all__ = ['g']", "unresolved", "unresolved"),  // A cycle may find it unset.
+  )
+  (other, expected) = each(
+    ("", alone),
+    ("from b import *", beside_another),
+    ("from b import f", beside_another),
+    ("from c import f", "c.py:1"),
+  )
+  code = "{other}\nfrom c import *\nf()"
+  expect reached_in([("a.py", code), ("b.py", defines_f), ("c.py", "{defines_f}\n{exports}")])
+    == expected
   expect reached_in([("a.py", "from b import *\n_f()"), ("b.py", "def _f(): pass")]) == "unresolved"
 }
 
@@ -171,9 +203,18 @@ test "self, cls and super lead to inherited methods" {
 }
 
 test "what's assigned to self is followed" {
-  expect reached(
-    arm + "class Cab:\n  def f(self): self.arm = Arm()\n  def g(self): self.arm.solve()"
-  ) == "a.py:3"
+  assigning = each(
+    "def f(self): self.arm = Arm()",
+    "def f(self):\n    def inner(): self.arm = Arm()",
+    "arm = None\n  def f(self): self.arm = Arm()",
+  )
+  expect reached(arm + "class Cab:\n  {assigning}\n  def g(self): self.arm.solve()") == "a.py:3"
+}
+
+test "a private name belongs to the class that uses it" {
+  code = "class A:\n  def __f(self): pass\n  def g(): B.__f()\nclass B(A):\n  def __f(self): pass"
+  expect reached(code) == "a.py:2"
+  expect reached(code + "\nB.__f()") == "unresolved"
 }
 
 test "a method isn't assumed where something else may answer" {
@@ -184,6 +225,10 @@ test "a method isn't assumed where something else may answer" {
     "class B(Arm):\n  @property\n  def solve(self): self.solve()",
     "class B(Arm):\n  def f(self): super(Arm, self).solve(1, 2, 3)",
     "class B(B):\n  def f(self): self.solve()",
+    "class B(Arm):\n  def f(self): self.solve = self.f; self.solve()",
+    "class B(Arm):\n  if p:\n    def solve(self): pass\nB.solve()",
+    "class B(Arm):\n  def solve(self): pass\n  del solve\nB.solve()",
+    "class B:\n  def f(self): self.g = Arm\nclass C(B):\n  def f(self): self.g = Arm(); self.g(1)",
   )
   expect reached(arm + subclass) == "unresolved"
 }

@@ -1,11 +1,12 @@
 """The Python side of syntax.stet: lists a file's scopes, definitions and calls."""
 import ast
+import builtins
 import warnings
 from collections import namedtuple
 from importlib.util import decode_source
 
 from stet import (
-    Argument, Binding, Call, Class, Function, FunctionKind, Module, ModuleName, NotPython,
+    Argument, Binding, Call, Class, Exports, Function, FunctionKind, Module, ModuleName, NotPython,
     Parameter, ParameterKind, Passing, Reference, Scope, Step,
 )
 
@@ -52,10 +53,17 @@ class Block:
         self.names, self.globals, self.nonlocals = {}, set(), set()
         self.open_class = parent and parent.open_class
         self.function = parent and parent.function  # The index of the innermost `def`.
-        self.receiver = None  # In a method, the name of its `self`.
+        self.receiver = None  # In a method and its inner functions, the name of its `self`.
+        self.certain = set()  # In a class's body, the names that it binds under no condition.
+        self.doubtful = set()  # In a class's body, its names that may mean a global there.
 
     def bind(self, name, *bindings):
-        self.names.setdefault(name, []).extend(bindings)
+        self.names.setdefault(self.mangled(name), []).extend(bindings)
+
+    def mangled(self, name):
+        """Returns what Python makes of a name here. In class Arm, `__solve` is `_Arm__solve`."""
+        owner = self.open_class and self.open_class.node.name.lstrip("_")
+        return f"_{owner}{name}" if owner and name.startswith("__") and not name.endswith("__") else name
 
     def owner_of(self, name):
         """Returns the index of the scope that a name used here belongs to, by Python's rules."""
@@ -76,7 +84,7 @@ class Reader:
     def __init__(self, text):
         self.lines = text.encode().split(b"\n")  # The tree's columns count UTF-8 bytes.
         self.blocks, self.functions, self.calls, self.pending = [], [], [], []
-        self.classes, self.star_imports = [], []
+        self.classes, self.star_imports, self.import_lines = [], [], []
         self.misplaced = {}  # For each node whose position may be wrong, the f-string that has it.
 
     def read(self, tree):
@@ -85,6 +93,7 @@ class Reader:
             node, block = self.pending.pop()
             getattr(self, "read_" + type(node).__name__, self.read_children)(node, block)
 
+        self.mark_doubtful_names()
         scopes = [Scope({}) for _ in self.blocks]
         for block in self.blocks:
             for name, bindings in block.names.items():
@@ -96,12 +105,24 @@ class Reader:
         classes = [finished_class(open_class, block) for open_class, block in self.classes]
         return Module(scopes, self.functions, classes, calls, self.star_imports, self.exports())
 
+    def mark_doubtful_names(self):
+        """Where a class's body hasn't bound one of its names, a global or a base's member answers."""
+        outer = {name for block in self.blocks for name in block.names if block.owner_of(name) == 0}
+        outer.update(dir(builtins))
+        for (_, node, body, _), _ in self.classes:
+            names = set(body.names)
+            body.doubtful = names if self.star_imports else names & outer
+            if any(last_name(without_subscript(base)) not in EMPTY_BASES for base in node.bases):
+                for name in names - body.certain - body.globals - body.nonlocals:
+                    body.bind(name, Binding.unknown)
+
     def exports(self):
         if any(last_name(getattr(call.func, "value", None)) == "__all__" for call, _ in self.calls):
             return None  # It's changed by a call such as `__all__.extend(...)`.
         match self.blocks[0].names.get("__all__"):
             case [Alias(node=node)]:
-                return strings_in(node)
+                if (names := strings_in(node)) is not None:
+                    return Exports(names, any(line <= node.lineno for line in self.import_lines))
         return None
 
     def new_block(self, kind, parent):
@@ -141,6 +162,8 @@ class Reader:
 
         body = self.new_block("function", block)
         body.function = index
+        if all(parameter.name != block.receiver for parameter in parameters):
+            body.receiver = block.receiver
         for first in (node.args.posonlyargs + node.args.args)[:1]:
             if kind == FunctionKind.method:
                 body.receiver = first.arg
@@ -149,9 +172,9 @@ class Reader:
                 body.bind(first.arg, Binding.class_(block.open_class.index))
         for each in node.args.posonlyargs + node.args.args + node.args.kwonlyargs:
             if each.annotation:
-                body.names.setdefault(each.arg, [instance_of(each.annotation, block)])
+                body.names.setdefault(body.mangled(each.arg), [instance_of(each.annotation, block)])
         for parameter in parameters:
-            body.names.setdefault(parameter.name, [Binding.unknown])
+            body.names.setdefault(body.mangled(parameter.name), [Binding.unknown])
         self.visit(block, *node.decorator_list, node.args, node.returns)
         self.visit(body, *node.body)
 
@@ -175,6 +198,7 @@ class Reader:
         body.open_class = OpenClass(index, node, body, self.new_block("hidden", around))
         self.classes.append((body.open_class, block))
         self.add_generated_constructor(node, index, body)
+        body.certain = {*body.names, *(body.mangled(name) for each in node.body for name in names_set_by(each))}
         self.visit(block, *node.decorator_list, *node.bases, *node.keywords)
         self.visit(body, *node.body)
 
@@ -221,7 +245,7 @@ class Reader:
             case ast.Name(id=name):
                 block.bind(name, *bindings)
             case ast.Attribute(value=ast.Name(id=block.receiver), attr=name):
-                block.open_class.instance.bind(name, *bindings)
+                block.open_class.instance.bind(block.mangled(name), *bindings)
             case ast.Attribute(value=owner):
                 self.visit(block, owner)
             case _:
@@ -234,7 +258,7 @@ class Reader:
         block.bind(node.target.id, Binding.unknown)
 
     def read_Name(self, node, block):
-        if isinstance(node.ctx, ast.Store):
+        if isinstance(node.ctx, ast.Store) or (isinstance(node.ctx, ast.Del) and block.kind == "class"):
             self.store(node, [Binding.unknown], block)
         elif isinstance(node, ast.Attribute):
             self.visit(block, node.value)
@@ -242,12 +266,16 @@ class Reader:
     read_Attribute = read_Name
 
     def read_Import(self, node, block):
+        self.import_lines.append(node.lineno)
         for each in node.names:
             parts = each.name.split(".")
-            module = ModuleName(0, parts if each.asname else parts[:1])
-            block.bind(each.asname or parts[0], Binding.module(module))
+            if each.asname and len(parts) > 1:  # The package may have something else by that name.
+                block.bind(each.asname, Binding.imported(ModuleName(0, parts[:-1]), parts[-1]))
+            else:
+                block.bind(each.asname or parts[0], Binding.module(ModuleName(0, parts[:1])))
 
     def read_ImportFrom(self, node, block):
+        self.import_lines.append(node.lineno)
         module = ModuleName(node.level, node.module.split(".") if node.module else [])
         for each in node.names:
             if each.name == "*":
@@ -263,10 +291,10 @@ class Reader:
     read_MatchAs = read_MatchStar = read_MatchMapping = read_ExceptHandler
 
     def read_Global(self, node, block):
-        block.globals.update(node.names)
+        block.globals.update(map(block.mangled, node.names))
 
     def read_Nonlocal(self, node, block):
-        block.nonlocals.update(node.names)
+        block.nonlocals.update(map(block.mangled, node.names))
 
     def finished_call(self, node, block):
         callee = reference_to(node.func, block)
@@ -319,6 +347,18 @@ def has_string_of_lines(node):
     return any(string.lineno != string.end_lineno for string in strings)
 
 
+def names_set_by(statement):
+    """Returns the names that a definition or a plain assignment binds."""
+    match statement:
+        case ast.FunctionDef(name=name) | ast.AsyncFunctionDef(name=name) | ast.ClassDef(name=name):
+            return [name]
+        case ast.AnnAssign(target=ast.Name(id=name)):
+            return [name]
+        case ast.Assign(targets=targets):
+            return [target.id for target in targets if isinstance(target, ast.Name)]
+    return []
+
+
 def function_kind(name, decorators, block):
     if block.kind != "class":
         return FunctionKind.plain
@@ -367,15 +407,15 @@ def reference_to(node, block):
     steps = []
     while isinstance(node, (ast.Attribute, ast.Call)):
         if isinstance(node, ast.Attribute):
-            steps.append(Step.attribute(node.attr))
+            steps.append(Step.attribute(block.mangled(node.attr)))
             node = node.value
         elif last_name(node) == "super" and node.args and not is_own_class(node.args[0], block):
             return None
         else:
             steps.append(Step.call)
             node = node.func
-    if isinstance(node, ast.Name):
-        return Reference(block.owner_of(node.id), node.id, steps[::-1])
+    if isinstance(node, ast.Name) and (name := block.mangled(node.id)) not in block.doubtful:
+        return Reference(block.owner_of(name), name, steps[::-1])
     return None
 
 

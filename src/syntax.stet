@@ -7,8 +7,11 @@ pub data Module {
   classes: List<Class>,
   calls: List<Call>,
   star_imports: List<ModuleName>,
-  exports: List<Text>?,  // Its `__all__`, if that's one plain list.
+  exports: Exports?,  // Its `__all__`, if that's one plain list.
 }
+
+// It's late if an import comes before it, since a cycle of imports may then find it unset.
+pub data Exports { names: List<Text>, is_late: Bool }
 
 pub data ModuleName { leading_dots: Size, parts: List<Text> }
 
