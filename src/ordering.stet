@@ -3,6 +3,8 @@
 // A slot is a parameter that the call fills, and argument i is the one that's written in slot i.
 // `points[slot][argument]` is how well that argument would fit that slot, and `order[slot]` is the
 // argument that an order puts there.
+part proofs/ordering
+
 import graph
 
 pub const max_points = 150
@@ -16,6 +18,11 @@ pub data Improvement { order: List<Size>, gain: Int }
 pub spec fn gain_of(points: [List<Points>], order: [Size]) -> Int {
   range_list(0, order.size)
     .sum(slot => points[slot][order[slot]] - points[order[slot]][order[slot]])
+}
+
+// Whether a list names each of a call's arguments once.
+pub spec fn is_order(order: [Size], count: Int) -> Bool {
+  order.size == count and is_permutation(order, range_list(0, count))
 }
 
 // Whether each argument is already in a slot where it fits best.
@@ -36,7 +43,19 @@ pub fn improve(points: [List<Points>], margin: Margin) -> Improvement? {
 
   claim if is_best_as_written(points) { result is none }
 
+  // No order gains more than the result, and one that gains the margin is never missed.
+  claim every other: List<Size> {
+    if is_order(other, points.size) { gain_of(points, other) <= (result?.gain else margin - 1) }
+  }
+
   order = best_order(points)
+  prices = prices_for(points, order)
+  prove every other: List<Size> {
+    if is_order(other, points.size) { gain_of(points, other) <= gain_of(points, order) }
+  } by {
+    priced_order_is_best(points, order, prices, other)
+  }
+
   var gain = 0
   for slot, argument in order { gain += points[slot][argument] - points[argument][argument] }
   if gain >= margin { Improvement { order, gain } } else { none }
@@ -65,4 +84,40 @@ fn best_order(points: [List<Points>]) -> List<Size> {
   }
 
   order
+}
+
+// Whether no slot would rather have another argument than its own, once it has paid the price.
+spec fn is_content(points: [List<Points>], order: [Size], prices: [Int], slot: Int) -> Bool {
+  every argument in 0..points.size {
+    points[slot][argument] - prices[argument] <= points[slot][order[slot]] - prices[order[slot]]
+  }
+}
+
+// Checks the solver, which isn't proved. It raises the arguments' prices until each slot is content
+// with its own, and such prices exist only if no order scores more.
+fn prices_for(points: [List<Points>], order: [Size]) -> List<Int> {
+  require order.size == points.size and points.all(row => row.size == points.size)
+  require order.all(argument => argument < points.size)
+  claim result.size == points.size
+  claim every slot in 0..points.size { is_content(points, order, result, slot) }
+
+  var prices = List.filled(points.size, 0)
+  for _ in 0..=points.size {
+    var is_raised = false
+    for slot, row in points {
+      invariant is_raised or every done in 0..slot { is_content(points, order, prices, done) }
+
+      surplus = row[order[slot]] - prices[order[slot]]
+      for argument, fit in row {
+        if fit - prices[argument] > surplus {
+          prices[argument] = fit - surplus
+          is_raised = true
+        }
+      }
+    }
+
+    if not is_raised { return prices }
+  }
+
+  panic("the solver missed a better order")
 }

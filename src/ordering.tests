@@ -20,6 +20,17 @@ test "a tie, a single argument and no arguments give no suggestion" {
   expect improve([], 1) is none
 }
 
+test "the check on the solver accepts a best order that takes it many rounds" {
+  // Each slot would rather have the argument before its own, but the first can't give its own up.
+  points: List<List<Points>> = List.filled_by(100, slot => {
+    List.filled_by(100, argument => {
+      Points(if argument == slot { 140 } else if argument + 1 == slot { 141 } else { 0 })
+    })
+  })
+
+  expect improve(points, 1) is none
+}
+
 fn all_orders(count: Size) -> List<List<Size>> {
   if count == 0 { return [[]] }
   var orders = List<List<Size>>()
