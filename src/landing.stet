@@ -3,6 +3,38 @@ import ./syntax { Argument, Parameter }
 
 pub data Landing { argument: Size, parameter: Size }
 
+// Whether an argument is certain to land in a named parameter. That's never so of a `*list` or a
+// position after one, of a `**dict`, of a written receiver, or of what goes to `*args` or
+// `**kwargs`.
+pub spec fn lands_in(
+  slot: Landing,
+  arguments: [Argument],
+  parameters: [Parameter],
+  is_receiver_written: Bool,
+) -> Bool {
+  argument = arguments.get(slot.argument) else return false
+  parameter = parameters.get(slot.parameter) else return false
+  earlier = arguments[..slot.argument]
+  receivers = if is_receiver_written and arguments[0].passing is :position { 1 } else { 0 }
+  match argument.passing {
+    :keyword(name) => parameter.name == name and parameter.kind is :ordinary | :keyword_only
+    :position => parameter.kind is :positional_only | :ordinary
+      and earlier.all(other => other.passing is not :star)
+      and slot.parameter == earlier.count(other => other.passing is :position) - receivers
+    :star | :double_star => false
+  }
+}
+
+// Whether no argument and no parameter is in two slots.
+pub spec fn are_apart(slots: [Landing]) -> Bool {
+  every later in 0..slots.size {
+    every first in 0..later {
+      slots[first].argument < slots[later].argument
+        and slots[first].parameter != slots[later].parameter
+    }
+  }
+}
+
 // Returns the arguments that land in a named parameter, in the order that they're written. That
 // leaves out those that go to `*args` or `**kwargs`, and positions after a `*list` of unknown size.
 // Returns none if the call can't fit, which suggests that it reaches some other function.
@@ -12,9 +44,46 @@ pub fn land(
   parameters: [Parameter],
   is_receiver_written: Bool = false,
 ) -> List<Landing>? {
+  claim if result is some(slots) {
+    are_apart(slots)
+      and every slot in slots { lands_in(slot, arguments, parameters, is_receiver_written) }
+  }
+
+  // No argument that lands is left out.
+  claim if result is some(slots) {
+    every wanted: Landing {
+      if lands_in(wanted, arguments, parameters, is_receiver_written) {
+        any slot in slots { slot.argument == wanted.argument }
+      }
+    }
+  }
+
   var landings = List<Landing>(), is_filled = List.filled(parameters.size, false)
   var position = 0, is_after_star = false
   for index, argument in arguments {
+    invariant is_after_star == arguments[..index].any(other => other.passing is :star)
+    invariant is_after_star
+      or position
+        == arguments[..index].count(other => other.passing is :position)
+          - if index > 0 and is_receiver_written and arguments[0].passing is :position {
+            1
+          } else {
+            0
+          }
+
+    invariant is_filled.size == parameters.size
+    invariant every slot in landings {
+      slot.argument < index and slot.parameter < is_filled.size and is_filled[slot.parameter]
+    }
+
+    invariant are_apart(landings)
+    invariant every slot in landings { lands_in(slot, arguments, parameters, is_receiver_written) }
+    invariant every wanted: Landing {
+      if wanted.argument < index and lands_in(wanted, arguments, parameters, is_receiver_written) {
+        any slot in landings { slot.argument == wanted.argument }
+      }
+    }
+
     if is_receiver_written and index == 0 and argument.passing is :position { continue }
     parameter = match argument.passing {
       :position if not is_after_star => {
