@@ -2,7 +2,7 @@ import ./helpers { sources_of }
 
 // Returns each finding's line and its better order.
 fn outline(findings: [Finding], sites: [Site]) -> List<Text> {
-  findings.map(each => "{sites[each.site].call.line}: {each.suggestion.values.join(", ")}")
+  findings.map(each => "{sites[each.site].call.line}: {each.values.join(", ")}")
 }
 
 fn suspicious_in(code: Str, margin: Margin = 60) -> List<Text> {

@@ -1,7 +1,6 @@
 // Remembers which parameter the callers of one function give each name to.
 import ./landing { Landing }
 import ./names { Name }
-import ./syntax { Argument }
 
 // Callers can be wrong together, as when a mistake is copied. So they're worth only half as much as
 // a name that fits fully.
@@ -15,14 +14,12 @@ pub type Habits {
 pub fn Habits.new() -> Habits { Habits {} }
 
 // Callers are numbered, and have to be recorded in that order.
-pub fn Habits.record(edit self, caller: Size, arguments: [Argument], slots: [Landing]) {
-  claim if slots.all(slot => Name.of(arguments[slot.argument].name_parts) is none) {
-    identical(self, old self)
-  }
+pub fn Habits.record(edit self, caller: Size, names: [Name?], slots: [Landing]) {
+  claim if slots.all(slot => names[slot.argument] is none) { identical(self, old self) }
 
   var parameters = Map<List<Text>, List<Size>>()
   for slot in slots {
-    name = Name.of(arguments[slot.argument].name_parts) else continue
+    name = names[slot.argument] else continue
     parameters.get_or_insert(key_of(name), []).push(slot.parameter)
   }
 

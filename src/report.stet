@@ -31,7 +31,7 @@ fn describe(finding: Finding, sites: [Site], sources: [Source]) -> List<Text> {
   var lines: List<Text> = [
     "{place_of(site, sources)}: another order is better by {gain}",
     "  written: {call_text(call, call.arguments.map(argument => argument.text))}",
-    "  better:  {call_text(call, finding.suggestion.values)}",
+    "  better:  {call_text(call, finding.values)}",
     "  reaches: {site.callee.name} at {callee_place}",
   ]
   for move in finding.suggestion.moves { lines.append(explain(move, site, sites, sources)) }

@@ -5,7 +5,6 @@ import ./habits { Habits, Votes }
 import ./landing { Landing }
 import ./names { Name }
 import ./ordering { Margin, Points }
-import ./syntax { Argument }
 
 // Why an argument belongs in a parameter.
 pub data Evidence { name_fit: Percent = 0, votes: Votes = Votes {} }
@@ -16,15 +15,15 @@ pub fn Evidence.points(self) -> Points { @name_fit + @votes.points() }
 pub data Move { argument: Size, from: Size, to: Size, before: Evidence, after: Evidence }
 
 pub data Suggestion {
-  values: List<Text>,  // The value for each of the call's places. Keywords stay where they are.
+  order: List<Size>,  // For each of the call's slots, the slot whose argument goes there.
   gain: Int,
   moves: List<Move>,
 }
 
 // One call, with what's known about its function.
 pub data Question {
-  caller: Size,  // The call's number in `habits`.
-  arguments: [Argument],
+  caller: Size,    // The call's number in `habits`.
+  names: [Name?],  // One for each argument, which is none if its name is uninformative.
   slots: [Landing],
   vocabulary: read Vocabulary,
   habits: read Habits,
@@ -32,8 +31,8 @@ pub data Question {
 
 // An argument gives no reason to move it if its name is uninformative, or fits fully where it is.
 spec fn Question.is_settled(self, own: Landing) -> Bool {
-  argument = @arguments.get(own.argument) else return false
-  name = Name.of(argument.name_parts) else return true
+  if own.argument >= @names.size { return false }
+  name = @names[own.argument] else return true
   own.parameter < @vocabulary.parameters.size
     and @vocabulary.fit(@vocabulary.read(name), own.parameter) == 100
 }
@@ -41,9 +40,7 @@ spec fn Question.is_settled(self, own: Landing) -> Bool {
 // Returns the evidence for putting one slot's argument in each of the slots.
 fn Question.weigh(self, own: Landing) -> List<Evidence> {
   claim result.size == @slots.size
-  claim if Name.of(@arguments[own.argument].name_parts) is none {
-    result.all(evidence => evidence.points() == 0)
-  }
+  claim if @names[own.argument] is none { result.all(evidence => evidence.points() == 0) }
 
   claim if @is_settled(own) {
     every at in 0..@slots.size {
@@ -52,7 +49,7 @@ fn Question.weigh(self, own: Landing) -> List<Evidence> {
   }
 
   var evidence = List.filled(@slots.size, Evidence {})
-  name = Name.of(@arguments[own.argument].name_parts) else return evidence
+  name = @names[own.argument] else return evidence
   reading = @vocabulary.read(name)
   for at, slot in @slots {
     evidence[at].name_fit = @vocabulary.fit(reading, slot.parameter)
@@ -65,10 +62,6 @@ fn Question.weigh(self, own: Landing) -> List<Evidence> {
 }
 
 pub fn Question.suggest(self, margin: Margin) -> Suggestion? {
-  claim if result is some(better) {
-    is_permutation(better.values, @arguments.map(argument => argument.text))
-  }
-
   claim if result is some(better) { better.gain >= margin }
   claim if result is some(better) {
     better.gain == better.moves.sum(move => move.after.points() - move.before.points())
@@ -96,12 +89,11 @@ pub fn Question.suggest(self, margin: Margin) -> Suggestion? {
   }
 
   moves.sort_by(move => move.argument)
-  values = rearranged(@arguments.map(argument => argument.text), @slots, better.order)
-  Suggestion { values, gain: better.gain, moves }
+  Suggestion { order: better.order, gain: better.gain, moves }
 }
 
 // Puts the values that are in the slots in the given order. It only swaps, so none can be lost.
-fn rearranged(take values: List<Text>, slots: [Landing], order: [Size]) -> List<Text> {
+pub fn rearranged(take values: List<Text>, slots: [Landing], order: [Size]) -> List<Text> {
   claim is_permutation(result, old values)
 
   var current = List.filled_by(order.size, slot => slot)

@@ -1,31 +1,42 @@
 import ./syntax { Syntax }
 
-fn suggestion_for(parameter_list: Str, argument_list: Str, margin: Margin = 60) -> Suggestion? {
+// Returns the suggestion, and the call's values in its order.
+fn suggestion_for(
+  parameter_list: Str,
+  argument_list: Str,
+  margin: Margin = 60,
+) -> (Suggestion, List<Text>)? {
   module = Syntax.parse("def f({parameter_list}): pass\nf({argument_list})")
   arguments = module.calls[0].arguments
   parameters = module.functions[0].parameters
   slots = landing.land(arguments, parameters) else panic("the call doesn't fit")
   vocabulary = Vocabulary.of(parameters.map(each => each.name))
   no_habits = Habits.new()
-  Question { caller: 0, arguments, slots, vocabulary, habits: no_habits }.suggest(margin)
+  argument_names = arguments.map(each => Name.of(each.name_parts))
+  question = Question { caller: 0, names: argument_names, slots, vocabulary, habits: no_habits }
+  found = try question.suggest(margin)
+  (found, rearranged(arguments.map(each => each.text), slots, found.order))
 }
 
 fn better(parameter_list: Str, argument_list: Str, margin: Margin = 60) -> Text? {
-  suggestion_for(parameter_list, argument_list, margin)?.values.join(", ")
+  (_, values) = try suggestion_for(parameter_list, argument_list, margin)
+  values.join(", ")
 }
 
 test "a swap is suggested with its evidence" {
   wrong = Evidence { name_fit: 11 }
   right = Evidence { name_fit: 100 }
-  expect suggestion_for("boom_angle, load, bucket_angle", "bucket_angle, 5, boom_angle")
-    == Suggestion {
-      values: ["boom_angle", "5", "bucket_angle"],
-      gain: 178,
-      moves: [
-        Move { argument: 0, from: 0, to: 2, before: wrong, after: right },
-        Move { argument: 2, from: 2, to: 0, before: wrong, after: right },
-      ],
-    }
+  (found, values) = suggestion_for("boom_angle, load, bucket_angle", "bucket_angle, 5, boom_angle")
+    else panic("it wasn't flagged")
+  expect values == ["boom_angle", "5", "bucket_angle"]
+  expect found == Suggestion {
+    order: [2, 1, 0],
+    gain: 178,
+    moves: [
+      Move { argument: 0, from: 0, to: 2, before: wrong, after: right },
+      Move { argument: 2, from: 2, to: 0, before: wrong, after: right },
+    ],
+  }
 }
 
 test "the margin decides" {
