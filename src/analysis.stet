@@ -9,7 +9,16 @@ import ./suggestion { Suggestion }
 import ./syntax { Call }
 
 // A call whose function is known.
-pub data Site { source: Size, call: Call, callee: Callee, slots: List<Landing> }
+pub type Site {
+  pub readonly source: Size,
+  pub readonly call: Call,
+  pub readonly callee: Callee,
+  pub readonly slots: List<Landing>,
+}
+  claim landing.are_apart(@slots)
+  claim every slot in @slots {
+    landing.lands_in(slot, @call.arguments, @callee.parameters, @callee.is_receiver_written)
+  }
 
 // The site, like each example in the suggestion's votes, is an index in the analysis's sites.
 pub data Finding {
@@ -26,11 +35,14 @@ pub data Analysis {
   deliberate: List<Finding>,
 }
 
-// A finding has its call's own arguments, each once, and wins by the margin. Only a function's call
-// to itself is excused as deliberate.
+// A finding has its call's own arguments, each once, in the order that wins by the margin. Only a
+// function's call to itself is excused as deliberate.
 spec fn is_sound(finding: Finding, sites: [Site], margin: Margin) -> Bool {
   site = sites.get(finding.site) else return false
-  is_permutation(finding.values, site.call.arguments.map(argument => argument.text))
+  written = site.call.arguments.map(argument => argument.text)
+  is_permutation(finding.values, written)
+    and finding.suggestion.is_consistent(site.slots)
+    and suggestion.is_arranged(finding.values, written, site.slots, finding.suggestion.order)
     and finding.suggestion.gain >= margin
     and (site.is_recursive() or not finding.is_deliberate)
 }

@@ -19,8 +19,8 @@ pub data Usage {
 // Returns a better order for each call that has one.
 pub fn suggestions(usages: [Usage], margin: Margin) -> List<Suggestion?> {
   claim result.size == usages.size
-  claim every verdict in result {
-    if verdict is some(better) { better.gain >= margin }
+  claim every at, usage in usages {
+    if result[at] is some(better) { better.gain >= margin and better.is_consistent(usage.slots) }
   }
 
   var verdicts: List<Suggestion?> = List.filled(usages.size, none)

@@ -14,10 +14,47 @@ pub fn Evidence.points(self) -> Points { @name_fit + @votes.points() }
 // An argument that the suggestion moves, with the evidence for its old and its new parameter.
 pub data Move { argument: Size, from: Size, to: Size, before: Evidence, after: Evidence }
 
+pub fn Move.gain(self) -> Int { @after.points() - @before.points() }
+
 pub data Suggestion {
   order: List<Size>,  // For each of the call's slots, the slot whose argument goes there.
   gain: Int,
   moves: List<Move>,
+}
+
+// Whether the moves are just those that the order makes, and the gain is what they add up to.
+pub spec fn Suggestion.is_consistent(self, slots: [Landing]) -> Bool {
+  ordering.is_order(@order, slots.size)
+    and are_moves_of(@moves, @order, slots)
+    and @gain == @moves.sum(move => move.gain())
+}
+
+spec fn are_moves_of(moves: [Move], order: [Size], slots: [Landing]) -> Bool {
+  moves.size == range_list(0, order.size).count(to => order[to] != to)
+    and (every move in moves {
+      any to, from in order { move.is_between(from, to, slots) }
+    })
+    and every to, from in order {
+      from == to or any move in moves { move.is_between(from, to, slots) }
+    }
+}
+
+spec fn Move.is_between(self, from: Int, to: Int, slots: [Landing]) -> Bool {
+  from != to
+    and slots.get(from) is some(old_slot)
+    and old_slot.argument == @argument
+    and old_slot.parameter == @from
+    and slots.get(to) is some(new_slot)
+    and new_slot.parameter == @to
+}
+
+// Whether each slot has the value that the order gives it, and every other place keeps its own.
+pub spec fn is_arranged(values: [Text], written: [Text], slots: [Landing], order: [Size]) -> Bool {
+  values.size == written.size
+    and (every to, slot in slots { values[slot.argument] == written[slots[order[to]].argument] })
+    and every place in 0..written.size {
+      values[place] == written[place] or any slot in slots { slot.argument == place }
+    }
 }
 
 // One call, with what's known about its function.
@@ -61,43 +98,99 @@ fn Question.weigh(self, own: Landing) -> List<Evidence> {
   evidence
 }
 
+// Returns the evidence by argument, and then by slot.
+fn Question.evidence(self) -> List<List<Evidence>> {
+  claim is_square(result, @slots.size)
+  claim every from, row in result { row == @weigh(@slots[from]) }
+
+  @slots.map(slot => @weigh(slot))
+}
+
+spec fn is_square(evidence: [List<Evidence>], size: Int) -> Bool {
+  evidence.size == size and every row in evidence { row.size == size }
+}
+
+// Returns the points by slot, and then by argument.
+fn points_of(evidence: [List<Evidence>]) -> List<List<Points>> {
+  proved require is_square(evidence, evidence.size)
+  claim result.size == evidence.size and every row in result { row.size == evidence.size }
+  claim every to, row in result {
+    every from, points in row { points == evidence[from][to].points() }
+  }
+
+  List.filled_by(evidence.size, slot => evidence.map(row => row[slot].points()))
+}
+
 pub fn Question.suggest(self, margin: Margin) -> Suggestion? {
-  claim if result is some(better) { better.gain >= margin }
+  claim if result is some(better) { better.gain >= margin and better.is_consistent(@slots) }
+
+  // The order is the one that was scored. No other gains more, and none that wins is missed.
   claim if result is some(better) {
-    better.gain == better.moves.sum(move => move.after.points() - move.before.points())
+    better.gain == ordering.gain_of(points_of(@evidence()), better.order)
+  }
+
+  claim every other: List<Size> {
+    if ordering.is_order(other, @slots.size) {
+      ordering.gain_of(points_of(@evidence()), other) <= (result?.gain else margin - 1)
+    }
   }
 
   claim if every slot in @slots { @is_settled(slot) } { result is none }
 
-  evidence = @slots.map(slot => @weigh(slot))
-  points = List.filled_by(@slots.size, slot => evidence.map(row => row[slot].points()))
+  evidence = @evidence()
+  points = points_of(evidence)
+  prove if every slot in @slots { @is_settled(slot) } { ordering.is_best_as_written(points) }
   better = try ordering.improve(points, margin)
+  moves = moves_of(better.order, @slots, evidence)
+  proof sum_same(
+    range_list(0, @slots.size),
+    to => evidence[better.order[to]][to].points()
+      - evidence[better.order[to]][better.order[to]].points(),
+    to => points[to][better.order[to]] - points[better.order[to]][better.order[to]],
+  )
+  Suggestion { order: better.order, gain: better.gain, moves }
+}
+
+fn moves_of(order: [Size], slots: [Landing], evidence: [List<Evidence>]) -> List<Move> {
+  proved require order.size == slots.size and is_square(evidence, slots.size)
+  proved require every from in order { from < slots.size }
+  claim are_moves_of(result, order, slots)
+  claim result.sum(move => move.gain()) == range_list(0, order.size)
+    .sum(to => evidence[order[to]][to].points() - evidence[order[to]][order[to]].points())
 
   var moves = List<Move>()
-  for to, from in better.order {
-    invariant moves.sum(move => move.after.points() - move.before.points())
-      == ordering.gain_of(points, better.order[..to])
+  for to, from in order {
+    invariant moves.sum(move => move.gain()) == range_list(0, to)
+      .sum(at => evidence[order[at]][at].points() - evidence[order[at]][order[at]].points())
+    invariant are_moves_of(moves, order[..to], slots)
 
     if from == to { continue }
     moves.push(Move {
-      argument: @slots[from].argument,
-      from: @slots[from].parameter,
-      to: @slots[to].parameter,
+      argument: slots[from].argument,
+      from: slots[from].parameter,
+      to: slots[to].parameter,
       before: evidence[from][from],
       after: evidence[from][to],
     })
   }
 
-  moves.sort_by(move => move.argument)
-  Suggestion { order: better.order, gain: better.gain, moves }
+  moves.sorted_by(move => move.argument)
 }
 
 // Puts the values that are in the slots in the given order. It only swaps, so none can be lost.
 pub fn rearranged(take values: List<Text>, slots: [Landing], order: [Size]) -> List<Text> {
+  proved require landing.are_apart(slots) and ordering.is_order(order, slots.size)
+  proved require every slot in slots { slot.argument < values.size }
   claim is_permutation(result, old values)
+  claim is_arranged(result, old values, slots, order)
 
   var current = List.filled_by(order.size, slot => slot)
   for slot, wanted in order {
+    invariant current.size == order.size and values.size == (old values).size
+    invariant every done in 0..slot { current[done] == order[done] }
+    invariant is_arranged(values, old values, slots, current)
+    invariant every each in current { each < slots.size }
+
     holder = current.find(wanted) else panic("an order names only the call's slots")
     current.swap(slot, holder)
     values.swap(slots[slot].argument, slots[holder].argument)
