@@ -44,7 +44,15 @@ spec fn is_sound(finding: Finding, sites: [Site], margin: Margin) -> Bool {
     and finding.suggestion.is_consistent(site.slots)
     and suggestion.is_arranged(finding.values, written, site.slots, finding.suggestion.order)
     and finding.suggestion.gain >= margin
+    and not site.is_well_named()
     and (site.is_recursive() or not finding.is_deliberate)
+}
+
+// Whether each argument that lands in a parameter is a variable with that parameter's name.
+spec fn Site.is_well_named(self) -> Bool {
+  every slot in @slots {
+    @call.arguments[slot.argument].name_parts == [@callee.parameters[slot.parameter].name]
+  }
 }
 
 pub fn analyze(sources: [Source], margin: Margin) -> Analysis {

@@ -12,8 +12,15 @@ pub type Vocabulary {
   pub readonly parameters: List<List<Text>>,
   parameter_counts: Map<Text, Int>,  // How many of the parameters have each word.
 }
+  claim every _, count in @parameter_counts { count >= 1 }
+  claim every words in @parameters {
+    every word in words { @parameter_counts.has(word) }
+  }
 
 pub fn Vocabulary.of(parameter_names: [Text]) -> Vocabulary {
+  claim result.parameters.size == parameter_names.size
+  claim every at, name in parameter_names { result.parameters[at] == names.words_of(name) }
+
   parameters = parameter_names.map(name => names.words_of(name))
   var parameter_counts = Map<Text, Int>()
   for words in parameters {
@@ -29,7 +36,18 @@ pub data Reading {
   stray_count: Size,  // How many of its words no parameter has.
 }
 
+// Whether it has those words, and no others.
+pub spec fn Reading.is_just(self, words: [Text]) -> Bool {
+  @stray_count == 0
+    and (every word in words { @known_words.has(word) })
+    and every word in @known_words { words.has(word) }
+}
+
 pub fn Vocabulary.read(self, name: Name) -> Reading {
+  claim every words in @parameters {
+    if name.is_just(words) { result.is_just(words) }
+  }
+
   var known_words = List<Text>(), stray_count = 0
 
   // An owner is often just a container, as in `config.boom_angle`, so its words are never strays.
@@ -69,6 +87,13 @@ fn Vocabulary.weight(self, word: Str) -> Int {
 // words dilute that, since `file_size` isn't a `file`.
 pub fn Vocabulary.fit(self, reading: Reading, parameter: Size) -> Percent {
   require parameter < @parameters.size
+  claim if reading.is_just(@parameters[parameter]) and not reading.known_words.is_empty() {
+    result == 100
+  }
+
+  claim if every word in reading.known_words { not @parameters[parameter].has(word) } {
+    result == 0
+  }
 
   parameter_words = @parameters[parameter]
   var shared = 0, unshared = 0

@@ -16,8 +16,14 @@ pub type Name {
 }
   claim @words.any(is_informative) or @owner_words.any(is_informative)
 
+pub spec fn Name.is_just(self, words: [Text]) -> Bool {
+  @words == words and @owner_words.is_empty()
+}
+
 // Reads a name from its dotted parts. Returns none if it's uninformative.
 pub fn Name.of(parts: [Text]) -> Name? {
+  claim if result is some(name) and parts.size == 1 { name.is_just(words_of(parts[0])) }
+
   words = words_of(try parts.last())
   owner_words = words_of(parts[..parts.size - 1].join("_"))
   if not words.any(is_informative) and not owner_words.any(is_informative) { return none }
@@ -33,6 +39,8 @@ fn is_informative(word: Text) -> Bool {
 
 // Returns an identifier's words in lower case, each once, without the filler words.
 pub fn words_of(identifier: Str) -> List<Text> {
+  claim if identifier.is_empty() { result.is_empty() }
+
   var words = List<Text>()
   for word in split(identifier) {
     if not filler_words.has(word) { words.push_unique(word) }
@@ -42,6 +50,8 @@ pub fn words_of(identifier: Str) -> List<Text> {
 }
 
 fn split(identifier: Str) -> List<Text> {
+  claim if identifier.is_empty() { result.is_empty() }
+
   var words = List<Text>()
   for piece in unicode.split_where(identifier, char => char is '_' | '-' | ' ') {
     chars = piece.char_list()

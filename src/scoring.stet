@@ -16,11 +16,28 @@ pub data Usage {
   slots: List<Landing>,
 }
 
+// Whether an argument's name has just a parameter's words.
+pub spec fn Usage.is_named(self, argument: Size, parameter: Size) -> Bool {
+  @names.get(argument) is some(some(name))
+    and @parameters.get(parameter) is some(wanted)
+    and name.is_just(names.words_of(wanted))
+}
+
+pub spec fn Usage.is_well_named(self) -> Bool {
+  every slot in @slots {
+    @names.get(slot.argument) is some(none) or @is_named(slot.argument, slot.parameter)
+  }
+}
+
 // Returns a better order for each call that has one.
 pub fn suggestions(usages: [Usage], margin: Margin) -> List<Suggestion?> {
   claim result.size == usages.size
   claim every at, usage in usages {
     if result[at] is some(better) { better.gain >= margin and better.is_consistent(usage.slots) }
+  }
+
+  claim every at, usage in usages {
+    if usage.is_well_named() { result[at] is none }
   }
 
   var verdicts: List<Suggestion?> = List.filled(usages.size, none)
@@ -39,6 +56,10 @@ pub fn suggestions(usages: [Usage], margin: Margin) -> List<Suggestion?> {
 
 // A function that's also used as a method has other parameters there, so those callers are apart.
 fn callers_by_function(usages: [Usage]) -> Map<(Id, List<Text>), List<Size>> {
+  claim every key, callers in result {
+    every caller in callers { caller < usages.size and usages[caller].parameters == key.1 }
+  }
+
   var groups = Map<(Id, List<Text>), List<Size>>()
   for caller, usage in usages {
     groups.get_or_insert((usage.function, usage.parameters), []).push(caller)

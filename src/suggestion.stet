@@ -66,10 +66,18 @@ pub data Question {
   habits: read Habits,
 }
 
+// Whether an argument's name has just a parameter's words.
+pub spec fn Question.is_named(self, argument: Size, parameter: Size) -> Bool {
+  @names.get(argument) is some(some(name))
+    and @vocabulary.parameters.get(parameter) is some(words)
+    and name.is_just(words)
+}
+
 // An argument gives no reason to move it if its name is uninformative, or fits fully where it is.
 spec fn Question.is_settled(self, own: Landing) -> Bool {
   if own.argument >= @names.size { return false }
   name = @names[own.argument] else return true
+  if @is_named(own.argument, own.parameter) { return true }
   own.parameter < @vocabulary.parameters.size
     and @vocabulary.fit(@vocabulary.read(name), own.parameter) == 100
 }
