@@ -55,7 +55,35 @@ spec fn Site.is_well_named(self) -> Bool {
   }
 }
 
+// Whether two arguments are variables with the names of each other's parameters, and those names
+// are informative and share no word.
+spec fn Site.has_plain_swap(self) -> Bool {
+  any first in @slots {
+    any second in @slots {
+      first_name = @callee.parameters[first.parameter].name
+      second_name = @callee.parameters[second.parameter].name
+      first_parts = @call.arguments[first.argument].name_parts
+      second_parts = @call.arguments[second.argument].name_parts
+      first_parts == [second_name]
+        and second_parts == [first_name]
+        and Name.of(first_parts) is not none
+        and Name.of(second_parts) is not none
+        and names.are_unrelated(names.words_of(first_name), names.words_of(second_name))
+    }
+  }
+}
+
+// Whether every plain swap is found, however its function's other callers do it.
+spec fn is_complete(findings: [Finding], sites: [Site], margin: Margin) -> Bool {
+  every at, site in sites {
+    if site.has_plain_swap() and margin <= 100 {
+      any finding in findings { finding.site == at }
+    }
+  }
+}
+
 pub fn analyze(sources: [Source], margin: Margin) -> Analysis {
+  claim is_complete(result.suspicious + result.deliberate, result.sites, margin)
   claim every finding in result.suspicious + result.deliberate {
     is_sound(finding, result.sites, margin)
   }
@@ -73,9 +101,12 @@ pub fn analyze(sources: [Source], margin: Margin) -> Analysis {
 
 fn findings_among(sites: [Site], margin: Margin) -> List<Finding> {
   claim every finding in result { is_sound(finding, sites, margin) }
+  claim is_complete(result, sites, margin)
 
   var findings = List<Finding>()
   for at, verdict in scoring.suggestions(sites.map(site => site.usage()), margin) {
+    invariant is_complete(findings, sites[..at], margin)
+
     better = verdict else continue
     site = sites[at]
     written = site.call.arguments.map(argument => argument.text)
@@ -91,6 +122,9 @@ fn findings_among(sites: [Site], margin: Margin) -> List<Finding> {
 }
 
 fn Site.usage(self) -> Usage {
+  claim if @is_well_named() { result.is_well_named() }
+  claim if @has_plain_swap() { result.has_plain_swap() }
+
   Usage {
     function: @callee.id,
     parameters: @callee.parameters.map(parameter => parameter.name),

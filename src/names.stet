@@ -20,6 +20,10 @@ pub spec fn Name.is_just(self, words: [Text]) -> Bool {
   @words == words and @owner_words.is_empty()
 }
 
+pub spec fn are_unrelated(first: [Text], second: [Text]) -> Bool {
+  every word in first { not second.has(word) }
+}
+
 // Reads a name from its dotted parts. Returns none if it's uninformative.
 pub fn Name.of(parts: [Text]) -> Name? {
   claim if result is some(name) and parts.size == 1 { name.is_just(words_of(parts[0])) }

@@ -20,6 +20,11 @@ pub spec fn gain_of(points: [List<Points>], order: [Size]) -> Int {
     .sum(slot => points[slot][order[slot]] - points[order[slot]][order[slot]])
 }
 
+// What two arguments gain by trading places.
+pub spec fn swap_gain(points: [List<Points>], first: Int, second: Int) -> Int {
+  points[first][second] + points[second][first] - points[first][first] - points[second][second]
+}
+
 // Whether a list names each of a call's arguments once.
 pub spec fn is_order(order: [Size], count: Int) -> Bool {
   order.size == count and is_permutation(order, range_list(0, count))
@@ -48,12 +53,24 @@ pub fn improve(points: [List<Points>], margin: Margin) -> Improvement? {
     if is_order(other, points.size) { gain_of(points, other) <= (result?.gain else margin - 1) }
   }
 
+  claim every first in 0..points.size {
+    every second in 0..points.size {
+      if swap_gain(points, first, second) >= margin { result is not none }
+    }
+  }
+
   order = best_order(points)
   prices = prices_for(points, order)
   prove every other: List<Size> {
     if is_order(other, points.size) { gain_of(points, other) <= gain_of(points, order) }
   } by {
     priced_order_is_best(points, order, prices, other)
+  }
+
+  prove every first in 0..points.size {
+    every second in 0..points.size { swap_gain(points, first, second) <= gain_of(points, order) }
+  } by {
+    priced_order_beats_swap(points, order, prices, first, second)
   }
 
   var gain = 0

@@ -29,41 +29,83 @@ pub spec fn Usage.is_well_named(self) -> Bool {
   }
 }
 
+// Whether two arguments have the names of each other's parameters, which share no word.
+pub spec fn Usage.has_plain_swap(self) -> Bool {
+  any first in @slots {
+    any second in @slots {
+      @is_named(first.argument, second.parameter)
+        and @is_named(second.argument, first.parameter)
+        and names.are_unrelated(
+          names.words_of(@parameters[first.parameter]),
+          names.words_of(@parameters[second.parameter]),
+        )
+    }
+  }
+}
+
+spec fn is_fair(verdict: Suggestion?, usage: Usage, margin: Margin) -> Bool {
+  better = verdict else return not (usage.has_plain_swap() and margin <= 100)
+  better.gain >= margin and better.is_consistent(usage.slots) and not usage.is_well_named()
+}
+
 // Returns a better order for each call that has one.
 pub fn suggestions(usages: [Usage], margin: Margin) -> List<Suggestion?> {
   claim result.size == usages.size
-  claim every at, usage in usages {
-    if result[at] is some(better) { better.gain >= margin and better.is_consistent(usage.slots) }
-  }
-
-  claim every at, usage in usages {
-    if usage.is_well_named() { result[at] is none }
-  }
+  claim every at, usage in usages { is_fair(result[at], usage, margin) }
 
   var verdicts: List<Suggestion?> = List.filled(usages.size, none)
-  for (_, parameters), callers in callers_by_function(usages) {
+  groups = callers_by_function(usages)
+  for (_, parameters), callers in groups {
+    invariant verdicts.size == usages.size
+    invariant every at, usage in usages {
+      _rest.has(usage.key()) or is_fair(verdicts[at], usage, margin)
+    }
+
     vocabulary = Vocabulary.of(parameters)
     habits = habits_of(callers, usages)
-    for caller in callers {
-      usage = usages[caller]
-      question = Question { caller, names: usage.names, slots: usage.slots, vocabulary, habits }
-      verdicts[caller] = question.suggest(margin)
+    spec before = verdicts
+    for done, caller in callers {
+      invariant verdicts.size == usages.size
+      invariant every at in callers[..done] { is_fair(verdicts[at], usages[at], margin) }
+      invariant every at, usage in usages {
+        is_fair(verdicts[at], usage, margin) or not is_fair(before[at], usage, margin)
+      }
+
+      verdicts[caller] = usages[caller].suggest(caller, vocabulary, habits, margin)
     }
   }
 
   verdicts
 }
 
+fn Usage.suggest(
+  self,
+  caller: Size,
+  vocabulary: Vocabulary,
+  habits: Habits,
+  margin: Margin,
+) -> Suggestion? {
+  proved require vocabulary.parameters.size == @parameters.size
+  proved require every at, name in @parameters { vocabulary.parameters[at] == names.words_of(name) }
+  claim is_fair(result, self, margin)
+
+  Question { caller, names: @names, slots: @slots, vocabulary, habits }.suggest(margin)
+}
+
 // A function that's also used as a method has other parameters there, so those callers are apart.
+fn Usage.key(self) -> (Id, List<Text>) { (@function, @parameters) }
+
 fn callers_by_function(usages: [Usage]) -> Map<(Id, List<Text>), List<Size>> {
   claim every key, callers in result {
     every caller in callers { caller < usages.size and usages[caller].parameters == key.1 }
   }
 
-  var groups = Map<(Id, List<Text>), List<Size>>()
-  for caller, usage in usages {
-    groups.get_or_insert((usage.function, usage.parameters), []).push(caller)
+  claim every caller, usage in usages {
+    result.get(usage.key()) is some(callers) and callers.has(caller)
   }
+
+  var groups = Map<(Id, List<Text>), List<Size>>()
+  for caller, usage in usages { groups.get_or_insert(usage.key(), []).push(caller) }
 
   groups
 }

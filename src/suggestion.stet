@@ -73,6 +73,16 @@ pub spec fn Question.is_named(self, argument: Size, parameter: Size) -> Bool {
     and name.is_just(words)
 }
 
+// Whether two arguments have the names of each other's parameters, which share no word.
+pub spec fn Question.is_plain_swap(self, first: Landing, second: Landing) -> Bool {
+  @is_named(first.argument, second.parameter)
+    and @is_named(second.argument, first.parameter)
+    and names.are_unrelated(
+      @vocabulary.parameters[first.parameter],
+      @vocabulary.parameters[second.parameter],
+    )
+}
+
 // An argument gives no reason to move it if its name is uninformative, or fits fully where it is.
 spec fn Question.is_settled(self, own: Landing) -> Bool {
   if own.argument >= @names.size { return false }
@@ -90,6 +100,17 @@ fn Question.weigh(self, own: Landing) -> List<Evidence> {
   claim if @is_settled(own) {
     every at in 0..@slots.size {
       if @slots[at] == own { result.all(other => other.points() <= result[at].points()) }
+    }
+  }
+
+  // Other callers count for less than half of a name that fits.
+  claim every at, slot in @slots {
+    if @is_named(own.argument, slot.parameter) { result[at].points() >= 100 }
+  }
+
+  claim every at, slot in @slots {
+    every other in @slots {
+      if slot == own and @is_plain_swap(own, other) { result[at].points() < 50 }
     }
   }
 
@@ -145,9 +166,25 @@ pub fn Question.suggest(self, margin: Margin) -> Suggestion? {
 
   claim if every slot in @slots { @is_settled(slot) } { result is none }
 
+  claim every first in @slots {
+    every second in @slots {
+      if @is_plain_swap(first, second) and margin <= 100 { result is not none }
+    }
+  }
+
   evidence = @evidence()
   points = points_of(evidence)
   prove if every slot in @slots { @is_settled(slot) } { ordering.is_best_as_written(points) }
+  prove every first in 0..@slots.size {
+    every second in 0..@slots.size {
+      if @is_plain_swap(@slots[first], @slots[second]) {
+        ordering.swap_gain(points, first, second) >= 100
+      }
+    }
+  } by {
+    prove @is_plain_swap(@slots[second], @slots[first])
+  }
+
   better = try ordering.improve(points, margin)
   moves = moves_of(better.order, @slots, evidence)
   proof sum_same(
