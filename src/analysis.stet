@@ -5,7 +5,7 @@ import ./ordering { Margin }
 import ./resolver { Callee, Id, Resolver }
 import ./scoring { Usage }
 import ./source { Source }
-import ./suggestion { Suggestion }
+import ./suggestion { Move, Suggestion }
 import ./syntax { Call }
 
 // A call whose function is known.
@@ -35,8 +35,29 @@ pub data Analysis {
   deliberate: List<Finding>,
 }
 
-// A finding has its call's own arguments, each once, in the order that wins by the margin. Only a
-// function's call to itself is excused as deliberate.
+// A swap has to be called deliberate if a function passes itself its own parameters, and mustn't be
+// if the call is from elsewhere, or something other than a parameter is out of place.
+spec fn Site.allows(self, is_deliberate: Bool, moves: [Move]) -> Bool {
+  calls_itself =
+    @callee.id.source == @source and @call.within is some(function) and function == @callee.id.index
+  if is_deliberate {
+    calls_itself
+      and every move in moves { move.gain() <= 0 or @starts_with_parameter(move.argument) }
+  } else {
+    not calls_itself or any move in moves { move.gain() > 0 and not @is_parameter(move.argument) }
+  }
+}
+
+spec fn Site.starts_with_parameter(self, argument: Size) -> Bool {
+  @call.arguments.get(argument)?.name_parts is some([name, ..])
+    and any parameter in @callee.parameters { parameter.name == name }
+}
+
+spec fn Site.is_parameter(self, argument: Size) -> Bool {
+  @starts_with_parameter(argument) and @call.arguments[argument].name_parts.size == 1
+}
+
+// A finding has its call's own arguments, each once, in the order that wins by the margin.
 spec fn is_sound(finding: Finding, sites: [Site], margin: Margin) -> Bool {
   site = sites.get(finding.site) else return false
   written = site.call.arguments.map(argument => argument.text)
@@ -45,7 +66,7 @@ spec fn is_sound(finding: Finding, sites: [Site], margin: Margin) -> Bool {
     and suggestion.is_arranged(finding.values, written, site.slots, finding.suggestion.order)
     and finding.suggestion.gain >= margin
     and not site.is_well_named()
-    and (site.is_recursive() or not finding.is_deliberate)
+    and site.allows(finding.is_deliberate, finding.suggestion.moves)
 }
 
 // Whether each argument that lands in a parameter is a variable with that parameter's name.
@@ -139,11 +160,17 @@ fn Site.is_recursive(self) -> Bool {
 }
 
 // A function that hands its own parameters back to itself in other places means to, as in
-// `search(-beta, -alpha)`. An argument that gains nothing by moving only makes room.
+// `search(-beta, -alpha)`. A part of one counts only if it would go back to that parameter, so
+// `f(arm, arm.bucket, arm.boom)` isn't excused. An argument that gains nothing only makes room.
 fn is_deliberate(site: Site, better: Suggestion) -> Bool {
+  claim site.allows(result, better.moves)
+
+  parameters = site.callee.parameters
   site.is_recursive() and better.moves.all(move => {
-    origin = site.call.arguments[move.argument].name_parts.first()
-    origin == site.callee.parameters[move.to].name or move.after.points() <= move.before.points()
+    parts = site.call.arguments[move.argument].name_parts
+    move.gain() <= 0
+      or parts.first() == parameters[move.to].name
+      or (parts is [name] and parameters.any(parameter => parameter.name == name))
   })
 }
 

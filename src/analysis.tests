@@ -69,6 +69,8 @@ test "a function that swaps its own parameters is listed apart" {
     "def f(dividend, divisor): remainder = dividend % divisor; f(divisor, remainder)",
     "def f(left, right): f(right.next, left[1:])",
     "class A:\n  def f(self, low, high): self.f(high, low)",
+    "def f(node, node_value, depth): f(depth, node, node_value)",
+    "def f(load, boom_angle, boom_angles=()): f(boom_angles, load)",
   )
   found = analyze(sources_of([("a.py", code)]), 60)
   expect found.suspicious.is_empty() and found.deliberate.size == 1
