@@ -1,4 +1,6 @@
 // Checks every call in a set of sources.
+part proofs/analysis
+
 import ./landing { Landing }
 import ./names { Name }
 import ./ordering { Margin }
@@ -57,16 +59,31 @@ spec fn Site.is_parameter(self, argument: Size) -> Bool {
   @starts_with_parameter(argument) and @call.arguments[argument].name_parts.size == 1
 }
 
+// Whether only arguments with an informative name gain or lose by those moves.
+spec fn Site.is_named_in(self, moves: [Move]) -> Bool {
+  every move in moves {
+    move.gain() == 0
+      or (@call.arguments.get(move.argument) is some(argument)
+        and Name.of(argument.name_parts) is not none)
+  }
+}
+
 // A finding has its call's own arguments, each once, in the order that wins by the margin.
 spec fn is_sound(finding: Finding, sites: [Site], margin: Margin) -> Bool {
+  opaque
   site = sites.get(finding.site) else return false
   written = site.call.arguments.map(argument => argument.text)
   is_permutation(finding.values, written)
     and finding.suggestion.is_consistent(site.slots)
     and suggestion.is_arranged(finding.values, written, site.slots, finding.suggestion.order)
     and finding.suggestion.gain >= margin
+    and site.is_named_in(finding.suggestion.moves)
     and not site.is_well_named()
     and site.allows(finding.is_deliberate, finding.suggestion.moves)
+}
+
+spec fn Site.is_from(self, sources: [Source]) -> Bool {
+  sources.get(@source) is some(file) and file.module.calls.has(@call)
 }
 
 // Whether each argument that lands in a parameter is a variable with that parameter's name.
@@ -104,17 +121,20 @@ spec fn is_complete(findings: [Finding], sites: [Site], margin: Margin) -> Bool 
 }
 
 pub fn analyze(sources: [Source], margin: Margin) -> Analysis {
+  claim every site in result.sites { site.is_from(sources) }
   claim is_complete(result.suspicious + result.deliberate, result.sites, margin)
   claim every finding in result.suspicious + result.deliberate {
     is_sound(finding, result.sites, margin)
   }
 
+  claim is_permutation(result.suspicious + result.deliberate, findings_among(result.sites, margin))
   claim every finding in result.deliberate { finding.is_deliberate }
   claim every finding in result.suspicious { not finding.is_deliberate }
 
   sites = resolved_sites(sources)
   var findings = findings_among(sites, margin)
   findings.sort_by(finding => (-finding.suggestion.gain, finding.site))
+  prove every finding in findings { is_sound(finding, sites, margin) }
   suspicious = findings.filter(finding => not finding.is_deliberate)
   deliberate = findings.filter(finding => finding.is_deliberate)
   Analysis { sites, suspicious, deliberate }
@@ -123,10 +143,14 @@ pub fn analyze(sources: [Source], margin: Margin) -> Analysis {
 fn findings_among(sites: [Site], margin: Margin) -> List<Finding> {
   claim every finding in result { is_sound(finding, sites, margin) }
   claim is_complete(result, sites, margin)
+  claim usages_of(sites) returns _ and scoring.suggestions(usages_of(sites), margin) returns _
+  claim are_findings_of(result, sites, scoring.suggestions(usages_of(sites), margin))
 
   var findings = List<Finding>()
-  for at, verdict in scoring.suggestions(sites.map(site => site.usage()), margin) {
+  verdicts = scoring.suggestions(usages_of(sites), margin)
+  for at, verdict in verdicts {
     invariant is_complete(findings, sites[..at], margin)
+    invariant are_findings_of(findings, sites, verdicts[..at])
 
     better = verdict else continue
     site = sites[at]
@@ -141,6 +165,8 @@ fn findings_among(sites: [Site], margin: Margin) -> List<Finding> {
 
   findings
 }
+
+fn usages_of(sites: [Site]) -> List<Usage> { sites.map(site => site.usage()) }
 
 fn Site.usage(self) -> Usage {
   claim if @is_well_named() { result.is_well_named() }
@@ -164,6 +190,7 @@ fn Site.is_recursive(self) -> Bool {
 // `f(arm, arm.bucket, arm.boom)` isn't excused. An argument that gains nothing only makes room.
 fn is_deliberate(site: Site, better: Suggestion) -> Bool {
   claim site.allows(result, better.moves)
+  claim result == site.excuses(better.moves)
 
   parameters = site.callee.parameters
   site.is_recursive() and better.moves.all(move => {
@@ -175,6 +202,8 @@ fn is_deliberate(site: Site, better: Suggestion) -> Bool {
 }
 
 fn resolved_sites(sources: [Source]) -> List<Site> {
+  claim every site in result { site.is_from(sources) }
+
   var resolver = Resolver.new(sources), sites = List<Site>()
   for source, file in sources {
     for call in file.module.calls {

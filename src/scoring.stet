@@ -45,7 +45,10 @@ pub spec fn Usage.has_plain_swap(self) -> Bool {
 
 spec fn is_fair(verdict: Suggestion?, usage: Usage, margin: Margin) -> Bool {
   better = verdict else return not (usage.has_plain_swap() and margin <= 100)
-  better.gain >= margin and better.is_consistent(usage.slots) and not usage.is_well_named()
+  better.gain >= margin
+    and better.is_consistent(usage.slots)
+    and better.rests_on(usage.names)
+    and not usage.is_well_named()
 }
 
 // Returns a better order for each call that has one.

@@ -29,6 +29,13 @@ pub spec fn Suggestion.is_consistent(self, slots: [Landing]) -> Bool {
     and @gain == @moves.sum(move => move.gain())
 }
 
+// Whether only arguments that have a name gain or lose by moving.
+pub spec fn Suggestion.rests_on(self, names: [Name?]) -> Bool {
+  every move in @moves {
+    move.gain() == 0 or names.get(move.argument) is some(some(_))
+  }
+}
+
 spec fn are_moves_of(moves: [Move], order: [Size], slots: [Landing]) -> Bool {
   moves.size == range_list(0, order.size).count(to => order[to] != to)
     and (every move in moves {
@@ -95,6 +102,7 @@ spec fn Question.is_settled(self, own: Landing) -> Bool {
 // Returns the evidence for putting one slot's argument in each of the slots.
 fn Question.weigh(self, own: Landing) -> List<Evidence> {
   claim result.size == @slots.size
+  claim own.argument < @names.size
   claim if @names[own.argument] is none { result.all(evidence => evidence.points() == 0) }
 
   claim if @is_settled(own) {
@@ -131,6 +139,9 @@ fn Question.weigh(self, own: Landing) -> List<Evidence> {
 fn Question.evidence(self) -> List<List<Evidence>> {
   claim is_square(result, @slots.size)
   claim every from, row in result { row == @weigh(@slots[from]) }
+  claim every from, row in result {
+    @names.get(@slots[from].argument) is some(some(_)) or every each in row { each.points() == 0 }
+  }
 
   @slots.map(slot => @weigh(slot))
 }
@@ -152,6 +163,7 @@ fn points_of(evidence: [List<Evidence>]) -> List<List<Points>> {
 
 pub fn Question.suggest(self, margin: Margin) -> Suggestion? {
   claim if result is some(better) { better.gain >= margin and better.is_consistent(@slots) }
+  claim if result is some(better) { better.rests_on(@names) }
 
   // The order is the one that was scored. No other gains more, and none that wins is missed.
   claim if result is some(better) {
@@ -187,12 +199,6 @@ pub fn Question.suggest(self, margin: Margin) -> Suggestion? {
 
   better = try ordering.improve(points, margin)
   moves = moves_of(better.order, @slots, evidence)
-  proof sum_same(
-    range_list(0, @slots.size),
-    to => evidence[better.order[to]][to].points()
-      - evidence[better.order[to]][better.order[to]].points(),
-    to => points[to][better.order[to]] - points[better.order[to]][better.order[to]],
-  )
   Suggestion { order: better.order, gain: better.gain, moves }
 }
 
@@ -200,13 +206,17 @@ fn moves_of(order: [Size], slots: [Landing], evidence: [List<Evidence>]) -> List
   proved require order.size == slots.size and is_square(evidence, slots.size)
   proved require every from in order { from < slots.size }
   claim are_moves_of(result, order, slots)
-  claim result.sum(move => move.gain()) == range_list(0, order.size)
-    .sum(to => evidence[order[to]][to].points() - evidence[order[to]][order[to]].points())
+  claim every move in result {
+    any from, row in evidence {
+      slots[from].argument == move.argument and row.has(move.before) and row.has(move.after)
+    }
+  }
+
+  claim result.sum(move => move.gain()) == ordering.gain_of(points_of(evidence), order)
 
   var moves = List<Move>()
   for to, from in order {
-    invariant moves.sum(move => move.gain()) == range_list(0, to)
-      .sum(at => evidence[order[at]][at].points() - evidence[order[at]][order[at]].points())
+    invariant moves.sum(move => move.gain()) == ordering.gain_of(points_of(evidence), order[..to])
     invariant are_moves_of(moves, order[..to], slots)
 
     if from == to { continue }
