@@ -13,16 +13,44 @@ fn Resolver.constructor(edit self, class: Id) -> Target? {
   :method(id)
 }
 
-// Inherited fields come first, and keep their places if they're declared again. Returns none if a
-// base is foreign, since it may have fields too.
-fn Resolver.dataclass_fields(edit self, class: Id) -> List<Parameter>? {
-  var fields = Map<Text, Parameter>()
-  for ancestor in reverse try @lineage(class) {
+fn Resolver.dataclass_parameters(edit self, class: Id) -> List<Parameter>? {
+  parameters = (try @fields(class)).filter(field => field.is_passed).map(field => field.parameter)
+  parameters.sorted_by(parameter => parameter.kind is :keyword_only)
+}
+
+// Returns all of a class's fields. Inherited ones come first, and keep their places if they're
+// declared again. Returns none if a base is foreign, since it may have fields too.
+fn Resolver.fields(edit self, class: Id) -> List<Field>? {
+  max_depth max_chain
+
+  if @known_fields.get(class) is some(known) { return known }
+  var ancestors = List<Id>()
+  for ancestor in (try @lineage(class))[1..] {
     :known(id) = ancestor else return none
-    for field in @class(id).fields { fields[field.name] = field }
+    ancestors.push(id)
   }
 
-  fields.values().sorted_by(field => field.kind is :keyword_only)
+  own_fields = copy @class(class).fields else {
+    nearest = ancestors.first_where(id => @class(id).fields is not none) else return some([])
+    return @fields(nearest)
+  }
+
+  // As in Python, each ancestor adds all that it has, including what it inherited.
+  var fields = Map<Text, Field>()
+  for id in reverse ancestors {
+    for field in try @fields(id) { fields[field.parameter.name] = field }
+  }
+
+  for field in own_fields {
+    name = field.parameter.name
+    fields[name] = field
+    if field.is_bare and ancestors.any(id => @class(id).valued_names.has(name)) {
+      fields[name].parameter.has_default = true
+    }
+  }
+
+  @known_fields[class] = fields.values()
+  fields.values()
 }
 
 fn Resolver.class_attribute(edit self, class: Id, name: Str) -> Target? {

@@ -4,7 +4,9 @@ part classes
 
 import ./packages { Packages }
 import ./source { Source }
-import ./syntax { Binding, Call, Class, Function, Module, ModuleName, Parameter, Reference, Step }
+import ./syntax {
+  Binding, Call, Class, Field, Function, Module, ModuleName, Parameter, Reference, Step,
+}
 
 // A longer chain of aliases or of subclasses is left unresolved, so that it can't fill the stack.
 const max_chain = 1000
@@ -37,6 +39,7 @@ pub type Resolver {
 
   known_names: Map<(Size, Size, Text), Target?> = Map(),  // By source, scope and name.
   known_lineages: Map<Id, List<Ancestor>?> = Map(),
+  known_fields: Map<Id, List<Field>> = Map(),
 }
 
 pub fn Resolver.new(sources: [Source]) -> Resolver {
@@ -62,7 +65,7 @@ fn Resolver.callee_named(edit self, source: Size, reference: Reference) -> Calle
   }
 
   if function.kind is :dataclass_init(index) {
-    parameters.append(try @dataclass_fields(Id { source: id.source, index }))
+    parameters.append(try @dataclass_parameters(Id { source: id.source, index }))
   }
 
   Callee { id, name: function.name, line: function.line, parameters, is_receiver_written }

@@ -303,6 +303,18 @@ test "a dataclass takes its fields, the inherited ones first" {
   expect constructor_parameters(code) == "x y= z= *tag *unit"
 }
 
+test "a field that's declared again may be dropped, or keep its default" {
+  (field, expected) = each(
+    ("x: ClassVar[int]", "y="),
+    ("x: 'typing.ClassVar[int]'", "y="),
+    ("x: int = field(init=False)", "y="),
+    ("y: float", "x y="),
+    ("y: float = field()", "x y"),
+  )
+  base = "@dataclass\nclass Base:\n  x: int\n  y: int = 0\n"
+  expect constructor_parameters(base + "@dataclass\nclass P(Base):\n  {field}") == expected
+}
+
 test "a dataclass's fields aren't assumed to be its constructor's" {
   expect constructor_parameters("@dataclass\nclass P:\n  x: int\n  def __init__(self, y): pass")
     == "y"

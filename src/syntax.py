@@ -6,8 +6,8 @@ from collections import namedtuple
 from importlib.util import decode_source
 
 from stet import (
-    Argument, Binding, Call, Class, Exports, Function, FunctionKind, Module, ModuleName, NotPython,
-    Parameter, ParameterKind, Passing, Reference, Scope, Step,
+    Argument, Binding, Call, Class, Exports, Field, Function, FunctionKind, Module, ModuleName,
+    NotPython, Parameter, ParameterKind, Passing, Reference, Scope, Step,
 )
 
 # The parser warns about such things as unknown escapes, which aren't this tool's business.
@@ -206,7 +206,8 @@ class Reader:
         decorator = dataclass_decorator(node)
         has_init = any(isinstance(each, ast.FunctionDef) and each.name == "__init__" for each in node.body)
         if "NamedTuple" in map(last_name, node.bases):
-            method, kind, parameters = "__new__", FunctionKind.static, [Parameter("cls"), *fields_of(node)]
+            fields = [field.parameter for field in fields_of(node) if field.is_passed]
+            method, kind, parameters = "__new__", FunctionKind.static, [Parameter("cls"), *fields]
         elif decorator and not has_init and not has_option(decorator, "init", False):
             method, kind, parameters = "__init__", FunctionKind.dataclass_init(index), [Parameter("self")]
         else:
@@ -392,8 +393,20 @@ def instance_of(annotation, block):
 def finished_class(open_class, block):
     bases = map(without_subscript, open_class.node.bases)
     references = [reference_to(base, block) for base in bases if last_name(base) not in EMPTY_BASES]
-    fields = fields_of(open_class.node) if dataclass_decorator(open_class.node) else []
-    return Class(fields, references, open_class.body.index, open_class.instance.index)
+    fields = fields_of(open_class.node) if dataclass_decorator(open_class.node) else None
+    valued_names = [name for each in open_class.node.body if leaves_value(each) for name in names_set_by(each)]
+    return Class(fields, valued_names, references, open_class.body.index, open_class.instance.index)
+
+
+def leaves_value(statement):
+    """A bare annotation leaves no value in its class, and nor does a `field()` with no default."""
+    if not isinstance(statement, ast.AnnAssign):
+        return True
+    return "default" in options_of(statement.value) if is_field(statement.value) else bool(statement.value)
+
+
+def is_field(node):
+    return isinstance(node, ast.Call) and last_name(node) == "field"
 
 
 def finished_binding(binding):
@@ -444,21 +457,29 @@ def dataclass_decorator(node):
 
 
 def fields_of(node):
-    """Returns the parameters that the annotations in a dataclass or a NamedTuple declare."""
+    """Returns the fields that the annotations in a dataclass or a NamedTuple declare."""
     fields, is_keyword_only = [], has_option(dataclass_decorator(node), "kw_only", True)
     for each in node.body:
         if not isinstance(each, ast.AnnAssign) or not isinstance(each.target, ast.Name):
             continue
-        marker = last_name(without_subscript(each.annotation))
-        field = each.value if isinstance(each.value, ast.Call) and last_name(each.value) == "field" else None
+        marker = marker_of(each.annotation)
+        field = each.value if is_field(each.value) else None
         if marker == "KW_ONLY":
             is_keyword_only = True
-        elif marker != "ClassVar" and not has_option(field, "init", False):
+        else:
+            is_passed = marker != "ClassVar" and not has_option(field, "init", False)
             is_overridden = has_option(field, "kw_only", not is_keyword_only)
             kind = ParameterKind.keyword_only if is_keyword_only != is_overridden else ParameterKind.ordinary
             has_default = options_of(field).keys() & {"default", "default_factory"} if field else each.value
-            fields.append(Parameter(each.target.id, kind, bool(has_default)))
+            fields.append(Field(Parameter(each.target.id, kind, bool(has_default)), is_passed, not each.value))
     return fields
+
+
+def marker_of(annotation):
+    """Returns ClassVar for `typing.ClassVar[int]`, even in quotes."""
+    if isinstance(annotation, ast.Constant) and isinstance(annotation.value, str):
+        return annotation.value.partition("[")[0].rpartition(".")[2].strip()
+    return last_name(without_subscript(annotation))
 
 
 def named_tuple_fields(node):

@@ -33,10 +33,18 @@ pub data Reference { scope: Size, name: Text, steps: List<Step> }
 pub type Step = attribute(Text) | call
 
 pub data Class {
-  fields: List<Parameter>,  // A dataclass's own fields, without those that it inherits.
+  fields: List<Field>?,  // If it's a dataclass, its own fields, without those that it inherits.
+  // What its body gives a value, which a subclass's field may default to.
+  valued_names: List<Text>,
   bases: List<Reference?>,
   scope: Size,
   instance_scope: Size,  // What its methods assign to `self`.
+}
+
+pub data Field {
+  parameter: Parameter,
+  is_passed: Bool,  // False for a ClassVar or `init=False`, which still replace an inherited field.
+  is_bare: Bool,    // It has an annotation and nothing else.
 }
 
 pub type FunctionKind =

@@ -1,0 +1,103 @@
+#!/usr/bin/env python3
+"""Draws signatures, dataclass trees and calls, and asks Python where each argument really lands.
+
+Each argument is then named for a parameter that another one lands in. The built program has to put
+those right, leave the rest where they are, and say nothing of a call that Python would refuse.
+
+To search further, run it by hand in an empty folder: PROGRAM=... bound.py FIRST_SEED COUNT
+"""
+import os
+import random
+import re
+import subprocess
+import sys
+from pathlib import Path
+
+NAMES = ["boom", "stick", "bucket", "link", "pin"]
+PLAIN_FIELDS = ["int", "int", "int", "int = -1", "ClassVar[int]", "'ClassVar[int]'", "InitVar[int]"]
+OPTIONS = ["", "default=-1", "default_factory=list", "init=False", "kw_only=True", "kw_only=False"]
+FIELDS = PLAIN_FIELDS + [f"int = field({option})" for option in OPTIONS]
+IMPORTS = "from dataclasses import *; from typing import ClassVar"
+
+
+def function(rng):
+    """Returns a definition, and how a call of it begins."""
+    names = rng.sample(NAMES, rng.randint(2, 5))
+    first_default = rng.randint(0, len(names))
+    parameters = [name + "=-1" * (at >= first_default) for at, name in enumerate(names)]
+    for marker in rng.sample(["/", rng.choice(["*", "*rest"])], rng.randint(0, 2)):
+        parameters.insert(rng.randint(0, len(parameters)), marker)
+    listed = ", ".join(parameters + ["**more"] * (rng.random() < 0.3))
+    method = f"class Arm:\n  def f(self, {listed}): pass\narm = Arm()"
+    return rng.choice([(f"def f({listed}): pass", "f("), (method, "arm.f("), (method, "Arm.f(arm, ")])
+
+
+def dataclass_tree(rng):
+    lines, count = [IMPORTS], rng.randint(1, 4)
+    for number in range(count):
+        decorator = rng.choice(["@dataclass"] * 4 + ["@dataclass(kw_only=True)", "@dataclass(init=False)", ""])
+        bases = [f"C{base}" for base in rng.sample(range(number), min(number, rng.randint(1, 2)))]
+        names = rng.sample(NAMES, rng.randint(0, 3))
+        fields = [f"{name}: {rng.choice(FIELDS if decorator else PLAIN_FIELDS)}" for name in names]
+        fields.insert(rng.randint(0, len(fields)), "_: KW_ONLY" if rng.random() < 0.15 else "pass")
+        lines += [decorator, f"class C{number}({', '.join(bases)}):", *["  " + each for each in fields]]
+    return "\n".join(lines), f"C{count - 1}("
+
+
+def call_text(start, keywords, values):
+    written = [f"{keyword}={value}" if keyword else f"{value}" for keyword, value in zip(keywords, values)]
+    return start + ", ".join(written) + ")"
+
+
+def landings(start, keywords, definitions):
+    """Makes a call, and returns the named parameter that each argument arrives in, by its place."""
+    places, frames = range(len(keywords)), []
+    call = compile(call_text(start, keywords, places), "call", "eval")
+    sys.setprofile(lambda frame, event, _: event == "call" and frames.append(dict(frame.f_locals)))
+    try:
+        eval(call, definitions, {})
+    except TypeError:
+        return {}
+    finally:
+        sys.setprofile(None)
+    return {value: name for frame in frames for name, value in frame.items() if value in places}
+
+
+def draw(seed):
+    """Returns a file's lines, and by line, each call as it should be if it's wrong."""
+    rng = random.Random(seed)
+    while True:
+        # Dataclasses look up a quoted annotation in their module, so this names one that has ClassVar.
+        (code, start), definitions = rng.choice([function, dataclass_tree])(rng), {"__name__": "typing"}
+        try:
+            exec(code, definitions)
+            break
+        except (SyntaxError, TypeError):
+            pass  # Python refuses many drawn definitions.
+
+    lines, expected = code.split("\n"), {}
+    for _ in range(20):
+        keywords = [None] * rng.randint(0, 4) + rng.sample(NAMES, rng.randint(0, 3))
+        landed = landings(start, keywords, definitions)
+        right = [landed.get(at) or rng.choice(NAMES) for at in range(len(keywords))]
+        rotated = dict(zip(landed, [*landed][1:] + [*landed][:1]))
+        lines.append(call_text(start, keywords, [right[rotated.get(at, at)] for at in range(len(right))]))
+        if len(landed) > 1:
+            expected[len(lines)] = call_text(start, keywords, right)
+    return lines, expected
+
+
+first_seed, count = map(int, sys.argv[1:] or [0, 1000])
+expected = {}
+for seed in range(first_seed, first_seed + count):
+    lines, calls = draw(seed)
+    Path(f"s{seed}.py").write_text("\n".join(lines))
+    expected.update({f"s{seed}.py:{line}": call for line, call in calls.items()})
+
+ended = subprocess.run([os.environ["PROGRAM"], "."], capture_output=True, text=True)
+assert ended.returncode == 1 and ended.stderr == "", ended.stderr
+advice = dict(re.findall(r"^(\S+:\d+):\d+: .*\n.*\n  better:  (.*)", ended.stdout, re.M))
+places = sorted({place for place, _ in advice.items() ^ expected.items()})
+mistakes = [f"{place}: advised {advice.get(place)}, and not {expected.get(place)}" for place in places]
+assert not mistakes, f"{len(mistakes)} mistakes, such as:\n" + "\n".join(mistakes[:20])
+assert len(advice) > count, len(advice)
