@@ -1,5 +1,5 @@
 // These tests run the real main, and the real Python, on a simulated machine.
-import server/scenarios { CommandResult, run_command, write_file }
+import server/scenarios { CommandResult, main_host, run_command, write_file }
 
 const solve = "def solve(boom_angle, bucket_angle): pass\n"
 
@@ -52,6 +52,47 @@ test "what can't be checked is named and exits with 2, and the rest is checked" 
       exit_code: 2,
       stdout: run_command("code").stdout,
       stderr: "swapspot: {message}\n",
+    }
+  })
+}
+
+test "what can't be parsed inside a folder is named too" with scenarios {
+  with_tool(() => {
+    write_file("code/deep/swapped.py", "(")
+    expect run_command("code") == CommandResult {
+      exit_code: 2,
+      stdout: "Checked 1 of 1 call in 1 file: 0 suspicious.\n",
+      stderr: "swapspot: code/deep/swapped.py:1: '(' was never closed\n",
+    }
+  })
+}
+
+// A path that's denied can't even be looked at, so it's the listing of its folder that fails.
+test "a folder that can't be listed is named" with scenarios {
+  (denied, folder, checked) = each(
+    ("code/deep/swapped.py", "code/deep", "1 of 1 call in 1 file"),
+    ("code/deep", "code", "0 of 0 calls in 0 files"),
+  )
+  with_tool(() => {
+    main_host().edit_disk(disk => disk.denied.push(denied))
+    expect run_command("code") == CommandResult {
+      exit_code: 2,
+      stdout: "Checked {checked}: 0 suspicious.\n",
+      stderr: "swapspot: {folder}: access is denied\n",
+    }
+  })
+}
+
+test "whichever call to the disk fails, the report is whole or says that it isn't" with scenarios {
+  failing_call = each(0..40)
+  with_tool(() => {
+    main_host().edit_disk(disk => disk.failing_calls.push(failing_call))
+    ended = run_command("code")
+    if ended.stderr == "" {
+      expect ended.exit_code == 1
+      expect ended.stdout.ends_with("Checked 2 of 2 calls in 2 files: 1 suspicious.\n")
+    } else {
+      expect ended.exit_code == 2 and ended.stderr.starts_with("swapspot: code")
     }
   })
 }

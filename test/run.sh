@@ -36,11 +36,13 @@ ln -s dig.py code/link.py
 expect_exit 1 "$PROGRAM" code
 expect_text out 'in 1 file: 1 suspicious'
 
-# A link out of the folder and a named pipe are reported, and the rest is still checked.
+# A link out of the folder or to nothing, and a named pipe, are reported. The rest is still checked.
 cp code/dig.py outside.py
 ln -s ../outside.py code/out.py
+ln -s gone.py code/dangling.py
 mkfifo code/pipe.py
 expect_exit 2 "$PROGRAM" code
 expect_text err 'code/out.py'
+expect_text err 'code/dangling.py'
 expect_text err 'code/pipe.py'
 expect_text out 'in 1 file: 1 suspicious'
