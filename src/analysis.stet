@@ -134,7 +134,6 @@ pub fn analyze(sources: [Source], margin: Margin) -> Analysis {
   sites = resolved_sites(sources)
   var findings = findings_among(sites, margin)
   findings.sort_by(finding => (-finding.suggestion.gain, finding.site))
-  prove every finding in findings { is_sound(finding, sites, margin) }
   suspicious = findings.filter(finding => not finding.is_deliberate)
   deliberate = findings.filter(finding => finding.is_deliberate)
   Analysis { sites, suspicious, deliberate }

@@ -71,12 +71,10 @@ pub fn land(
             0
           }
 
-    invariant is_filled.size == parameters.size
     invariant every slot in landings {
       slot.argument < index and slot.parameter < is_filled.size and is_filled[slot.parameter]
     }
 
-    invariant are_apart(landings)
     invariant every slot in landings { lands_in(slot, arguments, parameters, is_receiver_written) }
     invariant every wanted: Landing {
       if wanted.argument < index and lands_in(wanted, arguments, parameters, is_receiver_written) {

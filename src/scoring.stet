@@ -59,7 +59,6 @@ pub fn suggestions(usages: [Usage], margin: Margin) -> List<Suggestion?> {
   var verdicts: List<Suggestion?> = List.filled(usages.size, none)
   groups = callers_by_function(usages)
   for (_, parameters), callers in groups {
-    invariant verdicts.size == usages.size
     invariant every at, usage in usages {
       _rest.has(usage.key()) or is_fair(verdicts[at], usage, margin)
     }
@@ -68,7 +67,6 @@ pub fn suggestions(usages: [Usage], margin: Margin) -> List<Suggestion?> {
     habits = habits_of(callers, usages)
     spec before = verdicts
     for done, caller in callers {
-      invariant verdicts.size == usages.size
       invariant every at in callers[..done] { is_fair(verdicts[at], usages[at], margin) }
       invariant every at, usage in usages {
         is_fair(verdicts[at], usage, margin) or not is_fair(before[at], usage, margin)

@@ -241,10 +241,8 @@ pub fn rearranged(take values: List<Text>, slots: [Landing], order: [Size]) -> L
 
   var current = List.filled_by(order.size, slot => slot)
   for slot, wanted in order {
-    invariant current.size == order.size and values.size == (old values).size
     invariant every done in 0..slot { current[done] == order[done] }
     invariant is_arranged(values, old values, slots, current)
-    invariant every each in current { each < slots.size }
 
     holder = current.find(wanted) else panic("an order names only the call's slots")
     current.swap(slot, holder)

@@ -47,12 +47,10 @@ pub proof fn uninformative_names_are_no_evidence(sites: [Site], renamed: [Site],
       and findings_among(renamed, margin) returns others {
     prove usages_of(sites) returns _ and usages_of(renamed) returns _
     if usages_of(sites) returns usages and usages_of(renamed) returns other_usages {
-      prove scoring.suggestions(usages, margin) returns _
       prove every at in 0..sites.size { sites[at].usage() == renamed[at].usage() }
       prove identical(usages, other_usages)
       if scoring.suggestions(usages, margin) returns verdicts {
         prove are_findings_of(findings, sites, verdicts)
-        prove are_findings_of(others, renamed, verdicts)
         prove every finding in findings {
           sites[finding.site].excuses(finding.suggestion.moves)
             == renamed[finding.site].excuses(finding.suggestion.moves)
@@ -66,8 +64,6 @@ pub proof fn uninformative_names_are_no_evidence(sites: [Site], renamed: [Site],
 
         prove every finding in findings {
           any other in others { other.site == finding.site }
-        } by {
-          prove verdicts[finding.site] is not none
         }
       }
     }

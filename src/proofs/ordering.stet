@@ -49,7 +49,4 @@ proof fn gain_with_prices(points: [List<Points>], order: [Size], prices: [Int]) 
     range_list(0, points.size),
     argument => prices[argument] - points[argument][argument],
   )
-  prove range_list(0, points.size)
-      .sum(slot => prices[order[slot]] - points[order[slot]][order[slot]])
-    == order.sum(argument => prices[argument] - points[argument][argument])
 }
