@@ -15,14 +15,20 @@ pub spec fn lands_in(
   argument = arguments.get(slot.argument) else return false
   parameter = parameters.get(slot.parameter) else return false
   earlier = arguments[..slot.argument]
-  receivers = if is_receiver_written and arguments[0].passing is :position { 1 } else { 0 }
   match argument.passing {
     :keyword(name) => parameter.name == name and parameter.kind is :ordinary | :keyword_only
     :position => parameter.kind is :positional_only | :ordinary
       and earlier.all(other => other.passing is not :star)
-      and slot.parameter == earlier.count(other => other.passing is :position) - receivers
+      and slot.parameter == positions_in(earlier, is_receiver_written)
+      and not (is_receiver_written and slot.argument == 0)
     :star | :double_star => false
   }
+}
+
+// How many of a call's first arguments are passed by position, apart from a receiver.
+spec fn positions_in(first: [Argument], is_receiver_written: Bool) -> Int {
+  receivers = if is_receiver_written and first.get(0)?.passing is some(:position) { 1 } else { 0 }
+  first.count(argument => argument.passing is :position) - receivers
 }
 
 // Whether no argument and no parameter is in two slots.
@@ -62,15 +68,7 @@ pub fn land(
   var position = 0, is_after_star = false
   for index, argument in arguments {
     invariant is_after_star == arguments[..index].any(other => other.passing is :star)
-    invariant is_after_star
-      or position
-        == arguments[..index].count(other => other.passing is :position)
-          - if index > 0 and is_receiver_written and arguments[0].passing is :position {
-            1
-          } else {
-            0
-          }
-
+    invariant is_after_star or position == positions_in(arguments[..index], is_receiver_written)
     invariant every slot in landings {
       slot.argument < index and slot.parameter < is_filled.size and is_filled[slot.parameter]
     }

@@ -43,6 +43,7 @@ pub spec fn Usage.has_plain_swap(self) -> Bool {
   }
 }
 
+// In a plain swap, each name gains 100 by moving, and other callers can take back less than 50.
 spec fn is_fair(verdict: Suggestion?, usage: Usage, margin: Margin) -> Bool {
   better = verdict else return not (usage.has_plain_swap() and margin <= 100)
   better.gain >= margin
