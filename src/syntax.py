@@ -62,8 +62,10 @@ class Block:
 
     def mangled(self, name):
         """Returns what Python makes of a name here. In class Arm, `__solve` is `_Arm__solve`."""
-        owner = self.open_class and self.open_class.node.name.lstrip("_")
-        return f"_{owner}{name}" if owner and name.startswith("__") and not name.endswith("__") else name
+        if name[:2] != "__" or name[-2:] == "__" or not self.open_class:
+            return name
+        owner = self.open_class.node.name.lstrip("_")
+        return f"_{owner}{name}" if owner else name
 
     def owner_of(self, name):
         """Returns the index of the scope that a name used here belongs to, by Python's rules."""
