@@ -62,6 +62,11 @@ test "a plain swap is flagged however often it's copied, and the right call neve
   expect found == List.filled_by(200, at => "{at + 3}: {first}, {second}")
 }
 
+test "attributes of self with the parameters' words aren't flagged either" {
+  code = "def f(pin_x, pin_y): pass\nf(self.pin_x, cls.pinY)\n" + "f(pin_y, pin_x)\n".repeat(50)
+  expect suspicious_in(code, 1) == List.filled_by(50, at => "{at + 3}: pin_x, pin_y")
+}
+
 test "a function that swaps its own parameters is listed apart" {
   code = each(
     "def f(count, source, target, spare): f(count - 1, source, spare, target)",
