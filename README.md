@@ -48,26 +48,47 @@ Each argument scores points in each parameter that the call fills.
 
 A call is flagged if the best order scores at least the margin more than the one that's written. The
 default, 60, catches one well-named argument in the wrong place. From 150 up, it takes at least two.
-On Python 3.11's library and its tests (1,781 files, about 20 seconds), 60 flags 139 of 165,000
+On Python 3.11's library and its tests (1,781 files, about 20 seconds), 60 flags 139 of 164,000
 checked calls, nearly all of them harmless, and 150 flags 4. NOTES.md has the finer rules.
 
 ## What's proved
-- A suggestion has exactly the call's arguments, each once.
+The proofs begin with a call that has been parsed, resolved and found to fit its function, and end
+with the findings, before they're printed. They take as given how a name is split into words, and
+which names are uninformative. Most of the rules are in src/rules.stet.
+- A suggestion has exactly the call's arguments, each once. They're in the order that was scored, and
+  the moves that are listed are just that order's.
+- Only arguments that land in a named parameter move. A `*list` and the positions after it, a
+  `**dict`, a written receiver and what goes to `*args` or `**kwargs` stay where they are.
 - A call is listed only if the arguments that move gain at least the margin between them.
-- An argument whose name is judged uninformative scores nothing in any parameter.
-- A call is never flagged if each argument is uninformative or fits its parameter 100%, whatever
-  other callers do.
-- Swaps that are judged deliberate are never in the suspicious list, and only a function's call to
-  itself is judged so.
+- An uninformative argument scores nothing in any parameter. Renaming any such arguments to other
+  uninformative names, in any calls, changes no finding's order, gain, evidence or list.
+- A call is never flagged if each argument has exactly its parameter's name, whatever other callers
+  do. That's only tested for a form such as `self.boom_angle`.
+- Two arguments with exactly the names of each other's parameters are always listed, at a margin of
+  up to 100, if the names are informative and share no word. Other callers can't excuse them.
+- A swap is listed as deliberate, and not as suspicious, if a function calls itself and each argument
+  that gains by moving is one of its parameters. It never is if the call is from elsewhere, or an
+  argument that gains is neither a parameter nor a part of one.
+
+## What's checked on every call
+No order scores more than the one that's suggested, and a call is passed over only if no order wins
+by the margin. The solver that finds the order isn't proved, so a proved check tests each answer, and
+the program panics if one is wrong. That proof is about one call's table of scores, and that the
+table is the right one is only tested.
 
 ## What's only tested
-- Parsing, resolving calls, splitting names, the scores themselves, which names are uninformative
-  and which swaps are deliberate.
-- That uninformative arguments don't count among other callers' habits.
-- That no better order is missed, against trying every order of up to six arguments.
-- That the printed call is the order that was scored. One test shuffles calls in a project of 40,000,
-  applies the advice, and has Python run the result.
-- The report and the exit codes.
+- **Parsing,** including calls in nests of f-strings.
+- **Which function a call reaches.** test/reached.py draws scopes, imports and class trees, and has
+  Python run them. No call may be resolved wrongly, and where no name is bound twice, none may be
+  missed. It doesn't draw what NOTES.md says isn't seen or followed.
+- **Which calls fit, and a dataclass's parameters.** test/bound.py draws signatures, dataclasses and
+  calls, and asks Python where each argument lands.
+- **Splitting names, which are uninformative, and how well a name fits.**
+- **Other callers' votes, and so the gains,** against a slow model on drawn calls.
+- **That ties go to the order with the fewest moves,** against trying every order of up to six.
+- **The printed call.** test/shuffled.py shuffles calls in a project of 40,000, applies the advice,
+  and has Python run the result.
+- **The report and the exit codes,** and that a file which can't be read or parsed is named.
 
 At run time, the program may only read the paths that it's given. Python parses their bytes in a
 sandbox, and doesn't run them.
