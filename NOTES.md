@@ -3,8 +3,8 @@
 ## Open questions about the spec
 - **When is a swap deliberate?** Intent can't be read from code. Here it's when a function calls
   itself and the names that would move are all its own parameters, as in `hanoi(n - 1, source,
-  spare, target)`. A part of one, such as `left.next`, counts if it would move to that parameter, and
-  a name that only makes room isn't asked about. Any other swap in a call to itself is suspicious.
+  spare, target)`. A part of one, such as `left.next`, counts if it would move to that parameter,
+  and a name that only makes room isn't asked about. Any other swap in such a call is suspicious.
 - **Which names are uninformative?** Those made only of numbers, single letters and filler words
   such as `tmp`, `val` or `arg`. `x`, `y` and `z` do count, since they're axes in linkage code.
 - **May an uninformative argument be moved?** Here it may, to make room. `solve(bucket_angle, 0.5)`

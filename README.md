@@ -55,8 +55,8 @@ checked calls, nearly all of them harmless, and 150 flags 4. NOTES.md has the fi
 The proofs begin with a call that has been parsed, resolved and found to fit its function, and end
 with the findings, before they're printed. They take as given how a name is split into words, and
 which names are uninformative. Most of the rules are in src/rules.stet.
-- A suggestion has exactly the call's arguments, each once. They're in the order that was scored, and
-  the moves that are listed are just that order's.
+- A suggestion has exactly the call's arguments, each once. They're in the order that was scored,
+  and the moves that are listed are just that order's.
 - Only arguments that land in a named parameter move. A `*list` and the positions after it, a
   `**dict`, a written receiver and what goes to `*args` or `**kwargs` stay where they are.
 - A call is listed only if the arguments that move gain at least the margin between them.
@@ -66,21 +66,21 @@ which names are uninformative. Most of the rules are in src/rules.stet.
   do. That's only tested for a form such as `self.boom_angle`.
 - Two arguments with exactly the names of each other's parameters are always listed, at a margin of
   up to 100, if the names are informative and share no word. Other callers can't excuse them.
-- A swap is listed as deliberate, and not as suspicious, if a function calls itself and each argument
-  that gains by moving is one of its parameters. It never is if the call is from elsewhere, or an
-  argument that gains is neither a parameter nor a part of one.
+- A swap is listed as deliberate, and not as suspicious, if a function calls itself and each
+  argument that gains by moving is one of its parameters. It never is if the call is from elsewhere,
+  or an argument that gains is neither a parameter nor a part of one.
 
 ## What's checked on every call
 No order scores more than the one that's suggested, and a call is passed over only if no order wins
-by the margin. The solver that finds the order isn't proved, so a proved check tests each answer, and
-the program panics if one is wrong. That proof is about one call's table of scores, and that the
+by the margin. The solver that finds the order isn't proved, so a proved check tests each answer,
+and the program panics if one is wrong. That proof is about one call's table of scores, and that the
 table is the right one is only tested.
 
 ## What's only tested
 - **Parsing,** including calls in nests of f-strings.
 - **Which function a call reaches.** test/reached.py draws scopes, imports and class trees, and has
   Python run them. No call may be resolved wrongly, and where no name is bound twice, none may be
-  missed. It doesn't draw what NOTES.md says isn't seen or followed.
+  missed. Its projects keep to what NOTES.md assumes, such as that nothing is patched from outside.
 - **Which calls fit, and a dataclass's parameters.** test/bound.py draws signatures, dataclasses and
   calls, and asks Python where each argument lands.
 - **Splitting names, which are uninformative, and how well a name fits.**
