@@ -92,6 +92,15 @@ test "any other swap in or of a recursive function is suspicious" {
   expect found.suspicious.size == 1 and found.deliberate.is_empty()
 }
 
+test "a value that only ends in a parameter's name, or hides one, isn't excused" {
+  call = each(
+    "f(pose(1).bucket, pose(1).boom)",
+    "[f(bucket, boom) for boom, bucket in poses]",
+    "watch(lambda boom, bucket: f(bucket, boom))",
+  )
+  expect suspicious_in("def f(boom, bucket): {call}").size == 1
+}
+
 test "a function in another file isn't taken for the caller itself" {
   found = analyze(
     sources_of([
