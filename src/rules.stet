@@ -76,7 +76,9 @@ spec fn Site.allows(self, is_deliberate: Bool, moves: [Move]) -> Bool {
 }
 
 spec fn Site.starts_with_parameter(self, argument: Size) -> Bool {
-  @call.arguments.get(argument)?.name_parts is some([name, ..])
+  @call.arguments.get(argument) is some(value)
+    and value.is_local
+    and value.name_parts is [name, ..]
     and any parameter in @callee.parameters { parameter.name == name }
 }
 

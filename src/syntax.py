@@ -53,6 +53,7 @@ class Block:
         self.names, self.globals, self.nonlocals = {}, set(), set()
         self.open_class = parent and parent.open_class
         self.function = parent and parent.function  # The index of the innermost `def`.
+        self.function_scope = parent and parent.function_scope  # The index of that one's block.
         self.receiver = None  # In a method and its inner functions, the name of its `self`.
         self.certain = set()  # In a class's body, the names that it binds under no condition.
         self.doubtful = set()  # In a class's body, its names that may mean a global there.
@@ -163,7 +164,7 @@ class Reader:
             block.bind(node.name, Binding.function(index))
 
         body = self.new_block("function", block)
-        body.function = index
+        body.function, body.function_scope = index, body.index
         if all(parameter.name != block.receiver for parameter in parameters):
             body.receiver = block.receiver
         for first in (node.args.posonlyargs + node.args.args)[:1]:
@@ -311,10 +312,10 @@ class Reader:
             within=block.function,
             callee=callee,
             callee_text=self.text_of(node.func) if callee else "",
-            arguments=[self.argument_of(each) for each in written],
+            arguments=[self.argument_of(each, block) for each in written],
         )
 
-    def argument_of(self, node):
+    def argument_of(self, node, block):
         if isinstance(node, ast.keyword):
             passing = Passing.keyword(node.arg) if node.arg else Passing.double_star
             node = node.value
@@ -322,7 +323,9 @@ class Reader:
             passing, node = Passing.star, node.value
         else:
             passing = Passing.position
-        return Argument(passing, self.text_of(node), name_parts_of(node))
+        variable, parts = name_of(node)
+        is_local = variable is not None and block.owner_of(block.mangled(variable)) == block.function_scope
+        return Argument(passing, self.text_of(node), parts, is_local)
 
     def text_of(self, node):
         """Returns an expression on one line, in a form that's valid as any argument."""
@@ -518,13 +521,16 @@ def without_subscript(node):
     return node.value if isinstance(node, ast.Subscript) else node
 
 
-def name_parts_of(node):
-    """Returns the names that describe a value: arm and boom for `-radians(arm["boom"])`."""
+def name_of(node):
+    """Returns the variable that a value comes from, if any, and the names that describe the value.
+
+    For `-radians(arm["boom"])`, the variable is arm, and the names are arm and boom.
+    """
     parts = []
     while True:
         match node:
             case ast.Name(id=name):
-                return [name, *reversed(parts)]
+                return name, [name, *reversed(parts)]
             case ast.Attribute(value=node, attr=name):
                 parts.append(name)
             case ast.Subscript(value=node, slice=ast.Constant(value=str(key))):
@@ -536,7 +542,7 @@ def name_parts_of(node):
             case ast.Call(func=function, args=[first, *_]) if last_name(function) in CONVERSIONS:
                 node = first
             case _:
-                return parts[::-1]
+                return None, parts[::-1]
 
 
 def last_name(node):

@@ -77,6 +77,8 @@ pub data Argument {
   passing: Passing,
   text: Text,              // The value as it's written, without a keyword or stars.
   name_parts: List<Text>,  // Such as arm and angle for `arm.angle`. A literal or a sum has none.
+  // The first of those is a variable of the `def` that has the call. It isn't in `load(1).boom`.
+  is_local: Bool,
 }
 
 pub type Passing = position | keyword(Text) | star | double_star

@@ -42,6 +42,23 @@ test "a name is seen through attributes, keys, signs, getters and conversions" {
   expect name_of(each("1.5", "'boom'", "boom + 1", "len(boom)", "not boom", "[boom]")) == ""
 }
 
+test "an argument is local only if its name starts with a variable of the innermost def" {
+  (statement, is_local) = each(
+    ("solve(boom)", true),
+    ("solve(-float(boom.links[0].angle()))", true),
+    ("stick = 0; solve(stick)", true),
+    ("[solve(boom) for _ in poses]", true),
+    ("watch(lambda: solve(boom))", true),
+    ("solve(stick)", false),
+    ("solve(load(1).boom)", false),
+    ("solve((arm or cab)['boom'])", false),
+    ("[solve(boom) for boom in poses]", false),
+    ("watch(lambda boom: solve(boom))", false),
+    ("def inner(): solve(boom)", false),
+  )
+  expect solve_in("def f(boom):\n  {statement}").arguments[0].is_local == is_local
+}
+
 test "a file's declared encoding and byte-order mark are followed" {
   latin = concat(["# coding: latin-1\nf(h", [0xf6], "he)"])
   expect Syntax.parse(latin).calls[0].arguments[0].text == "höhe"
