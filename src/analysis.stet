@@ -112,10 +112,11 @@ fn is_deliberate(site: Site, better: Suggestion) -> Bool {
 
   parameters = site.callee.parameters
   site.is_recursive() and better.moves.all(move => {
-    parts = site.call.arguments[move.argument].name_parts
-    move.gain() <= 0
-      or parts.first() == parameters[move.to].name
+    argument = site.call.arguments[move.argument]
+    parts = argument.name_parts
+    is_handed_back = parts.first() == parameters[move.to].name
       or (parts is [name] and parameters.any(parameter => parameter.name == name))
+    move.gain() <= 0 or (argument.is_local and is_handed_back)
   })
 }
 
