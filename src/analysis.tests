@@ -29,6 +29,47 @@ test "self and cls take no argument, unless the call writes one" {
   expect suspicious_in(code + "Arm.copy(arm, 1, 2)").is_empty()
 }
 
+test "a call that's right isn't shifted by a receiver that Python doesn't pass, or does" {
+  code = """
+    class Arm:
+      Pose = namedtuple('Pose', 'boom stick bucket', defaults=[0])
+      def solve(self, boom, stick, bucket=0): pass
+      @staticmethod
+      def check(arm, boom, stick=0): pass
+      def __class_getitem__(cls, boom, stick=0, bucket=0): pass
+    class Long(Arm):
+      check = Arm.check
+
+    """
+  (method, callee, receiver) = each(
+    ("def f(self)", "self.Pose", ""),
+    ("def f(self)", "self.check", ""),
+    ("def f(self)", "Arm.__class_getitem__", ""),
+    ("def f(self)", "super(Long, Long).solve", "self, "),
+    ("@classmethod\n  def f(cls, arm)", "super().solve", "arm, "),
+  )
+  start = "{code}  {method}: {callee}({receiver}"
+  expect suspicious_in(start + "boom, stick)", 1).is_empty()
+  expect suspicious_in(start + "stick, boom)") is [found] and found.ends_with("boom, stick")
+}
+
+test "the class that's passed to __new__ stays where it is" {
+  code = "class Arm:\n  def __new__(cls, kind, boom): pass\nArm.__new__(kind, 1, 2)"
+  expect suspicious_in(code, 1).is_empty()
+}
+
+test "a member with __get__ isn't taken for what it gives" {
+  code = """
+    class Method:
+      def __get__(self, arm, _): return partial(self, arm)
+      def __call__(self, arm, boom, stick=0): pass
+    class Arm:
+      solve = Method()
+    Arm().solve(boom, stick)
+    """
+  expect suspicious_in(code, 1).is_empty()
+}
+
 test "other callers show the order where the parameters' names don't" {
   code = "def f(a, b): pass\nf(curl, lift)\n"
   usual = each("f(lift, curl)\n", "f(b=self.curl, a=self.lift)\n")
