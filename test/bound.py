@@ -1,11 +1,12 @@
 #!/usr/bin/env python3
-"""Draws signatures, dataclass trees and calls, and asks Python where each argument really lands.
+"""Draws signatures, members, dataclass trees and calls, and asks Python where each argument really lands.
 
 Each argument is then named for a parameter that another one lands in. The built program has to put
 those right, leave the rest where they are, and say nothing of a call that Python would refuse.
 
 To search further, run it by hand in an empty folder: PROGRAM=... bound.py FIRST_SEED COUNT
 """
+import inspect
 import os
 import random
 import re
@@ -18,18 +19,51 @@ PLAIN_FIELDS = ["int", "int", "int", "int = -1", "ClassVar[int]", "'ClassVar[int
 OPTIONS = ["", "default=-1", "default_factory=list", "init=False", "kw_only=True", "kw_only=False"]
 FIELDS = PLAIN_FIELDS + [f"int = field({option})" for option in OPTIONS]
 IMPORTS = "from dataclasses import *; from typing import ClassVar"
+MEMBER_IMPORTS = "from abc import abstractclassmethod, abstractstaticmethod; from collections import namedtuple"
 
 
-def function(rng):
-    """Returns a definition, and how a call of it begins."""
+def parameter_list(rng):
     names = rng.sample(NAMES, rng.randint(2, 5))
     first_default = rng.randint(0, len(names))
     parameters = [name + "=-1" * (at >= first_default) for at, name in enumerate(names)]
     for marker in rng.sample(["/", rng.choice(["*", "*rest"])], rng.randint(0, 2)):
         parameters.insert(rng.randint(0, len(parameters)), marker)
-    listed = ", ".join(parameters + ["**more"] * (rng.random() < 0.3))
+    return ", ".join(parameters + ["**more"] * (rng.random() < 0.3))
+
+
+def function(rng):
+    """Returns some definitions, and an expression to call."""
+    listed = parameter_list(rng)
     method = f"class Arm:\n  def f(self, {listed}): pass\narm = Arm()"
-    return rng.choice([(f"def f({listed}): pass", "f("), (method, "arm.f("), (method, "Arm.f(arm, ")])
+    return rng.choice([(f"def f({listed}): pass", "f"), (method, "arm.f"), (method, "Arm.f")])
+
+
+def member(rng):
+    """Draws a kind of member and a way to reach it, which together decide whether it's bound."""
+    rest = f"(self, {parameter_list(rng)}): pass"
+    name, definition = rng.choice([
+        ("f", f"def f{rest}"),
+        ("f", f"@staticmethod\n  def f{rest}"),
+        ("f", f"@classmethod\n  def f{rest}"),
+        ("f", f"@abstractstaticmethod\n  def f{rest}"),
+        ("f", f"@abstractclassmethod\n  def f{rest}"),
+        ("f", f"@staticmethod\n  def kept{rest}\n  f = kept"),
+        ("f", "f = outside"),
+        ("f", f"f = namedtuple('f', {rng.sample(NAMES, rng.randint(2, 5))})"),
+        ("__new__", f"def __new__{rest}"),
+        ("__class_getitem__", f"def __class_getitem__{rest}"),
+    ])
+    direct = f"{rng.choice(['Arm', 'arm'])}.{name}"
+    inherited = f"super({rng.choice(['', 'Long, me', 'Long, Long'])}).{name}"
+    keeper = f"{rng.choice(['', '@classmethod'])}\n  def keep(me): global g; g = {inherited}"
+    route, callee = rng.choice([
+        ("", direct),
+        (f"class Cab:\n  g = {direct}", rng.choice(["Cab.g", "Cab().g"])),
+        (f"class Cab:\n  def __init__(self): self.g = {direct}", "Cab().g"),
+        (f"class Long(Arm):\n  {keeper}\nobject.__new__(Long).keep()", "g"),
+    ])
+    lines = [MEMBER_IMPORTS, f"def outside{rest}", "class Arm:"]
+    return "\n".join([*lines, f"  {definition}", "arm: Arm = object.__new__(Arm)", route]), callee
 
 
 def dataclass_tree(rng):
@@ -41,7 +75,7 @@ def dataclass_tree(rng):
         fields = [f"{name}: {rng.choice(FIELDS if decorator else PLAIN_FIELDS)}" for name in names]
         fields.insert(rng.randint(0, len(fields)), "_: KW_ONLY" if rng.random() < 0.15 else "pass")
         lines += [decorator, f"class C{number}({', '.join(bases)}):", *["  " + each for each in fields]]
-    return "\n".join(lines), f"C{count - 1}("
+    return "\n".join(lines), f"C{count - 1}"
 
 
 def call_text(start, keywords, values):
@@ -68,13 +102,15 @@ def draw(seed):
     rng = random.Random(seed)
     while True:
         # Dataclasses look up a quoted annotation in their module, so this names one that has ClassVar.
-        (code, start), definitions = rng.choice([function, dataclass_tree])(rng), {"__name__": "typing"}
+        (code, callee), definitions = rng.choice([function, member, dataclass_tree])(rng), {"__name__": "typing"}
         try:
             exec(code, definitions)
             break
         except (SyntaxError, TypeError):
             pass  # Python refuses many drawn definitions.
 
+    is_unbound = "self" in inspect.signature(eval(callee, definitions)).parameters
+    start = callee + ("(arm, " if is_unbound else "(")
     lines, expected = code.split("\n"), {}
     for _ in range(20):
         keywords = [None] * rng.randint(0, 4) + rng.sample(NAMES, rng.randint(0, 3))
@@ -87,7 +123,7 @@ def draw(seed):
     return lines, expected
 
 
-first_seed, count = map(int, sys.argv[1:] or [0, 1000])
+first_seed, count = map(int, sys.argv[1:] or [0, 1500])
 expected = {}
 for seed in range(first_seed, first_seed + count):
     lines, calls = draw(seed)
