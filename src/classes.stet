@@ -9,7 +9,7 @@ fn Resolver.class(self, id: Id) -> read Class { @sources[id.source].module.class
 fn Resolver.constructor(edit self, class: Id) -> Target? {
   lineage = try @lineage(class)
   name = if @definer(lineage, "__init__") is none { "__new__" } else { "__init__" }
-  :function(id) = try @member(lineage, name) else return none
+  :function(id) = try @attribute(lineage, name, :class) else return none
   :method(id)
 }
 
@@ -53,13 +53,6 @@ fn Resolver.fields(edit self, class: Id) -> List<Field>? {
   fields.values()
 }
 
-fn Resolver.class_attribute(edit self, class: Id, name: Str) -> Target? {
-  match try @member(try @lineage(class), name) {
-    :function(id) if @function(id).kind is :class_method => :method(id)
-    other => other
-  }
-}
-
 fn Resolver.instance_attribute(edit self, class: Id, name: Str) -> Target? {
   lineage = try @lineage(class)
   var targets = List<Target>()
@@ -71,22 +64,22 @@ fn Resolver.instance_attribute(edit self, class: Id, name: Str) -> Target? {
 
   // The class answers until something is assigned to `self`.
   if @definer(lineage, name) is some(id) and @gives_value(id.source, @class(id).scope, name) {
-    targets.push(try @bound_member(lineage, name))
+    targets.push(try @attribute(lineage, name, :instance))
   }
 
   unanimous(targets)
 }
 
-fn Resolver.bound_member(edit self, lineage: [Ancestor], name: Str) -> Target? {
-  match try @member(lineage, name) {
-    :function(id) if @function(id).kind is not :static => :method(id)
-    other => other
+// Returns a member as Python gives it, which depends on what the class holds.
+fn Resolver.attribute(edit self, lineage: [Ancestor], name: Str, access: Access) -> Target? {
+  class = try @definer(lineage, name)
+  member = try @look_up(class.source, @class(class).scope, name)
+  match uncovered(member) {
+    :static(id) => :function(id)
+    :function(id) if access is :instance or @function(id).kind is :class_method => :method(id)
+    :instance(id) if @definer(try @lineage(id), "__get__") is not none => none
+    else => member
   }
-}
-
-fn Resolver.member(edit self, lineage: [Ancestor], name: Str) -> Target? {
-  id = try @definer(lineage, name)
-  @look_up(id.source, @class(id).scope, name)
 }
 
 fn Resolver.definer(self, lineage: [Ancestor], name: Str) -> Id? {

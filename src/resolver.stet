@@ -26,12 +26,16 @@ pub data Callee {
 type Target =
   | function(Id)
   | method(Id)  // A function whose first parameter is already filled.
+  | static(Id)  // A static method as its class holds it. Looking it up there gives a function.
   | class(Id)
   | instance(Id)
-  | parents(Id)  // What `super()` gives in this class.
+  | parents(Id, Access)  // What `super()` gives in this class.
   | module(path: Text)
   // A package's name that meant its submodule until it was bound.
   | hiding(submodule: Text, Target)
+
+// What a member is looked up on.
+type Access = class | instance
 
 pub type Resolver {
   sources: [Source],
@@ -52,13 +56,13 @@ pub fn Resolver.callee(edit self, source: Size, call: Call) -> Callee? {
 
 fn Resolver.callee_named(edit self, source: Size, reference: Reference) -> Callee? {
   (id, is_bound) = match try @called_target(source, reference) {
-    :function(id) => (id, false)
+    :function(id) | :static(id) => (id, false)
     :method(id) => (id, true)
     else => return none
   }
 
   function = @sources[id.source].module.functions[id.index]
-  is_receiver_written = not is_bound and function.kind is :method | :dataclass_init(_)
+  is_receiver_written = not is_bound and function.kind is :method | :new | :dataclass_init(_)
   var parameters = copy function.parameters
   if is_bound or is_receiver_written {
     if (try parameters.first()).kind is not :extra_positions { _ = parameters.remove(0) }
@@ -74,7 +78,7 @@ fn Resolver.callee_named(edit self, source: Size, reference: Reference) -> Calle
 fn Resolver.called_target(edit self, source: Size, callee: Reference) -> Target? {
   match uncovered(try @resolve(source, callee)) {
     :class(id) => @constructor(id)
-    :instance(id) => @bound_member(try @lineage(id), "__call__")
+    :instance(id) => @attribute(try @lineage(id), "__call__", :instance)
     other => other
   }
 }
@@ -85,20 +89,21 @@ fn Resolver.function(self, id: Id) -> read Function {
 
 fn Resolver.resolve(edit self, source: Size, reference: Reference) -> Target? {
   var target = try @look_up(source, reference.scope, reference.name)
-  for step in reference.steps { target = try @follow(target, step) }
+  for step in reference.steps { target = try @follow(source, target, step) }
   target
 }
 
-fn Resolver.follow(edit self, target: Target, step: Step) -> Target? {
+fn Resolver.follow(edit self, source: Size, target: Target, step: Step) -> Target? {
   match (target, step) {
     (:module(path), :attribute(name)) => @module_attribute(path, name)
-    (:class(id), :attribute(name)) => @class_attribute(id, name)
+    (:class(id), :attribute(name)) => @attribute(try @lineage(id), name, :class)
     (:instance(id), :attribute(name)) => @instance_attribute(id, name)
-    (:parents(id), :attribute(name)) => @bound_member((try @lineage(id))[1..], name)
+    (:parents(id, access), :attribute(name)) => @attribute((try @lineage(id))[1..], name, access)
     (:class(id), :call) => :instance(id)
-    (:parents(id), :call) => :parents(id)
+    (:class(_), :parents(index)) => :parents(Id { source, index }, :class)
+    (:instance(_), :parents(index)) => :parents(Id { source, index }, :instance)
     (:hiding(submodule, _), :attribute(name)) if @has_attribute(submodule, name) => none
-    (:hiding(_, other), _) => @follow(other, step)
+    (:hiding(_, other), _) => @follow(source, other, step)
     else => none
   }
 }
@@ -203,10 +208,12 @@ fn Resolver.locate(self, source: Size, name: ModuleName) -> Text? {
 
 fn Resolver.bound_to(edit self, source: Size, binding: Binding) -> Target? {
   match binding {
-    :function(index) => :function(Id { source, index })
+    :function(index) => {
+      id = Id { source, index }
+      if @function(id).kind is :static | :new { :static(id) } else { :function(id) }
+    }
     :class(index) => :class(Id { source, index })
     :instance(index) => :instance(Id { source, index })
-    :parents(index) => :parents(Id { source, index })
     :module(module) => :module(try @locate(source, module))
     :imported(module, name) => @module_attribute(try @locate(source, module), name)
     :alias(reference) => @resolve(source, reference)

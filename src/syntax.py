@@ -22,6 +22,9 @@ EMPTY_BASES = {"ABC", "Generic", "NamedTuple", "Protocol", "object"}
 # A function with one of these decorators isn't what a call of its name reaches.
 PROPERTIES = {"abstractproperty", "cached_property", "deleter", "getter", "property", "setter"}
 
+# Python makes these class methods, with no decorator.
+IMPLICIT_CLASS_METHODS = {"__class_getitem__", "__init_subclass__"}
+
 # An annotation such as Optional[Arm] means the class in its brackets.
 TYPE_WRAPPERS = {"Annotated", "ClassVar", "Final", "Optional"}
 
@@ -55,6 +58,7 @@ class Block:
         self.function = parent and parent.function  # The index of the innermost `def`.
         self.function_scope = parent and parent.function_scope  # The index of that one's block.
         self.receiver = None  # In a method and its inner functions, the name of its `self`.
+        self.first_parameter = parent.first_parameter if kind == "comprehension" else None
         self.certain = set()  # In a class's body, the names that it binds under no condition.
         self.doubtful = set()  # In a class's body, its names that may mean a global there.
 
@@ -136,6 +140,19 @@ class Reader:
         self.functions.append(Function(name, node.lineno, kind, parameters))
         return len(self.functions) - 1
 
+    def add_class(self, node, block):
+        body = self.new_block("class", block)
+        body.open_class = OpenClass(len(self.classes), node, body, self.new_block("hidden", block))
+        self.classes.append((body.open_class, block))
+        return body.open_class
+
+    def add_named_tuple(self, name, call, fields, block):
+        node = ast.ClassDef(name=name, bases=[], keywords=[], body=[], decorator_list=[])
+        index, _, body, _ = self.add_class(node, block)
+        new = self.add_function(name, call, FunctionKind.new, [Parameter("cls"), *fields])
+        body.bind("__new__", Binding.function(new))
+        return index
+
     def visit(self, block, *nodes):
         self.pending.extend((node, block) for node in reversed(nodes) if node)
 
@@ -168,10 +185,11 @@ class Reader:
         if all(parameter.name != block.receiver for parameter in parameters):
             body.receiver = block.receiver
         for first in (node.args.posonlyargs + node.args.args)[:1]:
+            body.first_parameter = first.arg
             if kind == FunctionKind.method:
                 body.receiver = first.arg
                 body.bind(first.arg, Binding.instance(block.open_class.index))
-            elif kind == FunctionKind.class_method:
+            elif kind in (FunctionKind.class_method, FunctionKind.new):
                 body.bind(first.arg, Binding.class_(block.open_class.index))
         for each in node.args.posonlyargs + node.args.args + node.args.kwonlyargs:
             if each.annotation:
@@ -191,15 +209,8 @@ class Reader:
         self.visit(body, node.body)
 
     def read_ClassDef(self, node, block):
-        index = len(self.classes)
+        index, _, body, _ = self.add_class(node, block)
         block.bind(node.name, Binding.class_(index))
-
-        # Methods can't see the names in the body, so `super` needs a scope around it.
-        around = self.new_block("hidden", block)
-        around.bind("super", Binding.parents(index))
-        body = self.new_block("class", around)
-        body.open_class = OpenClass(index, node, body, self.new_block("hidden", around))
-        self.classes.append((body.open_class, block))
         self.add_generated_constructor(node, index, body)
         body.certain = {*body.names, *(body.mangled(name) for each in node.body for name in names_set_by(each))}
         self.visit(block, *node.decorator_list, *node.bases, *node.keywords)
@@ -210,7 +221,7 @@ class Reader:
         has_init = any(isinstance(each, ast.FunctionDef) and each.name == "__init__" for each in node.body)
         if "NamedTuple" in map(last_name, node.bases):
             fields = [field.parameter for field in fields_of(node) if field.is_passed]
-            method, kind, parameters = "__new__", FunctionKind.static, [Parameter("cls"), *fields]
+            method, kind, parameters = "__new__", FunctionKind.new, [Parameter("cls"), *fields]
         elif decorator and not has_init and not has_option(decorator, "init", False):
             method, kind, parameters = "__init__", FunctionKind.dataclass_init(index), [Parameter("self")]
         else:
@@ -239,7 +250,7 @@ class Reader:
             bindings = []
         elif fields := named_tuple_fields(value):
             name = last_name(target) or "namedtuple"
-            bindings = [Binding.function(self.add_function(name, value, FunctionKind.plain, fields))]
+            bindings = [Binding.class_(self.add_named_tuple(name, value, fields, block))]
         else:
             bindings = [Alias(value, block)]
         self.store(target, bindings, block)
@@ -368,9 +379,13 @@ def names_set_by(statement):
 def function_kind(name, decorators, block):
     if block.kind != "class":
         return FunctionKind.plain
-    if "staticmethod" in decorators or name == "__new__":
+    if name == "__new__":
+        return FunctionKind.new
+    if decorators & {"staticmethod", "abstractstaticmethod"}:
         return FunctionKind.static
-    return FunctionKind.class_method if "classmethod" in decorators else FunctionKind.method
+    if decorators & {"classmethod", "abstractclassmethod"} or name in IMPLICIT_CLASS_METHODS:
+        return FunctionKind.class_method
+    return FunctionKind.method
 
 
 def instance_of(annotation, block):
@@ -427,8 +442,9 @@ def reference_to(node, block):
         if isinstance(node, ast.Attribute):
             steps.append(Step.attribute(block.mangled(node.attr)))
             node = node.value
-        elif last_name(node) == "super" and node.args and not is_own_class(node.args[0], block):
-            return None
+        elif getattr(node.func, "id", None) == "super" and block.open_class:
+            steps.append(Step.parents(block.open_class.index))
+            node = receiver_of_super(node, block)
         else:
             steps.append(Step.call)
             node = node.func
@@ -437,8 +453,14 @@ def reference_to(node, block):
     return None
 
 
-def is_own_class(node, block):
-    return block.open_class and last_name(node) == block.open_class.node.name
+def receiver_of_super(call, block):
+    """Returns the instance or the class that `super` binds to, or None if it names another class."""
+    match call.args:
+        case [] if block.first_parameter:
+            return ast.Name(block.first_parameter)
+        case [own_class, receiver] if last_name(own_class) == block.open_class.node.name:
+            return receiver
+    return None
 
 
 def parameters_of(arguments):

@@ -20,9 +20,8 @@ pub data Scope { names: Map<Text, List<Binding>> }
 
 pub type Binding =
   | function(Size)  // An index in the module's functions.
-  | class(Size)     // An index in its classes, as are the next two.
+  | class(Size)     // An index in its classes, as is the next.
   | instance(Size)  // A method's `self`.
-  | parents(Size)   // A method's `super`.
   | module(ModuleName)
   | imported(ModuleName, Text)
   | alias(Reference)
@@ -30,7 +29,11 @@ pub type Binding =
 
 // An expression such as `arm.links().solve`: a name, the scope that owns it, and what follows it.
 pub data Reference { scope: Size, name: Text, steps: List<Step> }
-pub type Step = attribute(Text) | call
+
+pub type Step =
+  | attribute(Text)
+  | call
+  | parents(class: Size)  // `super()` is its method's first parameter, and then this step.
 
 pub data Class {
   fields: List<Field>?,  // If it's a dataclass, its own fields, without those that it inherits.
@@ -52,6 +55,7 @@ pub type FunctionKind =
   | method
   | class_method
   | static
+  | new                          // `__new__`, which is static, and is passed its class.
   | dataclass_init(class: Size)  // Its parameters after `self` are that class's fields.
 
 pub data Function { name: Text, line: Int, kind: FunctionKind, parameters: List<Parameter> }
