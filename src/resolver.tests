@@ -233,6 +233,22 @@ test "a method isn't assumed where something else may answer" {
   expect reached(arm + subclass) == "unresolved"
 }
 
+test "a base isn't taken for Python's own just by its name" {
+  name = each("Protocol", "Generic", "ABC")
+  own = "class {name}:\n  def solve(self): pass\n"
+  (imports, base, expected) = each(
+    ("from bus import {name}", name, "bus.py:2"),
+    ("from bus import *", name, "bus.py:2"),
+    ("import bus", "bus.{name}", "bus.py:2"),
+    ("from foreign import {name}", name, "unresolved"),
+    ("import foreign", "foreign.{name}", "unresolved"),
+    ("from typing import {name}", "{name}[T]", "a.py:2"),
+    ("import typing as t", "t.{name}", "a.py:2"),
+  )
+  code = "class Log:\n  def solve(self): pass\n{imports}\nclass Can({base}, Log): pass\nCan.solve()"
+  expect reached_in([("a.py", code), ("bus.py", own)]) == expected
+}
+
 test "a diamond is searched in Python's order" {
   diamond = arm + "class L(Arm): pass\nclass R(Arm):\n  def solve(self): pass\n"
   expect reached(diamond + "class D(L, R): pass\nD.solve()") == "a.py:7"
