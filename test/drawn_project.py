@@ -1,6 +1,6 @@
 """Draws a small Python project from a seed, for reached.py, which supplies its builtins."""
 import random
-from collections import ChainMap, namedtuple
+from collections import ChainMap, Counter, namedtuple
 
 # What a name is expected to hold. It only steers the drawing, since Python is the judge.
 Thing = namedtuple("Thing", "kind members")
@@ -13,8 +13,14 @@ MODULES = ["base", "arm.one", "arm.deep.two", "arm.deep", "arm.three", "arm", "m
 PACKAGES = {"arm", "arm.deep"}
 METHODS = ["solve", "move", "__hide", "__call__"]
 
-# With so few, names often hide and replace each other. A tidy project numbers them.
-FEW_NAMES = {"function": ["f", "g", "h"], "class": ["A", "B", "C"], "instance": ["a", "b"], "module": ["m", "n"]}
+# With so few, names often hide and replace each other. A tidy project numbers any repeats.
+# Some are also names in Python's library, which mustn't matter.
+FEW_NAMES = {
+    "function": ["f", "g", "h"],
+    "class": ["ABC", "Generic", "Protocol"],
+    "instance": ["a", "b"],
+    "module": ["m", "typing"],
+}
 
 
 def indented(lines):
@@ -33,7 +39,7 @@ def inside(outer, kind, names, receivers):
 
 class Project:
     def __init__(self, seed, is_tidy):
-        self.rng, self.is_tidy, self.name_count = random.Random(seed), is_tidy, 0
+        self.rng, self.is_tidy, self.name_counts = random.Random(seed), is_tidy, Counter()
         self.modules, self.files = {name: Thing("module", {}) for name in MODULES}, {}
         self.declared = set()  # The global or nonlocal names of the function that's being drawn.
         for self.module in MODULES:
@@ -50,8 +56,10 @@ class Project:
         return self.rng.random() < probability
 
     def bind(self, names, thing):
-        self.name_count += 1
-        name = self.rng.choice(FEW_NAMES[thing.kind]) + (str(self.name_count) if self.is_tidy else "")
+        name = self.rng.choice(FEW_NAMES[thing.kind])
+        self.name_counts[name] += 1
+        if self.is_tidy and self.name_counts[name] > 1:
+            name += str(self.name_counts[name])
         names[name] = thing
         return name
 
