@@ -4,6 +4,10 @@ part of resolver
 // A base that isn't among the sources is foreign. It might define anything, so a search ends there.
 type Ancestor = known(Id) | foreign(subclass: Id, position: Size)
 
+// These bases from Python's library add no method that could hide one in the sources.
+const empty_bases: List<Text> = ["ABC", "Generic", "NamedTuple", "Protocol"]
+const empty_base_modules: List<Text> = ["abc", "typing", "typing_extensions"]
+
 fn Resolver.class(self, id: Id) -> read Class { @sources[id.source].module.classes[id.index] }
 
 fn Resolver.constructor(edit self, class: Id) -> Target? {
@@ -109,6 +113,7 @@ fn Resolver.lineage(edit self, class: Id) -> List<Ancestor>? {
 
   var lineages = List<List<Ancestor>>()
   for position, base in @sources[class.source].module.classes[class.index].bases {
+    if base is some(reference) and @is_empty_base(class.source, reference) { continue }
     target = if base is some(reference) { @resolve(class.source, reference) } else { none }
     if target.map(each => uncovered(each)) is some(:class(id)) {
       lineages.push(try @lineage(id))
@@ -120,6 +125,33 @@ fn Resolver.lineage(edit self, class: Id) -> List<Ancestor>? {
   lineage = [Ancestor.known(class)] + try merged(lineages)
   @known_lineages[class] = lineage
   lineage
+}
+
+// The name alone doesn't settle it, since a project or another library may have its own Protocol.
+fn Resolver.is_empty_base(self, source: Size, base: Reference) -> Bool {
+  name = match base.steps {
+    [] => base.name
+    [:attribute(last)] => last
+    else => return false
+  }
+
+  if not empty_bases.has(name) { return false }
+  binders: List<Size> = if base.scope == 0 {
+    @binders(source, base.name, is_early: true)
+  } else {
+    [source]
+  }
+
+  binders.all(binder => {
+    @sources[binder].module.scopes[base.scope].names.get(base.name) is some(bindings)
+      and bindings.all(is_from_library)
+  })
+}
+
+fn is_from_library(binding: Binding) -> Bool {
+  binding is :module(module) | :imported(module, _)
+    and module is ModuleName { leading_dots: 0, parts: [name] }
+    and empty_base_modules.has(name)
 }
 
 // Merges the lineages of a class's bases by the C3 rule. Returns none if Python would refuse them.

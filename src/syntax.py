@@ -16,9 +16,6 @@ warnings.simplefilter("ignore")
 # A value that passes through one of these is still what its name says.
 CONVERSIONS = {"abs", "deg2rad", "degrees", "float", "int", "rad2deg", "radians", "round", "str"}
 
-# These bases add no method that could hide one in the sources.
-EMPTY_BASES = {"ABC", "Generic", "NamedTuple", "Protocol", "object"}
-
 # A function with one of these decorators isn't what a call of its name reaches.
 PROPERTIES = {"abstractproperty", "cached_property", "deleter", "getter", "property", "setter"}
 
@@ -119,7 +116,7 @@ class Reader:
         for (_, node, body, _), _ in self.classes:
             names = set(body.names)
             body.doubtful = names if self.star_imports else names & outer
-            if any(last_name(without_subscript(base)) not in EMPTY_BASES for base in node.bases):
+            if bases_of(node):
                 for name in names - body.certain - body.globals - body.nonlocals:
                     body.bind(name, Binding.unknown)
 
@@ -411,11 +408,14 @@ def instance_of(annotation, block):
 
 
 def finished_class(open_class, block):
-    bases = map(without_subscript, open_class.node.bases)
-    references = [reference_to(base, block) for base in bases if last_name(base) not in EMPTY_BASES]
+    references = [reference_to(base, block) for base in bases_of(open_class.node)]
     fields = fields_of(open_class.node) if dataclass_decorator(open_class.node) else None
     valued_names = [name for each in open_class.node.body if leaves_value(each) for name in names_set_by(each)]
     return Class(fields, valued_names, references, open_class.body.index, open_class.instance.index)
+
+
+def bases_of(node):
+    return [without_subscript(base) for base in node.bases if last_name(base) != "object"]
 
 
 def leaves_value(statement):
