@@ -108,6 +108,19 @@ test "attributes of self with the parameters' words aren't flagged either" {
   expect suspicious_in(code, 1) == List.filled_by(50, at => "{at + 3}: pin_x, pin_y")
 }
 
+test "nor are attributes with the parameters' names, whatever their owners are called" {
+  code = each(
+    "def f(data, frame, can_bus): pass\nf(frame.data, can_bus.frame, self.can_bus)",
+    "def f(boom, stick, bucket): pass\n"
+      + "f(stick.boom, bucket.stick, boom.bucket)\nf(boom.bucket, stick.boom, bucket.stick)",
+  )
+  expect suspicious_in(code, 1).all(found => not found.starts_with("2:"))
+}
+
+test "an owner is still evidence where the rest of a call isn't named for its parameters" {
+  expect suspicious_in("def f(x, bucket_x): pass\nf(bucket.x, 0)") == ["2: 0, bucket.x"]
+}
+
 test "a function that swaps its own parameters is listed apart" {
   code = each(
     "def f(count, source, target, spare): f(count - 1, source, spare, target)",
