@@ -37,10 +37,10 @@ spec fn Site.is_named_in(self, moves: [Move]) -> Bool {
   }
 }
 
-// Whether each argument that lands in a parameter is a variable with that parameter's name.
+// Whether each argument that lands in a parameter has its name, as `boom` and `arm.boom` both do.
 spec fn Site.is_well_named(self) -> Bool {
   every slot in @slots {
-    @call.arguments[slot.argument].name_parts == [@callee.parameters[slot.parameter].name]
+    @call.arguments[slot.argument].name_parts.last() == @callee.parameters[slot.parameter].name
   }
 }
 
