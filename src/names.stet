@@ -27,11 +27,17 @@ pub spec fn are_unrelated(first: [Text], second: [Text]) -> Bool {
 // Reads a name from its dotted parts. Returns none if it's uninformative.
 pub fn Name.of(parts: [Text]) -> Name? {
   claim if result is some(name) and parts.size == 1 { name.is_just(words_of(parts[0])) }
+  claim if parts.last() is some(last) { may_end_in(result, words_of(last)) }
 
   words = words_of(try parts.last())
   owner_words = words_of(parts[..parts.size - 1].join("_"))
   if not words.any(is_informative) and not owner_words.any(is_informative) { return none }
   Name { words, owner_words }
+}
+
+// Whether a name's last part may have those words. If it's uninformative, they have to be too.
+pub fn may_end_in(name: Name?, words: [Text]) -> Bool {
+  if name is some(known) { known.words == words } else { not words.any(is_informative) }
 }
 
 // A number or a single letter helps to tell `link_a` from `link_b`, but means nothing by itself,

@@ -23,9 +23,18 @@ pub spec fn Usage.is_named(self, argument: Size, parameter: Size) -> Bool {
     and name.is_just(names.words_of(wanted))
 }
 
-pub spec fn Usage.is_well_named(self) -> Bool {
+spec fn Usage.is_well_named(self) -> Bool {
   every slot in @slots {
     @names.get(slot.argument) is some(none) or @is_named(slot.argument, slot.parameter)
+  }
+}
+
+// Whether each argument's name ends in its parameter's.
+pub spec fn Usage.has_own_names(self) -> Bool {
+  every slot in @slots {
+    @names.get(slot.argument) is some(name)
+      and @parameters.get(slot.parameter) is some(wanted)
+      and names.may_end_in(name, names.words_of(wanted))
   }
 }
 
@@ -50,6 +59,7 @@ spec fn is_fair(verdict: Suggestion?, usage: Usage, margin: Margin) -> Bool {
     and better.is_consistent(usage.slots)
     and better.rests_on(usage.names)
     and not usage.is_well_named()
+    and not usage.has_own_names()
 }
 
 // Returns a better order for each call that has one.
@@ -91,6 +101,12 @@ fn Usage.suggest(
   proved require every at, name in @parameters { vocabulary.parameters[at] == names.words_of(name) }
   claim is_fair(result, self, margin)
 
+  // Owners alone could make another order win, as in `f(frame.data, can_bus.frame, can_bus)`.
+  has_own_names = @slots.all(slot => {
+    names.may_end_in(@names[slot.argument], vocabulary.parameters[slot.parameter])
+  })
+
+  if has_own_names { return none }
   Question { caller, names: @names, slots: @slots, vocabulary, habits }.suggest(margin)
 }
 
