@@ -103,6 +103,22 @@ test "a plain swap is flagged however often it's copied, and the right call neve
   expect found == List.filled_by(200, at => "{at + 3}: {first}, {second}")
 }
 
+test "names that differ only in the order of their words are told apart" {
+  code = "def f(cab_to_world, world_to_cab): pass\n"
+  (first, second) = each(
+    ("cab_to_world", "world_to_cab"),
+    ("cab.to_world", "cab.world_to_cab"),
+    ("new_cab_to_world", "0"),
+  )
+  expect suspicious_in(code + "f({second}, {first})") == ["2: {first}, {second}"]
+  expect suspicious_in(code + "f({first}, {second})", 1).is_empty()
+}
+
+test "callers who pass a name don't vouch for its reverse" {
+  code = "def f(cab_to_world, world_to_cab): pass\nf(world_to_cab, 0)\n"
+  expect suspicious_in(code + "f(cab_to_world, 0)\n".repeat(9)) == ["2: 0, world_to_cab"]
+}
+
 test "attributes of self with the parameters' words aren't flagged either" {
   code = "def f(pin_x, pin_y): pass\nf(self.pin_x, cls.pinY)\n" + "f(pin_y, pin_x)\n".repeat(50)
   expect suspicious_in(code, 1) == List.filled_by(50, at => "{at + 3}: pin_x, pin_y")
