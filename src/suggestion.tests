@@ -82,3 +82,25 @@ test "any shuffle of a long row is put right" (swaps: List<(u8, u8)>) {
   right = linkage.join(", ")
   expect better(right, shuffled.join(", ")) == if shuffled == linkage { none } else { some(right) }
 }
+
+// With so few words, names often share some or all of them.
+type Word = cab | world | to | x
+type Wording = List<Word> where it.size > 0
+
+fn identifier_of(wording: Wording) -> Text {
+  var words = List<Text>()
+  for word in wording { words.push_unique(word.name) }
+  words.join("_")
+}
+
+test "any two different names are put back, however many words they share" (
+  wordings: List<Wording>,
+) {
+  var right = List<Text>()
+  for wording in wordings { right.push_unique(identifier_of(wording)) }
+  if right.size < 2 { return }
+
+  var swapped = copy right
+  swapped.swap(0, right.size - 1)
+  expect better(right.join(", "), swapped.join(", "), 1) == right.join(", ")
+}
