@@ -32,15 +32,13 @@ pub fn Vocabulary.of(parameter_names: [Text]) -> Vocabulary {
 
 // An argument's name, in the words of a Vocabulary.
 pub data Reading {
-  known_words: List<Text>,
-  stray_count: Size,  // How many of its words no parameter has.
+  known_words: List<Text>,  // In the order that they're written.
+  stray_count: Size,        // How many of its words no parameter has.
 }
 
 // Whether it has those words, and no others.
 pub spec fn Reading.is_just(self, words: [Text]) -> Bool {
-  @stray_count == 0
-    and (every word in words { @known_words.has(word) })
-    and every word in @known_words { words.has(word) }
+  @stray_count == 0 and @known_words == words
 }
 
 pub fn Vocabulary.read(self, name: Name) -> Reading {
@@ -52,10 +50,14 @@ pub fn Vocabulary.read(self, name: Name) -> Reading {
 
   // An owner is often just a container, as in `config.boom_angle`, so its words are never strays.
   for word in name.owner_words {
-    if @parameter_counts.has(word) { known_words.push_unique(word) }
+    if @parameter_counts.has(word) and not name.words.has(word) { known_words.push_unique(word) }
   }
 
-  for word in name.words {
+  for at, word in name.words {
+    invariant if name.owner_words.is_empty() and @parameters.has(name.words) {
+      stray_count == 0 and known_words == name.words[..at]
+    }
+
     if @known_form(word) is some(known) { known_words.push_unique(known) } else { stray_count += 1 }
   }
 
@@ -83,6 +85,15 @@ fn Vocabulary.weight(self, word: Str) -> Int {
   full_weight.ceil_div(count * count)
 }
 
+// The order of words matters only if it's all that tells two parameters apart, as in
+// `cab_to_world, world_to_cab`. A name that spells one of those says that it isn't the other.
+fn Vocabulary.is_reversal(self, words: [Text], parameter_words: [Text]) -> Bool {
+  words != parameter_words
+    and words.size == parameter_words.size
+    and words.all(word => parameter_words.has(word))
+    and @parameters.any(other => other == words)
+}
+
 // Returns the weight of the words that both names have, as a share of those that either has. Stray
 // words dilute that, since `file_size` isn't a `file`.
 pub fn Vocabulary.fit(self, reading: Reading, parameter: Size) -> Percent {
@@ -101,7 +112,7 @@ pub fn Vocabulary.fit(self, reading: Reading, parameter: Size) -> Percent {
     if parameter_words.has(word) { shared += @weight(word) } else { unshared += @weight(word) }
   }
 
-  if shared == 0 { return 0 }
+  if shared == 0 or @is_reversal(reading.known_words, parameter_words) { return 0 }
   for word in parameter_words {
     if not reading.known_words.has(word) { unshared += @weight(word) }
   }

@@ -30,7 +30,7 @@ pub fn Habits.record(edit self, caller: Size, names: [Name?], slots: [Landing]) 
 }
 
 // `liftAngle`, `self.lift_angle` and `lift.angle` are all the same name.
-fn key_of(name: Name) -> List<Text> { (name.owner_words + name.words).sorted() }
+fn key_of(name: Name) -> List<Text> { name.owner_words + name.words }
 
 // Of the `total` other callers that pass a name, `count` give it to one parameter.
 pub data Votes { count: Size = 0, total: Size = 0, example: Size? = none } where count <= total

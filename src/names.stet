@@ -15,6 +15,13 @@ pub type Name {
   pub readonly owner_words: List<Text>,  // From the parts before it: arm and bucket.
 }
   claim @words.any(is_informative) or @owner_words.any(is_informative)
+  claim are_distinct(@words)
+
+spec fn are_distinct(words: [Text]) -> Bool {
+  every later in 0..words.size {
+    every first in 0..later { words[first] != words[later] }
+  }
+}
 
 pub spec fn Name.is_just(self, words: [Text]) -> Bool {
   @words == words and @owner_words.is_empty()
@@ -50,6 +57,7 @@ fn is_informative(word: Text) -> Bool {
 // Returns an identifier's words in lower case, each once, without the filler words.
 pub fn words_of(identifier: Str) -> List<Text> {
   claim if identifier.is_empty() { result.is_empty() }
+  claim are_distinct(result)
 
   var words = List<Text>()
   for word in split(identifier) {
