@@ -70,6 +70,11 @@ test "a member with __get__ isn't taken for what it gives" {
   expect suspicious_in(code, 1).is_empty()
 }
 
+test "a value's own method isn't taken for a conversion of its argument" {
+  code = "def show(angle, digits): pass\ndef f(boom, digits): show(boom.round(digits), 3)"
+  expect suspicious_in(code, 1).is_empty()
+}
+
 test "other callers show the order where the parameters' names don't" {
   code = "def f(a, b): pass\nf(curl, lift)\n"
   usual = each("f(lift, curl)\n", "f(b=self.curl, a=self.lift)\n")
