@@ -42,6 +42,28 @@ test "a name is seen through attributes, keys, signs, getters and conversions" {
   expect name_of(each("1.5", "'boom'", "boom + 1", "len(boom)", "not boom", "[boom]")) == ""
 }
 
+test "a conversion gives its argument's name only if it's a function, and not a value's method" {
+  conversion =
+    each("abs", "deg2rad", "degrees", "float", "int", "rad2deg", "radians", "round", "str")
+  (before, owner, is_function) = each(
+    ("", "", true),
+    ("import numpy as np", "np.", true),
+    ("import numpy.ma", "numpy.ma.", true),
+    ("from . import units", "units.", true),
+    ("np = None\ntry: import numpy as np\nexcept ImportError: pass", "np.", true),
+    ("joint = load()", "joint.", false),
+    ("import math\ndef f(math):", "math.", false),
+    ("def f(self):", "self.joint.", false),
+    ("for joint in arm:", "joint.", false),
+    ("import numpy as np", "np.array(rows).", false),
+    ("", "joints[0].", false),
+    ("", "(boom + stick).", false),
+  )
+  separator = if before.ends_with(":") { " " } else { "\n" }
+  argument = solve_in("{before}{separator}solve({owner}{conversion}(time))").arguments[0]
+  expect argument.name_parts.join(".") == if is_function { "time" } else { "" }
+}
+
 test "an argument is local only if its name starts with a variable of the innermost def" {
   (statement, is_local) = each(
     ("solve(boom)", true),
