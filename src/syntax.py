@@ -51,6 +51,7 @@ class Block:
     def __init__(self, index, kind, parent):
         self.index, self.kind, self.parent = index, kind, parent
         self.names, self.globals, self.nonlocals = {}, set(), set()
+        self.imported = set()  # Those of its names that an import binds.
         self.open_class = parent and parent.open_class
         self.function = parent and parent.function  # The index of the innermost `def`.
         self.function_scope = parent and parent.function_scope  # The index of that one's block.
@@ -61,6 +62,10 @@ class Block:
 
     def bind(self, name, *bindings):
         self.names.setdefault(self.mangled(name), []).extend(bindings)
+
+    def bind_import(self, name, binding):
+        self.imported.add(self.mangled(name))
+        self.bind(name, binding)
 
     def mangled(self, name):
         """Returns what Python makes of a name here. In class Arm, `__solve` is `_Arm__solve`."""
@@ -282,9 +287,9 @@ class Reader:
         for each in node.names:
             parts = each.name.split(".")
             if each.asname and len(parts) > 1:  # The package may have something else by that name.
-                block.bind(each.asname, Binding.imported(ModuleName(0, parts[:-1]), parts[-1]))
+                block.bind_import(each.asname, Binding.imported(ModuleName(0, parts[:-1]), parts[-1]))
             else:
-                block.bind(each.asname or parts[0], Binding.module(ModuleName(0, parts[:1])))
+                block.bind_import(each.asname or parts[0], Binding.module(ModuleName(0, parts[:1])))
 
     def read_ImportFrom(self, node, block):
         self.import_lines.append(node.lineno)
@@ -293,7 +298,7 @@ class Reader:
             if each.name == "*":
                 self.star_imports.append(module)
             else:
-                block.bind(each.asname or each.name, Binding.imported(module, each.name))
+                block.bind_import(each.asname or each.name, Binding.imported(module, each.name))
 
     def read_ExceptHandler(self, node, block):
         if name := node.rest if isinstance(node, ast.MatchMapping) else node.name:
@@ -331,9 +336,45 @@ class Reader:
             passing, node = Passing.star, node.value
         else:
             passing = Passing.position
-        variable, parts = name_of(node)
+        variable, parts = self.name_of(node, block)
         is_local = variable is not None and block.owner_of(block.mangled(variable)) == block.function_scope
         return Argument(passing, self.text_of(node), parts, is_local)
+
+    def name_of(self, node, block):
+        """Returns the variable that a value comes from, if any, and the names that describe the value.
+
+        For `-radians(arm["boom"])`, the variable is arm, and the names are arm and boom.
+        """
+        parts = []
+        while True:
+            match node:
+                case ast.Name(id=name):
+                    return name, [name, *reversed(parts)]
+                case ast.Attribute(value=node, attr=name):
+                    parts.append(name)
+                case ast.Subscript(value=node, slice=ast.Constant(value=str(key))):
+                    parts.append(printable(key))
+                case ast.Subscript(value=node) | ast.Await(value=node) | ast.UnaryOp(op=ast.USub(), operand=node):
+                    pass
+                case ast.Call(func=node, args=[], keywords=[]):
+                    pass
+                case ast.Call(func=function, args=[first, *_]) if self.is_conversion(function, block):
+                    node = first
+                case _:
+                    return None, parts[::-1]
+
+    def is_conversion(self, function, block):
+        """`np.round(boom)` is still boom, but `boom.round(digits)` isn't digits."""
+        if last_name(function) not in CONVERSIONS:
+            return False
+        root = function
+        while isinstance(root, ast.Attribute):
+            root = root.value
+        if not isinstance(root, ast.Name):
+            return False
+        name = block.mangled(root.id)
+        owner = self.blocks[block.owner_of(name)]
+        return root is function or name in owner.imported or name not in owner.names
 
     def text_of(self, node):
         """Returns an expression on one line, in a form that's valid as any argument."""
@@ -541,30 +582,6 @@ def has_option(node, name, value):
 
 def without_subscript(node):
     return node.value if isinstance(node, ast.Subscript) else node
-
-
-def name_of(node):
-    """Returns the variable that a value comes from, if any, and the names that describe the value.
-
-    For `-radians(arm["boom"])`, the variable is arm, and the names are arm and boom.
-    """
-    parts = []
-    while True:
-        match node:
-            case ast.Name(id=name):
-                return name, [name, *reversed(parts)]
-            case ast.Attribute(value=node, attr=name):
-                parts.append(name)
-            case ast.Subscript(value=node, slice=ast.Constant(value=str(key))):
-                parts.append(printable(key))
-            case ast.Subscript(value=node) | ast.Await(value=node) | ast.UnaryOp(op=ast.USub(), operand=node):
-                pass
-            case ast.Call(func=node, args=[], keywords=[]):
-                pass
-            case ast.Call(func=function, args=[first, *_]) if last_name(function) in CONVERSIONS:
-                node = first
-            case _:
-                return None, parts[::-1]
 
 
 def last_name(node):
