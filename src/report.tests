@@ -50,3 +50,8 @@ test "control characters in the code don't reach the terminal" {
   report = report_on("def f(boom, bucket): pass\nf(bucket, '{escape}[2J')")
   expect report.contains("[2J") and not report.contains("{escape}")
 }
+
+test "a tab in an argument is still a tab in the suggestion" {
+  report = report_on("def f(boom, bucket): pass\nf(bucket, g(1,\t'a\tb'))")
+  expect report.contains(`better:  f(g(1, 'a\tb'), bucket)`)
+}
