@@ -1,0 +1,65 @@
+#!/usr/bin/env python3
+"""Draws awkward arguments, and has Python check that each printed suggestion still means them.
+
+To search further, run it by hand in an empty folder: PROGRAM=... quoted.py FIRST_SEED COUNT
+"""
+import ast
+import os
+import random
+import re
+import subprocess
+import sys
+from pathlib import Path
+
+SPACES = ["", " ", "\t", "\f", "\n", "  # why\n", "\\\n"]
+PIECES = ["a", "é", " ", "{{", "\\n", "\\\n", "\n", "\t", "\x1b", "\x7f", "\x85", "\xa0", "\u200f", "\u2028", "\u202e"]
+FORMS = ["g(%s)", "[*%s]", "(%s, 1)", "(%s)", "(t := %s)", "(lambda: %s)", "(i for i in %s)", "1 + %s"]
+
+
+def string(rng, depth):
+    prefix, quote = rng.choice(["", "r", "f", "f", "rf"]), rng.choice(["'", '"', "'''", '"""'])
+    field = "{ " + value(rng, depth - 1) + rng.choice(["", "!r", "=", ":>{w}"]) + "}"
+    return prefix + quote + "".join(rng.choices(PIECES + [field] * 5, k=rng.randint(0, 3))) + quote
+
+
+def value(rng, depth):
+    if depth == 0:
+        return rng.choice(["tmp", "0x10", "t.a"])
+    if rng.random() < 0.5:
+        return string(rng, depth)
+    return rng.choice(FORMS) % (rng.choice(SPACES) + value(rng, depth - 1))
+
+
+def draw(seed):
+    """Returns a swapped call, and the tree of the call that it should be."""
+    rng = random.Random(seed)
+    while True:
+        argument = value(rng, rng.randint(1, 4))
+        try:
+            right = ast.parse(f"f({argument}, bucket)")
+
+            # NOTES.md has what happens to one that Python itself can't write on a line.
+            if (line := ast.unparse(right)).isprintable() and ast.parse(line):
+                return f"f(bucket, {argument})", ast.dump(right)
+        except (SyntaxError, ValueError):
+            pass
+
+
+def tree_of(advice):
+    try:
+        return ast.dump(ast.parse(advice))
+    except SyntaxError:
+        return None
+
+
+first_seed, count = map(int, sys.argv[1:] or [0, 2000])
+expected = {}
+for seed in range(first_seed, first_seed + count):
+    call, expected[f"s{seed}.py"] = draw(seed)
+    Path(f"s{seed}.py").write_bytes(f"def f(boom, bucket): pass\n{call}\n".encode())
+
+ended = subprocess.run([os.environ["PROGRAM"], "."], capture_output=True, encoding="utf-8")
+assert ended.returncode == 1 and ended.stderr == "", ended.stderr
+advice = dict(re.findall(r"^(\S+):2:1: .*\n.*\n  better:  (.*)", ended.stdout, re.M))
+mistakes = [f"{name}: {advice.get(name)}" for name, tree in expected.items() if tree_of(advice.get(name, "")) != tree]
+assert not mistakes, f"{len(mistakes)} mistakes, such as:\n" + "\n".join(mistakes[:20])
