@@ -377,19 +377,28 @@ class Reader:
         return root is function or name in owner.imported or name not in owner.names
 
     def text_of(self, node):
-        """Returns an expression on one line, in a form that's valid as any argument."""
-        lines = self.lines[node.lineno - 1:node.end_lineno]
-        if len(lines) == 1 and node not in self.misplaced:
-            text = lines[0][node.col_offset:node.end_col_offset].decode()
-        else:
+        """Returns an expression on one printable line, in a form that's valid as any argument."""
+        text = None if node in self.misplaced else self.source_of(node)
+        if text is None or not text.isprintable():
             try:
-                return printable(ast.unparse(node))
-            except (RecursionError, ValueError):  # It can't be put on one line, so keep its lines.
-                if node in self.misplaced:
+                return unparsed(node)
+            except (RecursionError, SyntaxError, ValueError):  # Python can't write it, so keep it as it is.
+                if text is None:
                     raise NotPython(self.misplaced[node].lineno, "an f-string is too deeply nested to quote")
-                first, last = lines[0][node.col_offset:], lines[-1][:node.end_col_offset]
-                text = b"\n".join([first, *lines[1:-1], last]).decode()
         return f"({text})" if isinstance(node, (ast.NamedExpr, ast.Yield, ast.YieldFrom)) else text
+
+    def source_of(self, node):
+        first, *rest = self.lines[node.lineno - 1:node.end_lineno]
+        if not rest:
+            return first[node.col_offset:node.end_col_offset].decode()
+        return b"\n".join([first[node.col_offset:], *rest[:-1], rest[-1][:node.end_col_offset]]).decode()
+
+
+def unparsed(node):
+    text = ast.unparse(node)
+    if "\\" in text:
+        ast.parse(text)  # Before 3.12, Python may put an escape in an f-string's braces, where it can't be.
+    return printable(text)
 
 
 def expressions_in(string):

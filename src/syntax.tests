@@ -190,3 +190,8 @@ test "arguments keep their order and text in any nest of f-strings" (
     == values.map(each => copy each.shown) + [copy last.shown, "rest"]
   expect call.arguments.last_items(2).map(each => each.passing) == [:keyword("k"), :star]
 }
+
+test "an argument's text is valid even where Python would write it wrongly" {
+  text = solve_in("solve(f\"\"\"\{ f'''\n'''=}a\"\"\")").arguments[0].text
+  expect Syntax.parse("solve({text})").calls.size == 1
+}
