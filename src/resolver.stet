@@ -100,7 +100,7 @@ fn Resolver.follow(edit self, source: Size, target: Target, step: Step) -> Targe
     (:instance(id), :attribute(name)) => @instance_attribute(id, name)
     (:parents(id, access), :attribute(name)) => @attribute((try @lineage(id))[1..], name, access)
     (:class(id), :call) => :instance(id)
-    (:class(_), :parents(index)) => :parents(Id { source, index }, :class)
+    (:class(id), :parents(index)) if id == (Id { source, index }) => :parents(id, :class)
     (:instance(_), :parents(index)) => :parents(Id { source, index }, :instance)
     (:hiding(submodule, _), :attribute(name)) if @has_attribute(submodule, name) => none
     (:hiding(_, other), _) => @follow(source, other, step)

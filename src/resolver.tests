@@ -224,6 +224,7 @@ test "a method isn't assumed where something else may answer" {
     "class B(Arm):\n  def f(self, p): self.solve, _ = p; self.solve()",
     "class B(Arm):\n  @property\n  def solve(self): self.solve()",
     "class B(Arm):\n  def f(self): super(Arm, self).solve(1, 2, 3)",
+    "class B(Arm, type):\n  def f(self): super(B, Cab).solve(1, 2, 3)\nclass Cab(metaclass=B): pass",
     "class B(B):\n  def f(self): self.solve()",
     "class B(Arm):\n  def f(self): self.solve = self.f; self.solve()",
     "class B(Arm):\n  if p:\n    def solve(self): pass\nB.solve()",
