@@ -5,18 +5,28 @@
   itself and the names that would move are all its own parameters, as in `hanoi(n - 1, source,
   spare, target)`. A part of one, such as `left.next`, counts if it would move to that parameter,
   and a name that only makes room isn't asked about. Any other swap in such a call is suspicious.
+  So is one that's made from an inner `def`, though not from a lambda. That could be excused too.
 - **Which names are uninformative?** Those made only of numbers, single letters and filler words
-  such as `tmp`, `val` or `arg`. `x`, `y` and `z` do count, since they're axes in linkage code.
+  such as `tmp`, `val` or `arg`. `x`, `y` and `z` do count, since they're axes in linkage code, and
+  so do letters such as `θ`. But `temp` is never a temperature, nor `bar` a link. A letter in a
+  longer name counts, so `f(b.copy(), a.copy())` is flagged for `f(a, b)`. It could be made not to.
 - **May an uninformative argument be moved?** Here it may, to make room. `solve(bucket_angle, 0.5)`
   is flagged on the evidence of `bucket_angle` alone.
+- **May copies of a mistake excuse each other?** Here they may, if the names share much. Five
+  calls that swap `x1` and `y1` in `f(x1, y1, x2, y2)` all pass at the default margin, though four
+  don't. Other callers could instead be ignored when a name is exactly another parameter's.
+- **Should a call be checked if something unseen might redirect it?** Here it is, on the assumptions
+  below about decorators, overriding, patching and unresolved bases, so the advice can be wrong.
+  Doubting every unresolved base alone would leave 40% fewer calls checked in Python's own tests,
+  when they're checked without its library.
 
 ## Rules that must always hold
 1. A suggestion has exactly the arguments that I wrote, each once.
 2. A call is flagged only when another order beats mine by at least the margin that I chose.
 3. An argument with an uninformative name is never evidence, in its own call or about another.
 4. A function that calls itself with a deliberate swap is listed apart, and doesn't fail my build.
-5. A call whose arguments all have their parameters' names is never flagged, whatever other callers
-   do.
+5. A call whose arguments all have their parameters' names, as `boom` or as `arm.boom`, is never
+   flagged, whatever other callers do.
 6. No order fits better than the one that's suggested.
 7. A file that couldn't be checked is never passed over in silence, and my code is never run or
    changed.
@@ -26,25 +36,33 @@
   links to folders. A folder with none, or a linked file that leads out of it, is an error.
 - A file that's reached twice is checked once. Syntax newer than the build's Python is an error.
 - Calls are resolved through scopes, aliases, imports, inheritance, `self`, `cls`, `super()`,
-  annotations of variables and parameters, dataclasses and named tuples. Return values aren't
-  followed, nor is a chain of over 1,000 aliases or subclasses.
+  annotations of variables and parameters, dataclasses and named tuples. Return values, lambdas
+  and members with `__get__` aren't followed, nor is a chain of over 1,000 aliases or subclasses.
+  A named tuple is a `NamedTuple` class, or a `namedtuple(name, fields)` that's assigned to a name.
 - A call isn't checked if its name is ever bound to two different things, if a base class outside
   the files might answer it, or if its arguments don't fit the function.
 - That counts what `import *` brings, a class's member beside what's assigned to `self`, a global or
   a builtin beside a name that's used in a class's body, and what a subclass may inherit if it binds
   a name only under a condition.
-- A decorated function is taken to keep its parameters, and a method not to be overridden. Patching
-  from outside, as in `arm.solve = f`, isn't seen, nor is `import *` from outside the files. A base
-  that can't be resolved is taken to leave alone what its subclass defines or assigns to `self`.
+- A decorator or a metaclass is taken to keep a function's or a class's parameters, and a method not
+  to be overridden. Patching, as in `arm.solve = f` or `cls.solve = f`, isn't seen, nor is `import *`
+  from outside the files. A base that can't be resolved is taken to leave alone what its subclass
+  defines or assigns to `self`.
+- Python's own decorators and helpers, such as `dataclass`, `field` and `Optional`, are known only by
+  those names. A base called `ABC`, `Generic` or `Protocol` is Python's own unless the name is bound
+  to something that isn't from `abc`, `typing` or `typing_extensions`.
 - An absolute import means the nearest such module in a folder above the importer that isn't a
   package, or else the only top-level module of that name among the files.
 - Arguments only trade places among the parameters that the call fills, by position or keyword.
   What goes to `*args` or `**kwargs`, and positions after a `*list`, stay where they are.
 - A name is seen through attributes, subscripts, a minus sign, calls with no arguments, and
-  conversions such as `float` and `radians`.
-- An argument that spans lines is shown on one, as Python would write it. So is each argument in an
-  f-string that has a string of several lines in its braces, and such a call is listed at the place
-  of that f-string. If Python can't write one of those arguments, the file is an error.
+  conversions such as `float` and `np.radians`. A value's method, as in `boom.round(2)`, isn't one.
+- An argument that spans lines or has a character that can't be printed is shown on one line, as
+  Python would write it. If Python can't, it's shown with � for each control character.
+- Python also writes each argument in an f-string that has a string of several lines in its braces,
+  and such a call is listed at the place of that f-string. If it can't, the file is an error.
+- The order of a name's words counts only between parameters that differ in nothing else. Then
+  `cab_to_world` doesn't fit `world_to_cab` at all. Other callers' votes always keep the two apart.
 - A word of three letters or more matches a longer one that it begins, as `len` does `length`, if
   only one of the parameters' words could be meant.
 - Other callers aren't consulted about a name that already fits 100%. A function's calls to itself,

@@ -53,8 +53,9 @@ checked calls, nearly all of them harmless, and 150 flags 4. NOTES.md has the fi
 
 ## What's proved
 The proofs begin with a call that has been parsed, resolved and found to fit its function, and end
-with the findings, before they're printed. They take as given how a name is split into words, and
-which names are uninformative. Most of the rules are in src/rules.stet.
+with the findings, before they're printed. They take as given what an argument's name is, whether
+it starts with one of the caller's variables, how it's split into words, which names are
+uninformative, and whether a call has a receiver. Most of the rules are in src/rules.stet.
 - A suggestion has exactly the call's arguments, each once. They're in the order that was scored,
   and the moves that are listed are just that order's.
 - Only arguments that land in a named parameter move. A `*list` and the positions after it, a
@@ -62,8 +63,8 @@ which names are uninformative. Most of the rules are in src/rules.stet.
 - A call is listed only if the arguments that move gain at least the margin between them.
 - An uninformative argument scores nothing in any parameter. Renaming any such arguments to other
   uninformative names, in any calls, changes no finding's order, gain, evidence or list.
-- A call is never flagged if each argument has exactly its parameter's name, whatever other callers
-  do. That's only tested for a form such as `self.boom_angle`.
+- A call is never flagged if each argument has exactly its parameter's name, by itself or as the
+  last part of one such as `pose.boom_angle`, whatever other callers do.
 - Two arguments with exactly the names of each other's parameters are always listed, at a margin of
   up to 100, if the names are informative and share no word. Other callers can't excuse them.
 - A swap is listed as deliberate, and not as suspicious, if a function calls itself and each
@@ -71,23 +72,25 @@ which names are uninformative. Most of the rules are in src/rules.stet.
   or an argument that gains is neither a parameter nor a part of one.
 
 ## What's checked on every call
-No order scores more than the one that's suggested, and a call is passed over only if no order wins
-by the margin. The solver that finds the order isn't proved, so a proved check tests each answer,
-and the program panics if one is wrong. That proof is about one call's table of scores, and that the
-table is the right one is only tested.
+No order scores more than the one that's suggested, and a call that's scored is passed over only if
+no order wins by the margin. The solver that finds the order isn't proved, so a proved check tests
+each answer, and the program panics if one is wrong. That proof is about one call's table of scores.
+It's only tested that the table is the right one, and that a call goes unscored only if its names
+all end in its parameters' words.
 
 ## What's only tested
-- **Parsing,** including calls in nests of f-strings.
+- **Parsing,** including arguments' names, and calls in nests of f-strings.
 - **Which function a call reaches.** test/reached.py draws scopes, imports and class trees, and has
   Python run them. No call may be resolved wrongly, and where no name is bound twice, none may be
   missed. Its projects keep to what NOTES.md assumes, such as that nothing is patched from outside.
-- **Which calls fit, and a dataclass's parameters.** test/bound.py draws signatures, dataclasses and
-  calls, and asks Python where each argument lands.
-- **Splitting names, which are uninformative, and how well a name fits.**
+- **Which calls fit, which have a receiver, and a dataclass's parameters.** test/bound.py draws
+  signatures, members, dataclasses and calls, and asks Python where each argument lands.
+- **Splitting names, which are uninformative, and how well a name fits,** and so that a swap of
+  names which share words is found.
 - **Other callers' votes, and so the gains,** against a slow model on drawn calls.
 - **That ties go to the order with the fewest moves,** against trying every order of up to six.
 - **The printed call.** test/shuffled.py shuffles calls in a project of 40,000, applies the advice,
-  and has Python run the result.
+  and has Python run the result. test/quoted.py has Python read back awkward arguments.
 - **The report and the exit codes,** and that a file which can't be read or parsed is named.
 
 At run time, the program may only read the paths that it's given. Python parses their bytes in a
