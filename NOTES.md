@@ -56,7 +56,8 @@
 - Arguments only trade places among the parameters that the call fills, by position or keyword.
   What goes to `*args` or `**kwargs`, and positions after a `*list`, stay where they are.
 - A name is seen through attributes, subscripts, a minus sign, calls with no arguments, and
-  conversions such as `float` and `np.radians`. A value's method, as in `boom.round(2)`, isn't one.
+  conversions such as `float` and `np.radians`. A value's method, as in `boom.round(2)`, isn't one,
+  but anything that's imported is taken for a module there.
 - An argument that spans lines or has a character that can't be printed is shown on one line, as
   Python would write it. If Python can't, it's shown with � for each control character.
 - Python also writes each argument in an f-string that has a string of several lines in its braces,

@@ -73,6 +73,7 @@ pub fn land(
       slot.argument < index and slot.parameter < is_filled.size and is_filled[slot.parameter]
     }
 
+    // The landings so far are right, and none is missing.
     invariant every slot in landings { lands_in(slot, arguments, parameters, is_receiver_written) }
     invariant every wanted: Landing {
       if wanted.argument < index and lands_in(wanted, arguments, parameters, is_receiver_written) {
