@@ -11,6 +11,7 @@ spec fn is_sound(finding: Finding, sites: [Site], margin: Margin) -> Bool {
     and suggestion.is_arranged(finding.values, written, site.slots, finding.suggestion.order)
     and finding.suggestion.gain >= margin
     and site.is_named_in(finding.suggestion.moves)
+    and finding.suggestion.upholds_full_fits()
     and not site.is_well_named()
     and site.allows(finding.is_deliberate, finding.suggestion.moves)
 }

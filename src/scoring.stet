@@ -58,6 +58,7 @@ spec fn is_fair(verdict: Suggestion?, usage: Usage, margin: Margin) -> Bool {
   better.gain >= margin
     and better.is_consistent(usage.slots)
     and better.rests_on(usage.names)
+    and better.upholds_full_fits()
     and not usage.is_well_named()
     and not usage.has_own_names()
 }

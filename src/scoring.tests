@@ -39,6 +39,7 @@ fn model_points(calls: [Drawn], own: Size, from: Size, to: Size) -> Int {
   value = calls[own].values[from]
   if value.meaning == "" { return 0 }
   if value.fits[from] == 100 { return value.fits[to] }
+  if value.fits.has(100) and value.fits[to] != 100 { return value.fits[to] }
 
   var count = 0, total = 0
   for at, other in calls {

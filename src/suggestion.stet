@@ -11,6 +11,11 @@ pub data Evidence { name_fit: Percent = 0, votes: Votes = Votes {} }
 
 pub fn Evidence.points(self) -> Points { @name_fit + @votes.points() }
 
+// Whether a move to a parameter that the name fits fully gains at least what the name alone would.
+spec fn is_full_fit_upheld(before: Evidence, after: Evidence) -> Bool {
+  after.name_fit < 100 or after.points() - before.points() >= after.name_fit - before.name_fit
+}
+
 // An argument that the suggestion moves, with the evidence for its old and its new parameter.
 pub data Move { argument: Size, from: Size, to: Size, before: Evidence, after: Evidence }
 
@@ -34,6 +39,11 @@ pub spec fn Suggestion.rests_on(self, names: [Name?]) -> Bool {
   every move in @moves {
     move.gain() == 0 or names.get(move.argument) is some(some(_))
   }
+}
+
+// Whether other callers take nothing off any move to a parameter that the name fits fully.
+pub spec fn Suggestion.upholds_full_fits(self) -> Bool {
+  every move in @moves { is_full_fit_upheld(move.before, move.after) }
 }
 
 spec fn are_moves_of(moves: [Move], order: [Size], slots: [Landing]) -> Bool {
@@ -111,6 +121,13 @@ fn Question.weigh(self, own: Landing) -> List<Evidence> {
     }
   }
 
+  // This holds of every move that's weighed, whether or not it's then suggested.
+  claim every at, slot in @slots {
+    if slot == own {
+      every after in result { is_full_fit_upheld(result[at], after) }
+    }
+  }
+
   // Other callers count for less than half of a name that fits.
   claim every at, slot in @slots {
     if @is_named(own.argument, slot.parameter) { result[at].points() >= 100 }
@@ -163,7 +180,7 @@ fn points_of(evidence: [List<Evidence>]) -> List<List<Points>> {
 
 pub fn Question.suggest(self, margin: Margin) -> Suggestion? {
   claim if result is some(better) { better.gain >= margin and better.is_consistent(@slots) }
-  claim if result is some(better) { better.rests_on(@names) }
+  claim if result is some(better) { better.rests_on(@names) and better.upholds_full_fits() }
 
   // The order is the one that was scored. No other gains more, and none that wins is missed.
   claim if result is some(better) {
@@ -208,7 +225,7 @@ fn moves_of(order: [Size], slots: [Landing], evidence: [List<Evidence>]) -> List
   claim are_moves_of(result, order, slots)
   claim every move in result {
     any from, row in evidence {
-      slots[from].argument == move.argument and row.has(move.before) and row.has(move.after)
+      slots[from].argument == move.argument and move.before == row[from] and row.has(move.after)
     }
   }
 
