@@ -12,9 +12,6 @@
   longer name counts, so `f(b.copy(), a.copy())` is flagged for `f(a, b)`. It could be made not to.
 - **May an uninformative argument be moved?** Here it may, to make room. `solve(bucket_angle, 0.5)`
   is flagged on the evidence of `bucket_angle` alone.
-- **May copies of a mistake excuse each other?** Here they may, if the names share much. Five
-  calls that swap `x1` and `y1` in `f(x1, y1, x2, y2)` all pass at the default margin, though four
-  don't. Other callers could instead be ignored when a name is exactly another parameter's.
 - **Should a call be checked if something unseen might redirect it?** Here it is, on the assumptions
   below about decorators, overriding, patching and unresolved bases, so the advice can be wrong.
   Doubting every unresolved base alone would leave 40% fewer calls checked in Python's own tests,
@@ -30,6 +27,8 @@
 6. No order fits better than the one that's suggested.
 7. A file that couldn't be checked is never passed over in silence, and my code is never run or
    changed.
+8. Other callers never lower what an argument gains by moving to a parameter that its name fits
+   100%, however often the mistake is copied.
 
 ## Other rules
 - A folder is searched for .py files, except in hidden folders, site-packages, node_modules and
@@ -66,7 +65,7 @@
   `cab_to_world` doesn't fit `world_to_cab` at all. Other callers' votes always keep the two apart.
 - A word of three letters or more matches a longer one that it begins, as `len` does `length`, if
   only one of the parameters' words could be meant.
-- Other callers aren't consulted about a name that already fits 100%. A function's calls to itself,
-  and a name that's passed twice in one call, set no example.
+- Other callers aren't consulted about a name that fits 100% where it stands. A function's calls to
+  itself, and a name that's passed twice in one call, set no example.
 - Of equally good orders, the one that moves the fewest arguments is suggested. Findings are listed
   with the greatest gain first.

@@ -43,13 +43,20 @@ if a file couldn't be checked or an option is wrong.
 Each argument scores points in each parameter that the call fills.
 - **Its name gives up to 100,** for the words that it shares with the parameter's. A word that only
   one parameter has weighs four times as much as one that two have.
-- **Other callers give up to 50,** by how many of them pass that name to that parameter.
+- **Other callers give up to 50,** by how many of them pass that name to that parameter. If the name
+  fits 100% another parameter that the call fills, they give points only where it fits 100%, so
+  copies of a mistake can't hide each other. Their line keeps its true counts, and may show `+0`.
 - **An uninformative name** (`tmp`, `a`, `arg2`), a literal or a sum scores nothing anywhere.
 
 A call is flagged if the best order scores at least the margin more than the one that's written. The
 default, 60, catches one well-named argument in the wrong place. From 150 up, it takes at least two.
 On Python 3.11's library and its tests (1,781 files, about 20 seconds), 60 flags 139 of 164,000
 checked calls, nearly all of them harmless, and 150 flags 4. NOTES.md has the finer rules.
+
+## Limits
+- **Copies can still excuse a name that fits only in part.** For `def reach(boom_angle, boom_length,
+  stick_angle, stick_length)`, one `reach(pose.stick, boom_length, pose.boom, stick_length)` is
+  flagged, and two pass.
 
 ## What's proved
 The proofs begin with a call that has been parsed, resolved and found to fit its function, and end
@@ -66,7 +73,8 @@ uninformative, and whether a call has a receiver. Most of the rules are in src/r
 - A call is never flagged if each argument has exactly its parameter's name, by itself or as the
   last part of one such as `pose.boom_angle`, whatever other callers do.
 - Two arguments with exactly the names of each other's parameters are always listed, at a margin of
-  up to 100, if the names are informative and share no word. Other callers can't excuse them.
+  up to 200, if the names are informative and share no word. Other callers can't excuse them.
+- Other callers never lower what an argument gains by moving to a parameter that its name fits 100%.
 - A swap is listed as deliberate, and not as suspicious, if a function calls itself and each
   argument that gains by moving is one of its parameters. It never is if the call is from elsewhere,
   or an argument that gains is neither a parameter nor a part of one.

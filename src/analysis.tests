@@ -108,6 +108,17 @@ test "a plain swap is flagged however often it's copied, and the right call neve
   expect found == List.filled_by(200, at => "{at + 3}: {first}, {second}")
 }
 
+test "other callers still choose among the parameters that a name fits fully" {
+  usual = each("0, oil, 0", "0, 0, oil")
+  code = "def f(load, oil_temp, oil_bar): pass\nf(oil, 0, 0)\nf({usual})"
+  expect suspicious_in(code) == ["2: {usual}"]
+}
+
+test "a full fit in a parameter that the call doesn't fill leaves the votes as they are" {
+  code = "def f(a, b, lift=0): pass\nf(0, lift)\n" + "f(lift, 0)\n".repeat(2)
+  expect suspicious_in(code, 33) == ["2: lift, 0"]
+}
+
 test "names that differ only in the order of their words are told apart" {
   code = "def f(cab_to_world, world_to_cab): pass\n"
   (first, second) = each(

@@ -6,6 +6,8 @@ import ./names { Name }
 // a name that fits fully.
 const max_points = 50
 
+pub type VotePoints = Int where 0 <= it < max_points
+
 pub type Habits {
   // By a name's words and then by parameter, the callers, in rising order.
   callers: Map<List<Text>, Map<Size, List<Size>>> = Map(),

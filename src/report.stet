@@ -74,7 +74,7 @@ fn explain(move: Move, site: Site, sites: [Site], sources: [Source]) -> List<Tex
   if after.votes.total > 0 {
     example = after.votes.example.map(other => " (as at {place_of(sites[other], sources)})") else ""
     lines.push(
-      "    {signed(after.votes.points() - before.votes.points())} it's {to} in {after.votes.count} "
+      "    {signed(after.vote_points - before.vote_points)} it's {to} in {after.votes.count} "
         + "of {after.votes.total.with_noun("other call")}{example}, and {from} in {before.votes.count}"
     )
   }

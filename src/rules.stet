@@ -19,7 +19,7 @@ spec fn is_sound(finding: Finding, sites: [Site], margin: Margin) -> Bool {
 // Whether every plain swap is found, however its function's other callers do it.
 spec fn is_complete(findings: [Finding], sites: [Site], margin: Margin) -> Bool {
   every at, site in sites {
-    if site.has_plain_swap() and margin <= 100 {
+    if site.has_plain_swap() and margin <= 200 {
       any finding in findings { finding.site == at }
     }
   }

@@ -52,9 +52,9 @@ pub spec fn Usage.has_plain_swap(self) -> Bool {
   }
 }
 
-// In a plain swap, each name gains 100 by moving, and other callers can take back less than 50.
+// In a plain swap, each name gains 100 by moving, and other callers can take none of it back.
 spec fn is_fair(verdict: Suggestion?, usage: Usage, margin: Margin) -> Bool {
-  better = verdict else return not (usage.has_plain_swap() and margin <= 100)
+  better = verdict else return not (usage.has_plain_swap() and margin <= 200)
   better.gain >= margin
     and better.is_consistent(usage.slots)
     and better.rests_on(usage.names)

@@ -1,15 +1,20 @@
 // Weighs the evidence for each place that each argument of a call could have, and suggests a better
 // order if there's one.
 import ./fit { Percent, Vocabulary }
-import ./habits { Habits, Votes }
+import ./habits { Habits, VotePoints, Votes }
 import ./landing { Landing }
 import ./names { Name }
 import ./ordering { Margin, Points }
 
 // Why an argument belongs in a parameter.
-pub data Evidence { name_fit: Percent = 0, votes: Votes = Votes {} }
+pub data Evidence {
+  name_fit: Percent = 0,
+  votes: Votes = Votes {},
+  // What the votes really give, which is 0 if the name overrules them.
+  vote_points: VotePoints = 0,
+}
 
-pub fn Evidence.points(self) -> Points { @name_fit + @votes.points() }
+pub fn Evidence.points(self) -> Points { @name_fit + @vote_points }
 
 // Whether a move to a parameter that the name fits fully gains at least what the name alone would.
 spec fn is_full_fit_upheld(before: Evidence, after: Evidence) -> Bool {
@@ -128,14 +133,14 @@ fn Question.weigh(self, own: Landing) -> List<Evidence> {
     }
   }
 
-  // Other callers count for less than half of a name that fits.
+  // In a plain swap, a name has full points in the other's parameter, and none in its own.
   claim every at, slot in @slots {
     if @is_named(own.argument, slot.parameter) { result[at].points() >= 100 }
   }
 
   claim every at, slot in @slots {
     every other in @slots {
-      if slot == own and @is_plain_swap(own, other) { result[at].points() < 50 }
+      if slot == own and @is_plain_swap(own, other) { result[at].points() == 0 }
     }
   }
 
@@ -148,7 +153,16 @@ fn Question.weigh(self, own: Landing) -> List<Evidence> {
 
   // Other callers' mistakes mustn't pull a name out of a parameter that it fits fully.
   if @vocabulary.fit(reading, own.parameter) == 100 { return evidence }
-  for at, votes in @habits.votes(@caller, name, @slots) { evidence[at].votes = votes }
+
+  // Nor may they keep it from one, so then they only choose among those that it fits fully.
+  has_full_fit = evidence.any(each => each.name_fit == 100)
+  for at, votes in @habits.votes(@caller, name, @slots) {
+    evidence[at].votes = votes
+    if not has_full_fit or evidence[at].name_fit == 100 {
+      evidence[at].vote_points = votes.points()
+    }
+  }
+
   evidence
 }
 
@@ -197,7 +211,7 @@ pub fn Question.suggest(self, margin: Margin) -> Suggestion? {
 
   claim every first in @slots {
     every second in @slots {
-      if @is_plain_swap(first, second) and margin <= 100 { result is not none }
+      if @is_plain_swap(first, second) and margin <= 200 { result is not none }
     }
   }
 
@@ -207,7 +221,7 @@ pub fn Question.suggest(self, margin: Margin) -> Suggestion? {
   prove every first in 0..@slots.size {
     every second in 0..@slots.size {
       if @is_plain_swap(@slots[first], @slots[second]) {
-        ordering.swap_gain(points, first, second) >= 100
+        ordering.swap_gain(points, first, second) >= 200
       }
     }
   } by {
