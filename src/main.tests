@@ -181,3 +181,49 @@ test "copies can still excuse names that fit only in part" with scenarios {
   code = reach + "reach(pose.stick, boom_length, pose.boom, stick_length)\n".repeat(2)
   expect_report(code, 0, "Checked 2 of 2 calls in 1 file: 0 suspicious.\n")
 }
+
+test "parameters that differ only in filler words are told apart" with scenarios {
+  code = """
+    def cool(oil_temp, oil_bar): ...
+    cool(oil_bar, self.oilTemp)
+    def warm(temp, bar): ...
+    warm(bar, temp)
+    """
+  report = """
+    Suspicious calls:
+
+    arm.py:2:1: another order is better by 200 points
+      written: cool(oil_bar, self.oilTemp)
+      better:  cool(self.oilTemp, oil_bar)
+      reaches: cool at arm.py:1
+      move oil_bar from oil_temp to oil_bar
+        +100 its name fits oil_bar 100%, and oil_temp 0%
+      move self.oilTemp from oil_bar to oil_temp
+        +100 its name fits oil_temp 100%, and oil_bar 0%
+
+    Checked 2 of 2 calls in 1 file: 1 suspicious.
+
+    """
+  expect_report(code, 1, report)
+}
+
+test "a suggestion doesn't swap link and link_bar" with scenarios {
+  report = """
+    Suspicious calls:
+
+    arm.py:2:1: another order is better by 300 points
+      written: lift(load, link, link_bar)
+      better:  lift(link, link_bar, load)
+      reaches: lift at arm.py:1
+      move load from link to load
+        +100 its name fits load 100%, and link 0%
+      move link from link_bar to link
+        +100 its name fits link 100%, and link_bar 0%
+      move link_bar from load to link_bar
+        +100 its name fits link_bar 100%, and load 0%
+
+    Checked 1 of 1 call in 1 file: 1 suspicious.
+
+    """
+  expect_report("def lift(link, link_bar, load): ...\nlift(load, link, link_bar)\n", 1, report)
+}
