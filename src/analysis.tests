@@ -135,6 +135,39 @@ test "callers who pass a name don't vouch for its reverse" {
   expect suspicious_in(code + "f(cab_to_world, 0)\n".repeat(9)) == ["2: 0, world_to_cab"]
 }
 
+// With so few words, names often differ only in the filler words, temp and bar, or in their order.
+type Word = oil | link | temp | bar
+
+fn identifier_of(wording: [Word]) -> Text {
+  var words = List<Text>()
+  for word in wording { words.push_unique(word.name) }
+  if not words.has("link") { words.push_unique("oil") }  // This keeps the name informative.
+  words.join("_")
+}
+
+test "every copy of any shuffle of the parameters' names is put right, and no other call" (
+  wordings: List<List<Word>>,
+  swaps: List<(u8, u8)>,
+  copies: u8,
+  is_attribute: Bool,
+) {
+  var parameters = List<Text>()
+  for wording in wordings { parameters.push_unique(identifier_of(wording)) }
+  if parameters.is_empty() { return }
+
+  right = parameters.map(name => if is_attribute { "self.{name}" } else { name })
+  var shuffled = copy right
+  for (first, second) in swaps {
+    shuffled.swap(Int(first) % right.size, Int(second) % right.size)
+  }
+
+  count = Int(copies) % 8 + 1
+  code = "def f({parameters.join(", ")}): pass\nf({right.join(", ")})\n"
+    + "f({shuffled.join(", ")})\n".repeat(count)
+  wrong_count = if shuffled == right { 0 } else { count }
+  expect suspicious_in(code, 1) == List.filled_by(wrong_count, at => "{at + 3}: {right.join(", ")}")
+}
+
 test "attributes of self with the parameters' words aren't flagged either" {
   code = "def f(pin_x, pin_y): pass\nf(self.pin_x, cls.pinY)\n" + "f(pin_y, pin_x)\n".repeat(50)
   expect suspicious_in(code, 1) == List.filled_by(50, at => "{at + 3}: pin_x, pin_y")

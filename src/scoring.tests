@@ -2,32 +2,45 @@
 import ./analysis
 import ./helpers { sources_of }
 
-const parameter_list = "boom_angle, bucket_angle, a"
-
-// Values with the same meaning count as one name. One with no meaning is uninformative.
-table Value  | text: Str         | meaning: Str   | fits: [Int; 3] {
-  boom       | "boom_angle"      | "boom angle"   | [100, 11, 0]
-  own_boom   | "self.boomAngle"  | "boom angle"   | [100, 11, 0]
-  bucket     | "bucket_angle"    | "bucket angle" | [11, 100, 0]
-  own_bucket | "-bucket.angle"   | "bucket angle" | [11, 100, 0]
-  partial    | "bucket"          | "bucket"       | [0, 80, 0]
-  lift       | "lift"            | "lift"         | [0, 0, 0]
-  own_lift   | "float(tmp_lift)" | "lift"         | [0, 0, 0]
-  curl       | "curl"            | "curl"         | [0, 0, 0]
-  letter     | "a"               | ""             | [0, 0, 0]
-  filler     | "self.tmp"        | ""             | [0, 0, 0]
-  literal    | "0.5"             | ""             | [0, 0, 0]
+table Function | parameter_list: Str {
+  f            | "boom_angle, bucket_angle, a"
+  g            | "boom_angle, bucket_angle, a"
+  h            | "link, link_bar, a"
 }
 
-type Function = f | g
+// Values with the same meaning count as one name. One with no meaning is uninformative. The last
+// two columns are for h, whose parameters differ in a filler word.
+table Value  | text: Str         | meaning: Str   | fits: [Int; 3] | h_meaning: Str | h_fits: [Int; 3] {
+  boom       | "boom_angle"      | "boom angle"   | [100, 11, 0]   | "boom angle"   | [0, 0, 0]
+  own_boom   | "self.boomAngle"  | "boom angle"   | [100, 11, 0]   | "boom angle"   | [0, 0, 0]
+  bucket     | "bucket_angle"    | "bucket angle" | [11, 100, 0]   | "bucket angle" | [0, 0, 0]
+  own_bucket | "-bucket.angle"   | "bucket angle" | [11, 100, 0]   | "bucket angle" | [0, 0, 0]
+  partial    | "bucket"          | "bucket"       | [0, 80, 0]     | "bucket"       | [0, 0, 0]
+  lift       | "lift"            | "lift"         | [0, 0, 0]      | "lift"         | [0, 0, 0]
+  own_lift   | "float(tmp_lift)" | "lift"         | [0, 0, 0]      | "lift"         | [0, 0, 0]
+  curl       | "curl"            | "curl"         | [0, 0, 0]      | "curl"         | [0, 0, 0]
+  link       | "link"            | "link"         | [0, 0, 0]      | "link"         | [100, 0, 0]
+  link_bar   | "link_bar"        | "link"         | [0, 0, 0]      | "link bar"     | [0, 100, 0]
+  own_bar    | "self.linkBar"    | "link"         | [0, 0, 0]      | "link bar"     | [0, 100, 0]
+  link_tmp   | "link_tmp"        | "link"         | [0, 0, 0]      | "link"         | [100, 100, 0]
+  letter     | "a"               | ""             | [0, 0, 0]      | ""             | [0, 0, 0]
+  filler     | "self.tmp"        | ""             | [0, 0, 0]      | ""             | [0, 0, 0]
+  bar        | "bar"             | ""             | [0, 0, 0]      | ""             | [0, 0, 0]
+  literal    | "0.5"             | ""             | [0, 0, 0]      | ""             | [0, 0, 0]
+}
+
+fn Value.meaning_in(self, callee: Function) -> Str {
+  if callee is :h { @h_meaning } else { @meaning }
+}
 
 // A call is in the body of one function, and passes a value to each parameter of one.
 data Drawn { caller: Function, callee: Function, values: [Value; 3], has_keywords: Bool }
 
 fn Drawn.text(self) -> Text {
   [first, second, third] = @values
+  keyword = if @callee is :h { "link_bar" } else { "bucket_angle" }
   arguments = if @has_keywords {
-    "{first.text}, a={third.text}, bucket_angle={second.text}"
+    "{first.text}, a={third.text}, {keyword}={second.text}"
   } else {
     "{first.text}, {second.text}, {third.text}"
   }
@@ -36,20 +49,23 @@ fn Drawn.text(self) -> Text {
 }
 
 fn model_points(calls: [Drawn], own: Size, from: Size, to: Size) -> Int {
+  callee = calls[own].callee
   value = calls[own].values[from]
-  if value.meaning == "" { return 0 }
-  if value.fits[from] == 100 { return value.fits[to] }
-  if value.fits.has(100) and value.fits[to] != 100 { return value.fits[to] }
+  meaning = value.meaning_in(callee)
+  fits = if callee is :h { value.h_fits } else { value.fits }
+  if meaning == "" { return 0 }
+  if fits[from] == 100 { return fits[to] }
+  if fits.has(100) and fits[to] != 100 { return fits[to] }
 
   var count = 0, total = 0
   for at, other in calls {
-    if at == own or other.callee != calls[own].callee or other.caller == other.callee { continue }
-    if other.values.count(each => each.meaning == value.meaning) != 1 { continue }
+    if at == own or other.callee != callee or other.caller == callee { continue }
+    if other.values.count(each => each.meaning_in(callee) == meaning) != 1 { continue }
     total += 1
-    if other.values[to].meaning == value.meaning { count += 1 }
+    if other.values[to].meaning_in(callee) == meaning { count += 1 }
   }
 
-  value.fits[to] + 50 * count / (total + 1)
+  fits[to] + 50 * count / (total + 1)
 }
 
 const orders: [[Size; 3]; 6] = [[0, 1, 2], [0, 2, 1], [1, 0, 2], [1, 2, 0], [2, 0, 1], [2, 1, 0]]
@@ -67,7 +83,7 @@ test "just the calls that a plain model flags are found, with its gains" (
   margin = Int(threshold) + 1
   var code = ""
   for function in Function.all {
-    code.add("def {function.name}({parameter_list}):\n  pass\n")
+    code.add("def {function.name}({function.parameter_list}):\n  pass\n")
     for call in calls.filter(call => call.caller == function) { code.add("  {call.text()}\n") }
   }
 
