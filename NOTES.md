@@ -63,6 +63,9 @@
   and such a call is listed at the place of that f-string. If it can't, the file is an error.
 - The order of a name's words counts only between parameters that differ in nothing else. Then
   `cab_to_world` doesn't fit `world_to_cab` at all. Other callers' votes always keep the two apart.
+- Where parameters differ only in filler words, or in where those stand, other callers' votes for
+  that function keep the filler words of a name whose last part spells one of them. Any other name
+  loses its own, so for `lift(link, link_bar)`, `link_tmp` fits both and is voted on as `link`.
 - A word of three letters or more matches a longer one that it begins, as `len` does `length`, if
   only one of the parameters' words could be meant.
 - Other callers aren't consulted about a name that fits 100% where it stands. A function's calls to

@@ -42,7 +42,9 @@ if a file couldn't be checked or an option is wrong.
 ## How a call is scored
 Each argument scores points in each parameter that the call fills.
 - **Its name gives up to 100,** for the words that it shares with the parameter's. A word that only
-  one parameter has weighs four times as much as one that two have.
+  one parameter has weighs four times as much as one that two have. Filler words such as `tmp`,
+  `temp` and `bar` are ignored, except between parameters that differ in nothing else. There a name
+  whose last part spells one, as `self.oilTemp` does `oil_temp`, fits `oil_bar` 0%.
 - **Other callers give up to 50,** by how many of them pass that name to that parameter. If the name
   fits 100% another parameter that the call fills, they give points only where it fits 100%, so
   copies of a mistake can't hide each other. Their line keeps its true counts, and may show `+0`.
@@ -73,7 +75,8 @@ uninformative, and whether a call has a receiver. Most of the rules are in src/r
 - A call is never flagged if each argument has exactly its parameter's name, by itself or as the
   last part of one such as `pose.boom_angle`, whatever other callers do.
 - Two arguments with exactly the names of each other's parameters are always listed, at a margin of
-  up to 200, if the names are informative and share no word. Other callers can't excuse them.
+  up to 200, if the names are informative and either share no word or differ only in filler words.
+  Other callers can't excuse them.
 - Other callers never lower what an argument gains by moving to a parameter that its name fits 100%.
 - A swap is listed as deliberate, and not as suspicious, if a function calls itself and each
   argument that gains by moving is one of its parameters. It never is if the call is from elsewhere,
@@ -93,8 +96,8 @@ all end in its parameters' words.
   missed. Its projects keep to what NOTES.md assumes, such as that nothing is patched from outside.
 - **Which calls fit, which have a receiver, and a dataclass's parameters.** test/bound.py draws
   signatures, members, dataclasses and calls, and asks Python where each argument lands.
-- **Splitting names, which are uninformative, and how well a name fits,** and so that a swap of
-  names which share words is found.
+- **Splitting names, which are uninformative, and how well a name fits,** and so that any other
+  swap of names which share words is found.
 - **Other callers' votes, and so the gains,** against a slow model on drawn calls.
 - **That ties go to the order with the fewest moves,** against trying every order of up to six.
 - **The printed call.** test/shuffled.py shuffles calls in a project of 40,000, applies the advice,

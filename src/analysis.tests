@@ -135,6 +135,12 @@ test "callers who pass a name don't vouch for its reverse" {
   expect suspicious_in(code + "f(cab_to_world, 0)\n".repeat(9)) == ["2: 0, world_to_cab"]
 }
 
+test "votes keep names apart by filler words only for a function that does" {
+  calls = "f(oil.bar, oil.temp)\n" + "f(oil.temp, oil.bar)\n".repeat(2)
+  expect suspicious_in("def f(temp, bar): pass\n" + calls) == ["2: oil.temp, oil.bar"]
+  expect suspicious_in("def f(a, b): pass\n" + calls, 1).is_empty()
+}
+
 // With so few words, names often differ only in the filler words, temp and bar, or in their order.
 type Word = oil | link | temp | bar
 

@@ -1,5 +1,5 @@
 // Measures how well an argument's name fits each of a function's parameters.
-import ./names { Name }
+import ./names { Name, Spelling }
 
 // The weight of a word that only one parameter has.
 const full_weight = 3600
@@ -10,8 +10,10 @@ pub type Percent = Int where 0 <= it <= 100
 // The words of one function's parameters.
 pub type Vocabulary {
   pub readonly parameters: List<List<Text>>,
+  pub readonly spellings: List<Spelling>,
   parameter_counts: Map<Text, Int>,  // How many of the parameters have each word.
 }
+  claim @spellings.size == @parameters.size
   claim every _, count in @parameter_counts { count >= 1 }
   claim every words in @parameters {
     every word in words { @parameter_counts.has(word) }
@@ -20,6 +22,7 @@ pub type Vocabulary {
 pub fn Vocabulary.of(parameter_names: [Text]) -> Vocabulary {
   claim result.parameters.size == parameter_names.size
   claim every at, name in parameter_names { result.parameters[at] == names.words_of(name) }
+  claim every at, name in parameter_names { result.spellings[at] == Spelling.of(name) }
 
   parameters = parameter_names.map(name => names.words_of(name))
   var parameter_counts = Map<Text, Int>()
@@ -27,13 +30,15 @@ pub fn Vocabulary.of(parameter_names: [Text]) -> Vocabulary {
     for word in words { parameter_counts.increment(word) }
   }
 
-  Vocabulary { parameters, parameter_counts }
+  spellings = parameter_names.map(name => Spelling.of(name))
+  Vocabulary { parameters, spellings, parameter_counts }
 }
 
 // An argument's name, in the words of a Vocabulary.
 pub data Reading {
   known_words: List<Text>,  // In the order that they're written.
   stray_count: Size,        // How many of its words no parameter has.
+  spelling: Spelling,
 }
 
 // Whether it has those words, and no others.
@@ -45,6 +50,8 @@ pub fn Vocabulary.read(self, name: Name) -> Reading {
   claim every words in @parameters {
     if name.is_just(words) { result.is_just(words) }
   }
+
+  claim result.spelling == name.spelling
 
   var known_words = List<Text>(), stray_count = 0
 
@@ -61,7 +68,7 @@ pub fn Vocabulary.read(self, name: Name) -> Reading {
     if @known_form(word) is some(known) { known_words.push_unique(known) } else { stray_count += 1 }
   }
 
-  Reading { known_words, stray_count }
+  Reading { known_words, stray_count, spelling: name.spelling }
 }
 
 // Returns the parameters' spelling of a word: the word itself, or else the only one that it's short
@@ -94,13 +101,21 @@ fn Vocabulary.is_reversal(self, words: [Text], parameter_words: [Text]) -> Bool 
     and @parameters.any(other => other == words)
 }
 
+// Filler words too matter only if they're all that tells parameters apart, as in `oil_temp,
+// oil_bar`. A name that spells one of those says that it's none of the others.
+pub fn Vocabulary.rules_out(self, spelling: Spelling, parameter: Size) -> Bool {
+  spelling.is_twin_of(@spellings[parameter]) and @spellings.has(spelling)
+}
+
 // Returns the weight of the words that both names have, as a share of those that either has. Stray
 // words dilute that, since `file_size` isn't a `file`.
 pub fn Vocabulary.fit(self, reading: Reading, parameter: Size) -> Percent {
   require parameter < @parameters.size
   claim if reading.is_just(@parameters[parameter]) and not reading.known_words.is_empty() {
-    result == 100
+    result == 100 or @rules_out(reading.spelling, parameter)
   }
+
+  claim if @rules_out(reading.spelling, parameter) { result == 0 }
 
   claim if every word in reading.known_words { not @parameters[parameter].has(word) } {
     result == 0
@@ -113,6 +128,7 @@ pub fn Vocabulary.fit(self, reading: Reading, parameter: Size) -> Percent {
   }
 
   if shared == 0 or @is_reversal(reading.known_words, parameter_words) { return 0 }
+  if @rules_out(reading.spelling, parameter) { return 0 }
   for word in parameter_words {
     if not reading.known_words.has(word) { unshared += @weight(word) }
   }

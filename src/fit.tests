@@ -39,6 +39,19 @@ test "letters and numbers tell related names apart" {
   expect fits("p2.x", "x1 y1 x2 y2") == [33, 0, 100, 33]
 }
 
+test "a name that spells one of the parameters that differ only in filler words fits no other" {
+  expect fits(each("oil_temp", "self.oilTemp", "pump.OIL_TEMP"), "oil_temp oil_bar oil temp_oil")
+    == [100, 0, 0, 0]
+  expect fits("oil_temp", "oil_temp oilTemp oil_bar oil_level") == [100, 100, 0, 5]
+}
+
+test "elsewhere, filler words are ignored" {
+  expect fits(each("oil", "oil.temp", "tmp_oil_temp", "oil_value"), "oil_temp oil_bar")
+    == [100, 100]
+  expect fits("oil_bar", "oil_temp load") == [100, 0]
+  expect fits("pin_to_pin", "pin_to_pin pin_to") == [100, 100]
+}
+
 expect fits("boom", "value _") == [0, 0]
 
 test "a parameter's own name always fits it fully" (first: Text, others: List<Text>) {

@@ -1,6 +1,6 @@
 // Remembers which parameter the callers of one function give each name to.
 import ./landing { Landing }
-import ./names { Name }
+import ./names { Name, Spelling }
 
 // Callers can be wrong together, as when a mistake is copied. So they're worth only half as much as
 // a name that fits fully.
@@ -9,11 +9,14 @@ const max_points = 50
 pub type VotePoints = Int where 0 <= it < max_points
 
 pub type Habits {
+  twins: List<Spelling>,  // The parameters that differ from another only in filler words.
   // By a name's words and then by parameter, the callers, in rising order.
   callers: Map<List<Text>, Map<Size, List<Size>>> = Map(),
 }
 
-pub fn Habits.new() -> Habits { Habits {} }
+pub fn Habits.new(parameters: [Spelling]) -> Habits {
+  Habits { twins: parameters.filter(each => parameters.any(other => each.is_twin_of(other))) }
+}
 
 // Callers are numbered, and have to be recorded in that order.
 pub fn Habits.record(edit self, caller: Size, names: [Name?], slots: [Landing]) {
@@ -22,7 +25,7 @@ pub fn Habits.record(edit self, caller: Size, names: [Name?], slots: [Landing]) 
   var parameters = Map<List<Text>, List<Size>>()
   for slot in slots {
     name = names[slot.argument] else continue
-    parameters.get_or_insert(key_of(name), []).push(slot.parameter)
+    parameters.get_or_insert(@key_of(name), []).push(slot.parameter)
   }
 
   for key, given_to in parameters {
@@ -31,8 +34,11 @@ pub fn Habits.record(edit self, caller: Size, names: [Name?], slots: [Landing]) 
   }
 }
 
-// `liftAngle`, `self.lift_angle` and `lift.angle` are all the same name.
-fn key_of(name: Name) -> List<Text> { name.owner_words + name.words }
+// `liftAngle`, `self.lift_angle` and `lift.angle` are all the same name. So is `tmp_lift_angle`,
+// since a name keeps its filler words only if it spells one of the twins.
+fn Habits.key_of(self, name: Name) -> List<Text> {
+  name.owner_words + if @twins.has(name.spelling) { name.spelling.words } else { name.words }
+}
 
 // Of the `total` other callers that pass a name, `count` give it to one parameter.
 pub data Votes { count: Size = 0, total: Size = 0, example: Size? = none } where count <= total
@@ -48,7 +54,7 @@ pub fn Votes.points(self) -> Int {
 pub fn Habits.votes(self, caller: Size, name: Name, slots: [Landing]) -> List<Votes> {
   claim result.size == slots.size
 
-  by_parameter = @callers.get(key_of(name)) else return List.filled(slots.size, Votes {})
+  by_parameter = @callers.get(@key_of(name)) else return List.filled(slots.size, Votes {})
   var total = 0
   for _, callers in by_parameter { total += count_others(callers, caller) }
   slots.map(slot => {

@@ -9,10 +9,24 @@ const filler_words: List<Text> = [
   "bar", "baz",
 ]
 
+// All of an identifier's words, filler included. `oil_temp` and `oilTemp` have the same spelling.
+pub type Spelling { pub readonly words: List<Text>, without_filler: List<Text> }
+
+pub fn Spelling.of(identifier: Str) -> Spelling {
+  words = split(identifier)
+  Spelling { words, without_filler: words.filter(word => not filler_words.has(word)) }
+}
+
+// Twins differ only in filler words, as `oil_temp`, `oil_bar` and `oil` do.
+pub fn Spelling.is_twin_of(self, other: Spelling) -> Bool {
+  @without_filler == other.without_filler and @words != other.words
+}
+
 // The name of an argument that says something about its value. There's none for `tmp` or `a1`.
 pub type Name {
   pub readonly words: List<Text>,        // From the last part: angle, in `arm.bucket.angle`.
   pub readonly owner_words: List<Text>,  // From the parts before it: arm and bucket.
+  pub readonly spelling: Spelling,       // Of the last part.
 }
   claim @words.any(is_informative) or @owner_words.any(is_informative)
   claim are_distinct(@words)
@@ -35,11 +49,15 @@ pub spec fn are_unrelated(first: [Text], second: [Text]) -> Bool {
 pub fn Name.of(parts: [Text]) -> Name? {
   claim if result is some(name) and parts.size == 1 { name.is_just(words_of(parts[0])) }
   claim if parts.last() is some(last) { may_end_in(result, words_of(last)) }
+  claim if result is some(name) and parts.last() is some(last) {
+    name.spelling == Spelling.of(last)
+  }
 
-  words = words_of(try parts.last())
+  last_part = try parts.last()
+  words = words_of(last_part)
   owner_words = words_of(parts[..parts.size - 1].join("_"))
   if not words.any(is_informative) and not owner_words.any(is_informative) { return none }
-  Name { words, owner_words }
+  Name { words, owner_words, spelling: Spelling.of(last_part) }
 }
 
 // Whether a name's last part may have those words. If it's uninformative, they have to be too.

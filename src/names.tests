@@ -24,8 +24,9 @@ test "an axis or any real word is informative" {
 
 test "the owner's words are kept apart" {
   expect Name.of(["self", "arm", "bucket", "angle"])
-    == Name { words: ["angle"], owner_words: ["arm", "bucket"] }
-  expect Name.of(["bucket", "value"]) == Name { words: [], owner_words: ["bucket"] }
+    == Name { words: ["angle"], owner_words: ["arm", "bucket"], spelling: Spelling.of("angle") }
+  expect Name.of(["bucket", "value"])
+    == Name { words: [], owner_words: ["bucket"], spelling: Spelling.of("value") }
 }
 
 test "splitting loses nothing but separators" (identifier: Text) {

@@ -2,7 +2,7 @@
 import ./fit { Vocabulary }
 import ./habits { Habits }
 import ./landing { Landing }
-import ./names { Name }
+import ./names { Name, Spelling }
 import ./ordering { Margin }
 import ./resolver { Id }
 import ./suggestion { Question, Suggestion }
@@ -16,11 +16,20 @@ pub data Usage {
   slots: List<Landing>,
 }
 
-// Whether an argument's name has just a parameter's words.
+// Whether an argument spells a parameter that differs from the given one only in filler words.
+pub spec fn Usage.spells_twin(self, argument: Size, parameter: Size) -> Bool {
+  @names.get(argument) is some(some(name))
+    and @parameters.get(parameter) is some(wanted)
+    and name.spelling.is_twin_of(Spelling.of(wanted))
+    and any other in @parameters { Spelling.of(other) == name.spelling }
+}
+
+// Whether an argument's name has just a parameter's words, and doesn't spell its twin.
 pub spec fn Usage.is_named(self, argument: Size, parameter: Size) -> Bool {
   @names.get(argument) is some(some(name))
     and @parameters.get(parameter) is some(wanted)
     and name.is_just(names.words_of(wanted))
+    and not @spells_twin(argument, parameter)
 }
 
 spec fn Usage.is_well_named(self) -> Bool {
@@ -35,19 +44,23 @@ pub spec fn Usage.has_own_names(self) -> Bool {
     @names.get(slot.argument) is some(name)
       and @parameters.get(slot.parameter) is some(wanted)
       and names.may_end_in(name, names.words_of(wanted))
+      and not @spells_twin(slot.argument, slot.parameter)
   }
 }
 
-// Whether two arguments have the names of each other's parameters, which share no word.
+// Whether two arguments have the names of each other's parameters, which share no word or are
+// twins.
 pub spec fn Usage.has_plain_swap(self) -> Bool {
   any first in @slots {
     any second in @slots {
       @is_named(first.argument, second.parameter)
         and @is_named(second.argument, first.parameter)
-        and names.are_unrelated(
-          names.words_of(@parameters[first.parameter]),
-          names.words_of(@parameters[second.parameter]),
-        )
+        and ((@spells_twin(first.argument, first.parameter)
+            and @spells_twin(second.argument, second.parameter))
+          or names.are_unrelated(
+            names.words_of(@parameters[first.parameter]),
+            names.words_of(@parameters[second.parameter]),
+          ))
     }
   }
 }
@@ -76,7 +89,7 @@ pub fn suggestions(usages: [Usage], margin: Margin) -> List<Suggestion?> {
     }
 
     vocabulary = Vocabulary.of(parameters)
-    habits = habits_of(callers, usages)
+    habits = habits_of(callers, usages, vocabulary)
     spec before = verdicts
     for done, caller in callers {
       invariant every at in callers[..done] { is_fair(verdicts[at], usages[at], margin) }
@@ -100,11 +113,14 @@ fn Usage.suggest(
 ) -> Suggestion? {
   proved require vocabulary.parameters.size == @parameters.size
   proved require every at, name in @parameters { vocabulary.parameters[at] == names.words_of(name) }
+  proved require every at, name in @parameters { vocabulary.spellings[at] == Spelling.of(name) }
   claim is_fair(result, self, margin)
 
   // Owners alone could make another order win, as in `f(frame.data, can_bus.frame, can_bus)`.
   has_own_names = @slots.all(slot => {
-    names.may_end_in(@names[slot.argument], vocabulary.parameters[slot.parameter])
+    name = @names[slot.argument]
+    names.may_end_in(name, vocabulary.parameters[slot.parameter])
+      and not (name is some(known) and vocabulary.rules_out(known.spelling, slot.parameter))
   })
 
   if has_own_names { return none }
@@ -129,8 +145,8 @@ fn callers_by_function(usages: [Usage]) -> Map<(Id, List<Text>), List<Size>> {
   groups
 }
 
-fn habits_of(callers: [Size], usages: [Usage]) -> Habits {
-  var habits = Habits.new()
+fn habits_of(callers: [Size], usages: [Usage], vocabulary: Vocabulary) -> Habits {
+  var habits = Habits.new(vocabulary.spellings)
   for caller in callers {
     // A function's calls to itself may swap on purpose, so they set no example.
     usage = usages[caller]

@@ -88,21 +88,29 @@ pub data Question {
   habits: read Habits,
 }
 
-// Whether an argument's name has just a parameter's words.
+// Whether an argument's name has just a parameter's words, and doesn't spell its twin.
 pub spec fn Question.is_named(self, argument: Size, parameter: Size) -> Bool {
   @names.get(argument) is some(some(name))
     and @vocabulary.parameters.get(parameter) is some(words)
     and name.is_just(words)
+    and not @vocabulary.rules_out(name.spelling, parameter)
 }
 
-// Whether two arguments have the names of each other's parameters, which share no word.
+spec fn Question.spells_twin(self, slot: Landing) -> Bool {
+  @names.get(slot.argument) is some(some(name))
+    and @vocabulary.rules_out(name.spelling, slot.parameter)
+}
+
+// Whether two arguments have the names of each other's parameters, which share no word or are
+// twins.
 pub spec fn Question.is_plain_swap(self, first: Landing, second: Landing) -> Bool {
   @is_named(first.argument, second.parameter)
     and @is_named(second.argument, first.parameter)
-    and names.are_unrelated(
-      @vocabulary.parameters[first.parameter],
-      @vocabulary.parameters[second.parameter],
-    )
+    and ((@spells_twin(first) and @spells_twin(second))
+      or names.are_unrelated(
+        @vocabulary.parameters[first.parameter],
+        @vocabulary.parameters[second.parameter],
+      ))
 }
 
 // An argument gives no reason to move it if its name is uninformative, or fits fully where it is.
