@@ -227,3 +227,49 @@ test "a suggestion doesn't swap link and link_bar" with scenarios {
     """
   expect_report("def lift(link, link_bar, load): ...\nlift(load, link, link_bar)\n", 1, report)
 }
+
+test "a suggestion says when it has guessed where unnamed arguments go" with scenarios {
+  code = """
+    def torque(q1, q2, load): ...
+    torque(load, q1, q2)
+    def hold(q1, q2, load): ...
+    hold(load, 0, 0)
+    def tip(boom, bucket, q1, q2): ...
+    tip(bucket, boom, 0.5, 0.7)
+    """
+  report = """
+    Suspicious calls:
+
+    arm.py:6:1: another order is better by 200 points
+      written: tip(bucket, boom, 0.5, 0.7)
+      better:  tip(boom, bucket, 0.5, 0.7)
+      reaches: tip at arm.py:5
+      move bucket from boom to bucket
+        +100 its name fits bucket 100%, and boom 0%
+      move boom from bucket to boom
+        +100 its name fits boom 100%, and bucket 0%
+
+    arm.py:2:1: another order is better by 100 points
+      written: torque(load, q1, q2)
+      better:  torque(q2, q1, load)
+      reaches: torque at arm.py:1
+      move load from q1 to load
+        +100 its name fits load 100%, and q1 0%
+      move q2 from load to q1
+        it has no informative name, and only makes room
+      check by hand: names don't say where these go: q1, q2
+
+    arm.py:4:1: another order is better by 100 points
+      written: hold(load, 0, 0)
+      better:  hold(0, 0, load)
+      reaches: hold at arm.py:3
+      move load from q1 to load
+        +100 its name fits load 100%, and q1 0%
+      move 0 from load to q1
+        it has no informative name, and only makes room
+
+    Checked 3 of 3 calls in 1 file: 3 suspicious.
+
+    """
+  expect_report(code, 1, report)
+}
