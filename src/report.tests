@@ -55,3 +55,53 @@ test "a tab in an argument is still a tab in the suggestion" {
   report = report_on("def f(boom, bucket): pass\nf(bucket, g(1,\t'a\tb'))")
   expect report.contains(`better:  f(g(1, 'a\tb'), bucket)`)
 }
+
+const warning = "  check by hand: names don't say where these go: "
+
+// A value that has no informative name.
+table Unnamed | written: Str | shown: Str {
+  letter      | "q1"         | "q1"
+  filler      | "self.tmp"   | "self.tmp"
+  literal     | "0"          | "0"
+  sum         | "boom + 1"   | "boom + 1"
+  broken_sum  | "boom +\n 1" | "boom + 1"
+}
+
+// Each parameter is meant to get its own name, or else a value with none. The receiver and what
+// goes to `**more` have no informative name either, but can't move.
+test "advice that guesses lists every value that it cannot place, and no other advice warns" (
+  meant: [Unnamed?; 5],
+  swaps: List<(u8, u8)>,
+  position_count: u8,
+  is_recursive: Bool,
+) {
+  parameters = ["boom", "stick", "bucket", "load", "pin"]
+  right = List.filled_by(5, at => copy (meant[at]?.shown else parameters[at]))
+  var order = [0, 1, 2, 3, 4]
+  for (first, second) in swaps { order.swap(first % 5, second % 5) }
+  arguments = List.filled_by(5, at => {
+    keyword = if at < position_count % 6 { "" } else { "{parameters[at]}=" }
+    keyword + (meant[order[at]]?.written else parameters[order[at]])
+  })
+
+  indent = if is_recursive { "    " } else { "" }
+  sources = sources_of([
+    (
+      "a.py",
+      "class Arm:\n  def f(self, {parameters.join(", ")}, **more):\n    pass\n"
+        + "{indent}Arm.f(a, {arguments.join(", ")}, extra=7)",
+    ),
+  ])
+  found = analysis.analyze(sources, 60)
+  [finding] = (found.suspicious + found.deliberate) else return
+  lines = text(found, sources).lines().map(line => copy line)
+
+  unnamed = order.filter_map(at => copy try meant[at]?.shown)
+  is_moved = lines.has("    it has no informative name, and only makes room")
+  is_guess = is_moved and Set.of(unnamed).size > 1
+  expect lines.count(line => line.starts_with(warning)) == if is_guess { 1 } else { 0 }
+  if is_guess { expect lines[lines.size - 3] == warning + unnamed.join(", ") }
+
+  // Advice that moves an unnamed value without a warning has to be right.
+  if is_moved and not is_guess { expect finding.values[1..6] == right }
+}
