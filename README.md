@@ -56,6 +56,14 @@ On Python 3.11's library and its tests (1,781 files, about 20 seconds), 60 flags
 checked calls, nearly all of them harmless, and 150 flags 4. NOTES.md has the finer rules.
 
 ## Limits
+- **Names can't place uninformative arguments.** If a suggestion moves one to make room, it may have
+  guessed wrongly, and a swap of two such arguments is never flagged. So the finding ends with a line
+  that lists all of them that are free to move, as they're written, unless they're all alike. For
+  `def torque(q1, q2, load)`, `torque(load, q1, q2)` is told to become `torque(q2, q1, load)`, with:
+
+      check by hand: names don't say where these go: q1, q2
+
+  Move the named arguments as it says, and place the listed ones yourself.
 - **Copies can still excuse a name that fits only in part.** For `def reach(boom_angle, boom_length,
   stick_angle, stick_length)`, one `reach(pose.stick, boom_length, pose.boom, stick_length)` is
   flagged, and two pass.
@@ -102,6 +110,7 @@ all end in its parameters' words.
 - **That ties go to the order with the fewest moves,** against trying every order of up to six.
 - **The printed call.** test/shuffled.py shuffles calls in a project of 40,000, applies the advice,
   and has Python run the result. test/quoted.py has Python read back awkward arguments.
+- **The `check by hand` line,** on drawn shuffles of named and unnamed arguments.
 - **The report and the exit codes,** and that a file which can't be read or parsed is named.
 
 At run time, the program may only read the paths that it's given. Python parses their bytes in a

@@ -4,7 +4,7 @@ import ./analysis { Analysis, Finding, Site }
 import ./names { Name }
 import ./source { Source }
 import ./suggestion { Move }
-import ./syntax { Call }
+import ./syntax { Argument, Call }
 
 pub fn text(found: Analysis, sources: [Source]) -> Text {
   var lines = section("Suspicious calls", found.suspicious, found.sites, sources)
@@ -35,8 +35,25 @@ fn describe(finding: Finding, sites: [Site], sources: [Source]) -> List<Text> {
     "  reaches: {site.callee.name} at {callee_place}",
   ]
   for move in finding.suggestion.moves { lines.append(explain(move, site, sites, sources)) }
+  if guessed_values(finding, site) is some(values) {
+    lines.push("  check by hand: names don't say where these go: {values.join(", ")}")
+  }
+
   lines
 }
+
+// Arguments with no informative name score the same anywhere. So once one of them has to move, the
+// places of all that could are a guess, unless they're all written alike.
+fn guessed_values(finding: Finding, site: Site) -> List<Text>? {
+  arguments = site.call.arguments
+  if not finding.suggestion.moves.any(move => is_unnamed(arguments[move.argument])) { return none }
+  values = site.slots
+    .filter(slot => is_unnamed(arguments[slot.argument]))
+    .map(slot => arguments[slot.argument].text)
+  if values.all(value => value == values[0]) { none } else { values }
+}
+
+fn is_unnamed(argument: Argument) -> Bool { Name.of(argument.name_parts) is none }
 
 fn place_of(site: Site, sources: [Source]) -> Text {
   "{sources[site.source].name}:{site.call.line}:{site.call.column}"
@@ -61,7 +78,7 @@ fn explain(move: Move, site: Site, sites: [Site], sources: [Source]) -> List<Tex
   from = site.callee.parameters[move.from].name
   to = site.callee.parameters[move.to].name
   heading = "  move {argument.text} from {from} to {to}"
-  if Name.of(argument.name_parts) is none {
+  if is_unnamed(argument) {
     return [heading, "    it has no informative name, and only makes room"]
   }
 

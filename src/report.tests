@@ -56,6 +56,11 @@ test "a tab in an argument is still a tab in the suggestion" {
   expect report.contains(`better:  f(g(1, 'a\tb'), bucket)`)
 }
 
+test "a warning leaves out what can't move, and keeps each copy of a value" {
+  code = "def f(a, b, load, *rest, c, d=0): pass\nf(load, 0, 0, 1, *xs, 2, c=q1, **more)"
+  expect report_on(code).contains("where these go: 0, 0, q1\n\n")
+}
+
 const warning = "  check by hand: names don't say where these go: "
 
 // A value that has no informative name.
