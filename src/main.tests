@@ -273,3 +273,37 @@ test "a suggestion says when it has guessed where unnamed arguments go" with sce
     """
   expect_report(code, 1, report)
 }
+
+test "a swap from an inner def is deliberate, unless the names are its own" with scenarios {
+  (inner, heading, exit_code, counts) = each(
+    (
+      "back()",
+      "Deliberate swaps, where a function calls itself",
+      u8(0),
+      "0 suspicious, and 1 deliberate swap",
+    ),
+    ("piece(start, end)", "Suspicious calls", u8(1), "1 suspicious"),
+  )
+  code = """
+    def sweep(start, end):
+        def {inner}:
+            return sweep(end, start)
+        return {inner.cut('(').0}
+    """
+  report = """
+    {heading}:
+
+    arm.py:3:16: another order is better by 200 points
+      written: sweep(end, start)
+      better:  sweep(start, end)
+      reaches: sweep at arm.py:1
+      move end from start to end
+        +100 its name fits end 100%, and start 0%
+      move start from end to start
+        +100 its name fits start 100%, and end 0%
+
+    Checked 1 of 1 call in 1 file: {counts}.
+
+    """
+  expect_report(code, exit_code, report)
+}
