@@ -199,6 +199,8 @@ test "a function that swaps its own parameters is listed apart" {
     "def f(dividend, divisor): remainder = dividend % divisor; f(divisor, remainder)",
     "def f(left, right): f(right.next, left[1:])",
     "class A:\n  def f(self, low, high): self.f(high, low)",
+    "class A:\n  def f(self, low, high):\n    def g(): self.f(high, low)",
+    "def g(low, high):\n  def f(low, high):\n    def h(): f(high, low)",
     "def f(node, node_value, depth): f(depth, node, node_value)",
     "def f(load, boom_angle, boom_angles=()): f(boom_angles, load)",
   )
@@ -210,6 +212,8 @@ test "any other swap in or of a recursive function is suspicious" {
   code = each(
     "def f(boom, bucket): f(next_bucket, next_boom)",
     "def f(arm, boom, bucket): f(arm, arm.bucket, arm.boom)",
+    "def g(boom, bucket):\n  def f(boom, bucket): pass\n  f(bucket, boom)",
+    "def g(boom, bucket):\n  def f(boom, bucket): pass\n  def h(): f(bucket, boom)",
     "def f(boom, bucket): f(boom, bucket)\ndef g(boom, bucket): f(bucket, boom)",
     "class A:\n  def f(self, low, high): pass\nclass B(A):\n  def f(self, low, high): super().f(high, low)",
   )
@@ -224,6 +228,55 @@ test "a value that only ends in a parameter's name, or hides one, isn't excused"
     "watch(lambda boom, bucket: f(bucket, boom))",
   )
   expect suspicious_in("def f(boom, bucket): {call}").size == 1
+}
+
+// A definition around a call, and what it makes of the name `end` for the code that's inside it.
+table Definition | text: Str                                   | end: End {
+  plain          | "def inner():"                              | :same
+  awaited        | "async def inner(load):"                    | :same
+  method         | "class Arm:\n  end = 0\n  def inner(self):" | :same
+  parameter      | "def inner(end):"                           | :other
+  defaulted      | "def inner(*, end=end):"                    | :other
+  assigned       | "def inner():\n  end = 0"                   | :other
+  imported       | "def inner():\n  import end"                | :other
+  global         | "def inner():\n  global end"                | :other
+  nonlocal       | "def inner():\n  nonlocal end; end += 1"    | :same
+}
+
+table Expression | before: Str     | after: Str           | end: End {
+  lambda         | "(lambda: "     | ")"                  | :same
+  hiding_lambda  | "(lambda end: " | ")"                  | :other
+  loop           | "["             | " for _ in poses]"   | :same
+  hiding_loop    | "["             | " for end in poses]" | :other
+}
+
+type End = same | other
+type Definitions = List<Definition> where it.size <= 4
+type Expressions = List<Expression> where it.size <= 2
+
+test "at any depth inside a function, just its own parameters excuse a swap, and none sets an example" (
+  definitions: Definitions,
+  expressions: Expressions,
+  is_inside_another: Bool,
+) {
+  var body = "(sweep(end, start, 0, 0), sweep(0, 0, lift, curl), sweep(0, 0, lift, curl))"
+  for expression in expressions { body = "{expression.before}{body}{expression.after}" }
+  for definition in definitions {
+    indent = if definition is :method { "\n    " } else { "\n  " }
+    body = "{definition.text}{indent}{body.replace("\n", indent)}"
+  }
+
+  header = "def sweep(start, end, a, b):"
+  owner = if is_inside_another { "{header} pass\ndef other(start, end):" } else { header }
+  code = "sweep(0, 0, curl, lift)\n{owner}\n  {body.replace("\n", "\n  ")}"
+  found = analyze(sources_of([("a.py", code)]), 60)
+  is_excused = not is_inside_another
+    and definitions.all(each => each.end is :same)
+    and expressions.all(each => each.end is :same)
+
+  expect found.deliberate.size == if is_excused { 1 } else { 0 }
+  expect found.suspicious.any(each => each.values[0] == "start") == not is_excused
+  expect found.suspicious.any(each => each.site == 0) == is_inside_another
 }
 
 test "a function in another file isn't taken for the caller itself" {
