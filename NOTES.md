@@ -5,7 +5,6 @@
   itself and the names that would move are all its own parameters, as in `hanoi(n - 1, source,
   spare, target)`. A part of one, such as `left.next`, counts if it would move to that parameter,
   and a name that only makes room isn't asked about. Any other swap in such a call is suspicious.
-  So is one that's made from an inner `def`, though not from a lambda. That could be excused too.
 - **Which names are uninformative?** Those made only of numbers, single letters and filler words
   such as `tmp`, `val` or `arg`. `x`, `y` and `z` do count, since they're axes in linkage code, and
   so do letters such as `θ`. But `temp` is never a temperature, nor `bar` a link. A letter in a
@@ -70,5 +69,8 @@
   only one of the parameters' words could be meant.
 - Other callers aren't consulted about a name that fits 100% where it stands. A function's calls to
   itself, and a name that's passed twice in one call, set no example.
+- A call from a lambda or a function that's defined inside the called one, at any depth, counts as
+  that function calling itself. Only the called function's own parameters excuse a swap there, and
+  not an inner variable of the same name, even one such as `end=end` that copies it.
 - Of equally good orders, the one that moves the fewest arguments is suggested. Findings are listed
   with the greatest gain first.

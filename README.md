@@ -70,9 +70,10 @@ checked calls, nearly all of them harmless, and 150 flags 4. NOTES.md has the fi
 
 ## What's proved
 The proofs begin with a call that has been parsed, resolved and found to fit its function, and end
-with the findings, before they're printed. They take as given what an argument's name is, whether
-it starts with one of the caller's variables, how it's split into words, which names are
-uninformative, and whether a call has a receiver. Most of the rules are in src/rules.stet.
+with the findings, before they're printed. They take as given what an argument's name is, whose
+variable it starts with, how it's split into words, which words are filler, which names are
+uninformative, which functions a call is inside, and whether it has a receiver. Most of the rules
+are in src/rules.stet.
 - A suggestion has exactly the call's arguments, each once. They're in the order that was scored,
   and the moves that are listed are just that order's.
 - Only arguments that land in a named parameter move. A `*list` and the positions after it, a
@@ -88,7 +89,8 @@ uninformative, and whether a call has a receiver. Most of the rules are in src/r
 - Other callers never lower what an argument gains by moving to a parameter that its name fits 100%.
 - A swap is listed as deliberate, and not as suspicious, if a function calls itself and each
   argument that gains by moving is one of its parameters. It never is if the call is from elsewhere,
-  or an argument that gains is neither a parameter nor a part of one.
+  or an argument that gains is neither a parameter nor a part of one. A call from a function that's
+  defined inside the called one counts as calling itself.
 
 ## What's checked on every call
 No order scores more than the one that's suggested, and a call that's scored is passed over only if
@@ -98,7 +100,8 @@ It's only tested that the table is the right one, and that a call goes unscored 
 all end in its parameters' words.
 
 ## What's only tested
-- **Parsing,** including arguments' names, and calls in nests of f-strings.
+- **Parsing,** including arguments' names, calls in nests of f-strings, and whose variable a name is
+  in nests of inner functions.
 - **Which function a call reaches.** test/reached.py draws scopes, imports and class trees, and has
   Python run them. No call may be resolved wrongly, and where no name is bound twice, none may be
   missed. Its projects keep to what NOTES.md assumes, such as that nothing is patched from outside.

@@ -99,8 +99,9 @@ fn Site.usage(self) -> Usage {
   }
 }
 
+// A call from a function that's defined inside the called one counts too.
 fn Site.is_recursive(self) -> Bool {
-  @callee.id.source == @source and @call.within == @callee.id.index
+  @callee.id.source == @source and @call.within.has(@callee.id.index)
 }
 
 // A function that hands its own parameters back to itself in other places means to, as in
@@ -116,7 +117,7 @@ fn is_deliberate(site: Site, better: Suggestion) -> Bool {
     parts = argument.name_parts
     is_handed_back = parts.first() == parameters[move.to].name
       or (parts is [name] and parameters.any(parameter => parameter.name == name))
-    move.gain() <= 0 or (argument.is_local and is_handed_back)
+    move.gain() <= 0 or (argument.local_to == site.callee.id.index and is_handed_back)
   })
 }
 

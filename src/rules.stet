@@ -67,8 +67,8 @@ spec fn Site.has_plain_swap(self) -> Bool {
 // A swap has to be called deliberate if a function passes itself its own parameters, and mustn't be
 // if the call is from elsewhere, or something other than a parameter is out of place.
 spec fn Site.allows(self, is_deliberate: Bool, moves: [Move]) -> Bool {
-  calls_itself =
-    @callee.id.source == @source and @call.within is some(function) and function == @callee.id.index
+  calls_itself = @callee.id.source == @source
+    and any function in @call.within { function == @callee.id.index }
   if is_deliberate {
     calls_itself
       and every move in moves { move.gain() <= 0 or @starts_with_parameter(move.argument) }
@@ -79,7 +79,7 @@ spec fn Site.allows(self, is_deliberate: Bool, moves: [Move]) -> Bool {
 
 spec fn Site.starts_with_parameter(self, argument: Size) -> Bool {
   @call.arguments.get(argument) is some(value)
-    and value.is_local
+    and value.local_to == @callee.id.index
     and value.name_parts is [name, ..]
     and any parameter in @callee.parameters { parameter.name == name }
 }

@@ -53,8 +53,8 @@ class Block:
         self.names, self.globals, self.nonlocals = {}, set(), set()
         self.imported = set()  # Those of its names that an import binds.
         self.open_class = parent and parent.open_class
-        self.function = parent and parent.function  # The index of the innermost `def`.
-        self.function_scope = parent and parent.function_scope  # The index of that one's block.
+        self.function = None  # If it's the body of a `def`, that function's index.
+        self.within = parent.within if parent else []  # The index of each `def` whose body has it.
         self.receiver = None  # In a method and its inner functions, the name of its `self`.
         self.first_parameter = parent.first_parameter if kind == "comprehension" else None
         self.certain = set()  # In a class's body, the names that it binds under no condition.
@@ -183,7 +183,7 @@ class Reader:
             block.bind(node.name, Binding.function(index))
 
         body = self.new_block("function", block)
-        body.function, body.function_scope = index, body.index
+        body.function, body.within = index, [*block.within, index]
         if all(parameter.name != block.receiver for parameter in parameters):
             body.receiver = block.receiver
         for first in (node.args.posonlyargs + node.args.args)[:1]:
@@ -322,7 +322,7 @@ class Reader:
         return Call(
             line=place.lineno,
             column=len(self.lines[place.lineno - 1][:place.col_offset].decode()) + 1,
-            within=block.function,
+            within=block.within,
             callee=callee,
             callee_text=self.text_of(node.func) if callee else "",
             arguments=[self.argument_of(each, block) for each in written],
@@ -337,8 +337,8 @@ class Reader:
         else:
             passing = Passing.position
         variable, parts = self.name_of(node, block)
-        is_local = variable is not None and block.owner_of(block.mangled(variable)) == block.function_scope
-        return Argument(passing, self.text_of(node), parts, is_local)
+        local_to = variable and self.blocks[block.owner_of(block.mangled(variable))].function
+        return Argument(passing, self.text_of(node), parts, local_to)
 
     def name_of(self, node, block):
         """Returns the variable that a value comes from, if any, and the names that describe the value.

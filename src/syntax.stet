@@ -71,7 +71,7 @@ pub type ParameterKind =
 pub data Call {
   line: Int,
   column: Int,
-  within: Size?,       // The innermost function whose body has the call.
+  within: List<Size>,  // The functions whose bodies have the call, at any depth.
   callee: Reference?,  // None if it's some other expression, such as `handlers[0]`.
   callee_text: Text,
   arguments: List<Argument>,
@@ -81,8 +81,9 @@ pub data Argument {
   passing: Passing,
   text: Text,              // The value as it's written, without a keyword or stars.
   name_parts: List<Text>,  // Such as arm and angle for `arm.angle`. A literal or a sum has none.
-  // The first of those is a variable of the `def` that has the call. It isn't in `load(1).boom`.
-  is_local: Bool,
+  // The `def` that has the first of those as its own variable. There's none for a global, for a
+  // lambda's or a comprehension's variable, or in `load(1).boom`.
+  local_to: Size?,
 }
 
 pub type Passing = position | keyword(Text) | star | double_star

@@ -64,21 +64,24 @@ test "a conversion gives its argument's name only if it's a function, and not a 
   expect argument.name_parts.join(".") == if is_function { "time" } else { "" }
 }
 
-test "an argument is local only if its name starts with a variable of the innermost def" {
-  (statement, is_local) = each(
-    ("solve(boom)", true),
-    ("solve(-float(boom.links[0].angle()))", true),
-    ("stick = 0; solve(stick)", true),
-    ("[solve(boom) for _ in poses]", true),
-    ("watch(lambda: solve(boom))", true),
-    ("solve(stick)", false),
-    ("solve(load(1).boom)", false),
-    ("solve((arm or cab)['boom'])", false),
-    ("[solve(boom) for boom in poses]", false),
-    ("watch(lambda boom: solve(boom))", false),
-    ("def inner(): solve(boom)", false),
+test "an argument is local to the def whose variable its name starts with" {
+  (statement, owner) = each(
+    ("solve(boom)", "f"),
+    ("solve(-float(boom.links[0].angle()))", "f"),
+    ("stick = 0; solve(stick)", "f"),
+    ("[solve(boom) for _ in poses]", "f"),
+    ("watch(lambda: solve(boom))", "f"),
+    ("solve(stick)", ""),
+    ("solve(load(1).boom)", ""),
+    ("solve((arm or cab)['boom'])", ""),
+    ("[solve(boom) for boom in poses]", ""),
+    ("watch(lambda boom: solve(boom))", ""),
+    ("def inner(): solve(boom)", "f"),
+    ("def inner(boom): solve(boom)", "inner"),
   )
-  expect solve_in("def f(boom):\n  {statement}").arguments[0].is_local == is_local
+  code = "def f(boom):\n  {statement}"
+  functions = Syntax.parse(code).functions
+  expect solve_in(code).arguments[0].local_to == functions.find_where(each => each.name == owner)
 }
 
 test "a file's declared encoding and byte-order mark are followed" {

@@ -22,7 +22,7 @@ spec fn Site.is_renaming_of(self, other: Site) -> Bool {
     and @call.arguments.size == other.call.arguments.size
     and every at, argument in @call.arguments {
       parts = other.call.arguments[at].name_parts
-      (argument.name_parts == parts and argument.is_local == other.call.arguments[at].is_local)
+      (argument.name_parts == parts and argument.local_to == other.call.arguments[at].local_to)
         or (Name.of(argument.name_parts) is none and Name.of(parts) is none)
     }
 }
@@ -81,7 +81,7 @@ spec fn Site.excuses(self, moves: [Move]) -> Bool {
     move.gain() <= 0
       or @is_parameter(move.argument)
       or (@call.arguments.get(move.argument) is some(argument)
-        and argument.is_local
+        and argument.local_to == @callee.id.index
         and argument.name_parts is [name, ..]
         and @callee.parameters.get(move.to)?.name == name)
   }
