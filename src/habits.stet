@@ -15,7 +15,7 @@ pub type Habits {
 }
 
 pub fn Habits.new(parameters: [Spelling]) -> Habits {
-  Habits { twins: parameters.filter(each => parameters.any(other => each.is_twin_of(other))) }
+  Habits { twins: names.twins_among(parameters) }
 }
 
 // Callers are numbered, and have to be recorded in that order.

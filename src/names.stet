@@ -22,6 +22,16 @@ pub fn Spelling.is_twin_of(self, other: Spelling) -> Bool {
   @without_filler == other.without_filler and @words != other.words
 }
 
+// Returns those of the spellings that have a twin among them.
+pub fn twins_among(spellings: [Spelling]) -> List<Spelling> {
+  var twins = List<Spelling>()
+  for _, alike in spellings.group_by(each => each.without_filler) {
+    if alike.any(each => each.is_twin_of(alike[0])) { twins.extend(alike) }
+  }
+
+  twins
+}
+
 // The name of an argument that says something about its value. There's none for `tmp` or `a1`.
 pub type Name {
   pub readonly words: List<Text>,        // From the last part: angle, in `arm.bucket.angle`.
