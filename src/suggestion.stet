@@ -134,7 +134,14 @@ fn Question.weigh(self, own: Landing) -> List<Evidence> {
     }
   }
 
-  // This holds of every move that's weighed, whether or not it's then suggested.
+  // Other callers change no fit, and take nothing off a move to a full one, even if it isn't made.
+  claim if @names[own.argument] is some(name) {
+    every at, slot in @slots {
+      slot.parameter < @vocabulary.parameters.size
+        and result[at].name_fit == @vocabulary.fit(@vocabulary.read(name), slot.parameter)
+    }
+  }
+
   claim every at, slot in @slots {
     if slot == own {
       every after in result { is_full_fit_upheld(result[at], after) }
