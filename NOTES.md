@@ -1,25 +1,10 @@
 # Notes
 
-## Open questions about the spec
-- **When is a swap deliberate?** Intent can't be read from code. Here it's when a function calls
-  itself and the names that would move are all its own parameters, as in `hanoi(n - 1, source,
-  spare, target)`. A part of one, such as `left.next`, counts if it would move to that parameter,
-  and a name that only makes room isn't asked about. Any other swap in such a call is suspicious.
-- **Which names are uninformative?** Those made only of numbers, single letters and filler words
-  such as `tmp`, `val` or `arg`. `x`, `y` and `z` do count, since they're axes in linkage code, and
-  so do letters such as `θ`. But `temp` is never a temperature, nor `bar` a link. A letter in a
-  longer name counts, so `f(b.copy(), a.copy())` is flagged for `f(a, b)`. It could be made not to.
-- **May an uninformative argument be moved?** Here it may, to make room. `solve(bucket_angle, 0.5)`
-  is flagged on the evidence of `bucket_angle` alone.
-- **Should a call be checked if something unseen might redirect it?** Here it is, on the assumptions
-  below about decorators, overriding, patching and unresolved bases, so the advice can be wrong.
-  Doubting every unresolved base alone would leave 40% fewer calls checked in Python's own tests,
-  when they're checked without its library.
-
 ## Rules that must always hold
 1. A suggestion has exactly the arguments that I wrote, each once.
 2. A call is flagged only when another order beats mine by at least the margin that I chose.
 3. An argument with an uninformative name is never evidence, in its own call or about another.
+   Renaming it changes no finding's order, gain or list.
 4. A function that calls itself with a deliberate swap is listed apart, and doesn't fail my build.
 5. A call whose arguments all have their parameters' names, as `boom` or as `arm.boom`, is never
    flagged, whatever other callers do.
@@ -45,7 +30,7 @@
 - A decorator or a metaclass is taken to keep a function's or a class's parameters, and a method not
   to be overridden. Patching, as in `arm.solve = f` or `cls.solve = f`, isn't seen, nor is `import *`
   from outside the files. A base that can't be resolved is taken to leave alone what its subclass
-  defines or assigns to `self`.
+  defines or assigns to `self`. Such calls are all still checked.
 - Python's own decorators and helpers, such as `dataclass`, `field` and `Optional`, are known only by
   those names. A base called `ABC`, `Generic` or `Protocol` is Python's own unless the name is bound
   to something that isn't from `abc`, `typing` or `typing_extensions`.
@@ -60,6 +45,12 @@
   Python would write it. If Python can't, it's shown with � for each control character.
 - Python also writes each argument in an f-string that has a string of several lines in its braces,
   and such a call is listed at the place of that f-string. If it can't, the file is an error.
+- A name is uninformative if it's made only of numbers, single letters and filler words such as
+  `tmp`, `val`, `arg`, `temp` or `bar`. `x`, `y` and `z` do count, since they're axes in linkage
+  code, and so do letters such as `θ`. A letter in a longer name counts, so `f(b.copy(), a.copy())`
+  is flagged for `f(a, b)`.
+- An uninformative argument may move to make room. `solve(bucket_angle, 0.5)` is flagged on the
+  evidence of `bucket_angle` alone.
 - The order of a name's words counts only between parameters that differ in nothing else. Then
   `cab_to_world` doesn't fit `world_to_cab` at all. Other callers' votes always keep the two apart.
 - Where parameters differ only in filler words, or in where those stand, other callers' votes for
@@ -69,6 +60,10 @@
   only one of the parameters' words could be meant.
 - Other callers aren't consulted about a name that fits 100% where it stands. A function's calls to
   itself, and a name that's passed twice in one call, set no example.
+- A swap is deliberate when a function calls itself and the names that would move are all its own
+  parameters, as in `hanoi(n - 1, source, spare, target)`. A part of one, such as `left.next`, counts
+  if it would move to that parameter, and a name that only makes room isn't asked about. Any other
+  swap in such a call is suspicious.
 - A call from a lambda or a function that's defined inside the called one, at any depth, counts as
   that function calling itself. Only the called function's own parameters excuse a swap there, and
   not an inner variable of the same name, even one such as `end=end` that copies it.

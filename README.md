@@ -52,10 +52,13 @@ Each argument scores points in each parameter that the call fills.
 
 A call is flagged if the best order scores at least the margin more than the one that's written. The
 default, 60, catches one well-named argument in the wrong place. From 150 up, it takes at least two.
-On Python 3.11's library and its tests (1,781 files, about 20 seconds), 60 flags 139 of 164,000
+On Python 3.11's library and its tests (1,781 files, about 20 seconds), 60 flags 198 of 164,000
 checked calls, nearly all of them harmless, and 150 flags 4. NOTES.md has the finer rules.
 
 ## Limits
+- **The advice can be wrong if something redirects the call.** A call is checked against the `def`
+  that the code names, even where a decorator, an override, patching or a base class that can't be
+  resolved might send it elsewhere. Check that the `reaches:` line names the function that runs.
 - **Names can't place uninformative arguments.** If a suggestion moves one to make room, it may have
   guessed wrongly, and a swap of two such arguments is never flagged. So the finding ends with a line
   that lists all of them that are free to move, as they're written, unless they're all alike. For
@@ -67,6 +70,8 @@ checked calls, nearly all of them harmless, and 150 flags 4. NOTES.md has the fi
 - **Copies can still excuse a name that fits only in part.** For `def reach(boom_angle, boom_length,
   stick_angle, stick_length)`, one `reach(pose.stick, boom_length, pose.boom, stick_length)` is
   flagged, and two pass.
+- **Copies can't excuse a right call whose name fits another parameter 100%.** So
+  `Popen(cmd, stdout=subprocess.PIPE, stderr=subprocess.STDOUT)` can be flagged, however usual it is.
 
 ## What's proved
 The proofs begin with a call that has been parsed, resolved and found to fit its function, and end
