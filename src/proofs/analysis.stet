@@ -54,12 +54,6 @@ pub proof fn uninformative_names_are_no_evidence(sites: [Site], renamed: [Site],
         prove every finding in findings {
           sites[finding.site].excuses(finding.suggestion.moves)
             == renamed[finding.site].excuses(finding.suggestion.moves)
-        } by {
-          renaming_keeps_excuse(
-            sites[finding.site],
-            renamed[finding.site],
-            finding.suggestion.moves,
-          )
         }
 
         prove every finding in findings {
@@ -68,11 +62,6 @@ pub proof fn uninformative_names_are_no_evidence(sites: [Site], renamed: [Site],
       }
     }
   }
-}
-
-proof fn renaming_keeps_excuse(site: Site, renamed: Site, moves: [Move]) {
-  require site.is_renaming_of(renamed), site.is_named_in(moves)
-  claim site.excuses(moves) == renamed.excuses(moves)
 }
 
 // What `is_deliberate` returns.
