@@ -61,9 +61,9 @@
 - Other callers aren't consulted about a name that fits 100% where it stands. A function's calls to
   itself, and a name that's passed twice in one call, set no example.
 - A swap is deliberate when a function calls itself and the names that would move are all its own
-  parameters, as in `hanoi(n - 1, source, spare, target)`. A part of one, such as `left.next`, counts
-  if it would move to that parameter, and a name that only makes room isn't asked about. Any other
-  swap in such a call is suspicious.
+  parameters, as in `hanoi(n - 1, source, spare, target)`. A part of one, such as `left.next`,
+  counts if it would move to that parameter, and a name that only makes room isn't asked about. Any
+  other swap in such a call is suspicious.
 - A call from a lambda or a function that's defined inside the called one, at any depth, counts as
   that function calling itself. Only the called function's own parameters excuse a swap there, and
   not an inner variable of the same name, even one such as `end=end` that copies it.

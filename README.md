@@ -60,8 +60,8 @@ checked calls, nearly all of them harmless, and 150 flags 4. NOTES.md has the fi
   that the code names, even where a decorator, an override, patching or a base class that can't be
   resolved might send it elsewhere. Check that the `reaches:` line names the function that runs.
 - **Names can't place uninformative arguments.** If a suggestion moves one to make room, it may have
-  guessed wrongly, and a swap of two such arguments is never flagged. So the finding ends with a line
-  that lists all of them that are free to move, as they're written, unless they're all alike. For
+  guessed wrongly, and a swap of two such arguments is never flagged. So the finding ends with a
+  line that lists all of them that are free to move, in written order, unless they're all alike. For
   `def torque(q1, q2, load)`, `torque(load, q1, q2)` is told to become `torque(q2, q1, load)`, with:
 
       check by hand: names don't say where these go: q1, q2
@@ -71,7 +71,7 @@ checked calls, nearly all of them harmless, and 150 flags 4. NOTES.md has the fi
   stick_angle, stick_length)`, one `reach(pose.stick, boom_length, pose.boom, stick_length)` is
   flagged, and two pass.
 - **Copies can't excuse a right call whose name fits another parameter 100%.** So
-  `Popen(cmd, stdout=subprocess.PIPE, stderr=subprocess.STDOUT)` can be flagged, however usual it is.
+  `Popen(cmd, stdout=subprocess.PIPE, stderr=subprocess.STDOUT)` can be flagged, usual as it is.
 
 ## What's proved
 The proofs begin with a call that has been parsed, resolved and found to fit its function, and end

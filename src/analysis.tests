@@ -254,7 +254,7 @@ type End = same | other
 type Definitions = List<Definition> where it.size <= 4
 type Expressions = List<Expression> where it.size <= 2
 
-test "at any depth inside a function, just its own parameters excuse a swap, and none sets an example" (
+test "inner calls at any depth set no example, and just the function's parameters excuse them" (
   definitions: Definitions,
   expressions: Expressions,
   is_inside_another: Bool,
