@@ -1,5 +1,10 @@
 # Notes
 
+## Open questions
+- **May `--list` begin with a line break?** It's meant to print only the lines that the accept file
+  lacks. But if the file's last line has text and no line break, appending would join two lines and
+  break rule 11. So just then, if there's anything to print, a line break comes first.
+
 ## Rules that must always hold
 1. A suggestion has exactly the arguments that I wrote, each once.
 2. A call is flagged only when another order beats mine by at least the margin that I chose.
@@ -13,6 +18,10 @@
    changed.
 8. Other callers never lower what an argument gains by moving to a parameter that its name fits
    100%, however often the mistake is copied.
+9. An accept line accepts at most one call, and only one that has exactly that line. If a named
+   value now lands in another parameter, I'm told again.
+10. Accepting a call changes no other finding's order, gain or evidence.
+11. Once I append what `--list` prints to the accept file, the same run finds nothing suspicious.
 
 ## Other rules
 - A folder is searched for .py files, except in hidden folders, site-packages, node_modules and
@@ -69,3 +78,10 @@
   not an inner variable of the same name, even one such as `end=end` that copies it.
 - Of equally good orders, the one that moves the fewest arguments is suggested. Findings are listed
   with the greatest gain first.
+- A call in a decorator, a default, an annotation or a list of bases isn't in that definition's body,
+  so its accept line names only the definitions around that one.
+- An accept line has � for each control character, as the report does, and is matched in that form.
+  Only one leading `./` is dropped from its file's name.
+- The accept file is UTF-8, with or without a byte-order mark, and any other is an error. Its lines
+  end in LF or CR LF, and any Unicode white space at their ends is ignored. Only its first bad line
+  is named, and no source is checked then.
