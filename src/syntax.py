@@ -55,6 +55,7 @@ class Block:
         self.open_class = parent and parent.open_class
         self.function = None  # If it's the body of a `def`, that function's index.
         self.within = parent.within if parent else []  # The index of each `def` whose body has it.
+        self.holder = parent.holder if parent else ""  # Those and the classes, as in `Arm.dig`.
         self.receiver = None  # In a method and its inner functions, the name of its `self`.
         self.first_parameter = parent.first_parameter if kind == "comprehension" else None
         self.certain = set()  # In a class's body, the names that it binds under no condition.
@@ -66,6 +67,9 @@ class Block:
     def bind_import(self, name, binding):
         self.imported.add(self.mangled(name))
         self.bind(name, binding)
+
+    def qualified(self, name):
+        return f"{self.holder}.{name}" if self.holder else name
 
     def mangled(self, name):
         """Returns what Python makes of a name here. In class Arm, `__solve` is `_Arm__solve`."""
@@ -144,6 +148,7 @@ class Reader:
 
     def add_class(self, node, block):
         body = self.new_block("class", block)
+        body.holder = block.qualified(node.name)
         body.open_class = OpenClass(len(self.classes), node, body, self.new_block("hidden", block))
         self.classes.append((body.open_class, block))
         return body.open_class
@@ -184,6 +189,7 @@ class Reader:
 
         body = self.new_block("function", block)
         body.function, body.within = index, [*block.within, index]
+        body.holder = block.qualified(node.name)
         if all(parameter.name != block.receiver for parameter in parameters):
             body.receiver = block.receiver
         for first in (node.args.posonlyargs + node.args.args)[:1]:
@@ -323,6 +329,7 @@ class Reader:
             line=place.lineno,
             column=len(self.lines[place.lineno - 1][:place.col_offset].decode()) + 1,
             within=block.within,
+            holder=block.holder,
             callee=callee,
             callee_text=self.text_of(node.func) if callee else "",
             arguments=[self.argument_of(each, block) for each in written],

@@ -72,6 +72,7 @@ pub data Call {
   line: Int,
   column: Int,
   within: List<Size>,  // The functions whose bodies have the call, at any depth.
+  holder: Text,  // The names of those and of the classes, as in `Arm.dig`. It's empty if none has.
   callee: Reference?,  // None if it's some other expression, such as `handlers[0]`.
   callee_text: Text,
   arguments: List<Argument>,

@@ -84,6 +84,30 @@ test "an argument is local to the def whose variable its name starts with" {
   expect solve_in(code).arguments[0].local_to == functions.find_where(each => each.name == owner)
 }
 
+test "a call's holder names the defs and classes whose bodies have it" {
+  (statement, inner) = each(
+    ("solve()", ""),
+    ("watch(lambda: [solve() for _ in poses])", ""),
+    ("def step(): solve()", "step"),
+    ("async def __step(): solve()", "__step"),
+    ("class Link: pin = solve()", "Link"),
+    ("@watch(solve())\nINDENTdef step(): pass", ""),
+    ("def step(pin=lambda: solve()): pass", ""),
+    ("def step(pin: solve()): pass", ""),
+    ("def step() -> solve(): pass", ""),
+    ("class Link(solve()): pass", ""),
+    ("class Link(metaclass=solve()): pass", ""),
+    ("Pin = namedtuple('Pin', 'x y', defaults=solve())", ""),
+  )
+  (before, indent, outer) = each(
+    ("", "", ""),
+    ("class Arm:\n", " ", "Arm"),
+    ("def dig():\n class Arm:\n  def tip(self):\n", "   ", "dig.Arm.tip"),
+  )
+  call = solve_in(before + indent + statement.replace("INDENT", indent))
+  expect call.holder == [outer, inner].filter(name => name != "").join(".")
+}
+
 test "a file's declared encoding and byte-order mark are followed" {
   latin = concat(["# coding: latin-1\nf(h", [0xf6], "he)"])
   expect Syntax.parse(latin).calls[0].arguments[0].text == "höhe"
