@@ -1,4 +1,4 @@
-// swapspot [--margin POINTS] PATH...
+// swapspot [--margin POINTS] [--list] PATH...
 //
 // Lists the calls in Python code whose arguments would fit much better in another order.
 import cli
@@ -14,6 +14,7 @@ import ./report
 data Options {
   paths: Paths,         // Python files, or folders to search
   margin: Margin = 60,  // how many points another order must win by
+  list: Bool,           // print each suspicious call's accept line, in place of the report
 }
 
 type Paths = List<cli.File> where it.size > 0
@@ -27,7 +28,13 @@ fn main() -> u8 {
   for problem in loader.problems { Log.line("swapspot: {system.unquoted_line(problem)}") }
 
   found = analysis.analyze(loader.sources, options.margin)
-  io.write_stdout(report.text(found, loader.sources)) catch e {
+  output = if options.list {
+    report.accept_lines(found, loader.sources)
+  } else {
+    report.text(found, loader.sources)
+  }
+
+  io.write_stdout(output) catch e {
     return io.report(2, "swapspot: the report is incomplete: {e}")
   }
 

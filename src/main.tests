@@ -307,3 +307,51 @@ test "a swap from an inner def is deliberate, unless the names are its own" with
     """
   expect_report(code, exit_code, report)
 }
+
+// Runs the command on a machine that has only the given files.
+fn expect_run(files: [(Str, Str)], arguments: Str, expected: CommandResult) {
+  scenarios.run(main, autostart: false, () => {
+    for (name, contents) in files { write_file("./{name}", contents) }
+    expect run_command(arguments) == expected
+  })
+}
+
+test "--list prints the line of each suspicious call, sorted" with scenarios {
+  linkage = """
+    def force(bore, head, rod, *extra): ...
+    def sweep(start, end):
+        return sweep(end, start)
+    """
+  arm = """
+    from linkage import force
+    class Arm:
+        def tip(self, boom, bucket): ...
+        def retract(self):
+            return force(0.12, rod=self.head, head=self.rod)
+        def dig(self):
+            def step():
+                return [lambda: Arm.tip(self, bucket, boom) for _ in range(3)]
+    force(bore, rod, head, spare)
+    force(bore, rod, head)
+    force(bore, head, rod)
+    """
+  stdout = """
+    accept src/arm.py in <module>: force(bore=bore, head=rod, rod=head)
+    accept src/arm.py in <module>: force(bore=bore, head=rod, rod=head)
+    accept src/arm.py in Arm.dig.step: Arm.tip(boom=bucket, bucket=boom)
+    accept src/arm.py in Arm.retract: force(bore=_, head=self.rod, rod=self.head)
+
+    """
+  files = [("src/linkage.py", linkage), ("src/arm.py", arm)]
+  expect_run(files, "--list ./src", CommandResult { exit_code: 1, stdout })
+}
+
+test "--list leaves the errors and the exit code as they are" with scenarios {
+  (operands, is_swapped) = each(("code/right.py", false), ("code", true), ("broken.py code", true))
+  line = "accept code/deep/swapped.py in <module>: "
+    + "solve(boom_angle=bucket_angle, bucket_angle=boom_angle)\n"
+  with_tool(() => {
+    expect run_command("--list {operands}")
+      == CommandResult { ..run_command(operands), stdout: if is_swapped { line } else { "" } }
+  })
+}

@@ -1,5 +1,6 @@
 // Words an analysis for the person who ran the command.
 import printf
+import ./accept_line
 import ./analysis { Analysis, Finding, Site }
 import ./names { Name }
 import ./source { Source }
@@ -14,6 +15,11 @@ pub fn text(found: Analysis, sources: [Source]) -> Text {
 
   // Names and code come from other people's files, and mustn't be able to drive the terminal.
   lines.map(line => printf.replace_control_chars(line) + "\n").join("")
+}
+
+pub fn accept_lines(found: Analysis, sources: [Source]) -> Text {
+  lines = found.suspicious.map(finding => accept_line.of(found.sites[finding.site], sources))
+  lines.sorted().map(line => line + "\n").join("")
 }
 
 fn section(title: Str, findings: [Finding], sites: [Site], sources: [Source]) -> List<Text> {

@@ -1,0 +1,80 @@
+import ./helpers { sources_of }
+
+// Returns the line of the one call that's checked.
+fn line_in(code: Str, file: Str = "a.py") -> Text {
+  sources = sources_of([(file, code)])
+  [site] = analysis.analyze(sources, 60).sites else panic("there should be one checked call")
+  of(site, sources)
+}
+
+const force = "def force(bore, head, rod): ...\n"
+
+test "a call keeps its line when it's moved, wrapped, given keywords or tuned" {
+  call = each(
+    "force(0.12, self.rod, self.head)",
+    "pass\n  if load: return [force(0.12, self.rod, self.head) for _ in poses]",
+    "watch(lambda: force(0.12, self.rod, self.head))",
+    "force(\n0.12,\nself\n.rod, self.head,\n)",
+    "force(rod=self.head, bore=0.12, head=self.rod)",
+    "force({each("0.14", "tmp", "q1", "bore + 1")}, self.rod, self.head)",
+  )
+  expect line_in("{force}def retract(self):\n  {call}")
+    == "accept a.py in retract: force(bore=_, head=self.rod, rod=self.head)"
+}
+
+test "a line leaves out the arguments that can't move" {
+  code = "class Arm:\n  def f(self, boom=0, stick=0, *rest, load=0, **more): ...\n"
+  (arguments, landings) = each(
+    ("arm", ""),
+    ("arm, pin, link, spare, extra=cab", "boom=pin, stick=link"),
+    ("arm, pin, *rows, link, load=cab, **options", "boom=pin, load=cab"),
+  )
+  expect line_in("{code}Arm.f({arguments})") == "accept a.py in <module>: Arm.f({landings})"
+}
+
+test "a line names the function that's reached, and not its alias" {
+  expect line_in("{force}push = force\npush(1, 2, -rod)")
+    == "accept a.py in <module>: force(bore=_, head=_, rod=-rod)"
+}
+
+test "a line names its file as the report does, without a leading ./" {
+  (file, shown) = each(
+    ("./src/a.py", "src/a.py"),
+    ("../a.py", "../a.py"),
+    (".a.py", ".a.py"),
+    ("/src/./a.py", "/src/./a.py"),
+    ("a\n\tb.py", "a��b.py"),
+  )
+  expect line_in("def f(): ...\nf()", file) == "accept {shown} in <module>: f()"
+}
+
+table Value | written: Str | is_named: Bool {
+  boom      | "boom"       | true
+  attribute | "arm.boom"   | true
+  negated   | "-boom"      | true
+  letter    | "q1"         | false
+  literal   | "0.5"        | false
+}
+
+fn line_for(values: [Value; 3], position_count: u8) -> Text {
+  parameters = ["bore", "head", "rod"]
+  arguments = List.filled_by(3, at => "{parameters[at]}={values[at].written}")
+  positions = values[..position_count % 4].map(value => copy value.written)
+  line_in("{force}force({(positions + arguments[positions.size..].reversed()).join(", ")})")
+}
+
+test "two calls share a line just when each named value lands in the same parameter" (
+  first: [Value; 3],
+  position_counts: (u8, u8),
+  swap: (u8, u8),
+  replacement: Value?,
+) {
+  var second = first
+  second.swap(swap.0 % 3, swap.1 % 3)
+  if replacement is some(value) { second[swap.0 % 3] = value }
+  is_alike = [0, 1, 2].all(at => {
+    first[at] == second[at] or not (first[at].is_named or second[at].is_named)
+  })
+
+  expect (line_for(first, position_counts.0) == line_for(second, position_counts.1)) == is_alike
+}
