@@ -309,7 +309,7 @@ test "a swap from an inner def is deliberate, unless the names are its own" with
 }
 
 // Runs the command on a machine that has only the given files.
-fn expect_run(files: [(Str, Str)], arguments: Str, expected: CommandResult) {
+fn expect_run(files: [(Text, Text)], arguments: Str, expected: CommandResult) {
   scenarios.run(main, autostart: false, () => {
     for (name, contents) in files { write_file("./{name}", contents) }
     expect run_command(arguments) == expected
@@ -342,7 +342,7 @@ test "--list prints the line of each suspicious call, sorted" with scenarios {
     accept src/arm.py in Arm.retract: force(bore=_, head=self.rod, rod=self.head)
 
     """
-  files = [("src/linkage.py", linkage), ("src/arm.py", arm)]
+  files: List<(Text, Text)> = [("src/linkage.py", linkage), ("src/arm.py", arm)]
   expect_run(files, "--list ./src", CommandResult { exit_code: 1, stdout })
 }
 
@@ -353,5 +353,122 @@ test "--list leaves the errors and the exit code as they are" with scenarios {
   with_tool(() => {
     expect run_command("--list {operands}")
       == CommandResult { ..run_command(operands), stdout: if is_swapped { line } else { "" } }
+  })
+}
+
+test "an accepted call leaves the report, and a deliberate swap stays" with scenarios {
+  code = """
+    def force(bore, head, rod, *extra): ...
+    def sweep(start, end):
+        return sweep(end, start)
+    def retract():
+        force(0.14, rod, head)
+        force(
+            tmp,
+            rod=head,
+            head=rod,
+        )
+    """
+  list = "# Retracting, so the ports trade places.\r\n"
+    + "accept arm.py in retract: force(bore=_, head=rod, rod=head)\r\n\r\n"
+    + "  accept arm.py in retract: force(bore=_, head=rod, rod=head) \r\n"
+    + "accept arm.py in sweep: sweep(start=end, end=start)"
+  stdout = """
+    Deliberate swaps, where a function calls itself:
+
+    arm.py:3:12: another order is better by 200 points
+      written: sweep(end, start)
+      better:  sweep(start, end)
+      reaches: sweep at arm.py:2
+      move end from start to end
+        +100 its name fits end 100%, and start 0%
+      move start from end to start
+        +100 its name fits start 100%, and end 0%
+
+    Checked 3 of 3 calls in 1 file: 0 suspicious, 2 accepted, and 1 deliberate swap.
+
+    """
+  files: List<(Text, Text)> = [("arm.py", code), ("ok.txt", list)]
+  expect_run(files, "--accept ok.txt arm.py", CommandResult { stdout })
+}
+
+const torques = """
+  def torque(q1, q2, load): ...
+  def lift():
+      torque(load, q1, q2)
+      torque(load, q1, q2)
+  def lower():
+      torque(load, q1, q2)
+  """
+
+const lift_line = "accept arm.py in lift: torque(q1=load, q2=_, load=_)\n"
+
+test "with too few copies of a line, none of its calls is accepted" with scenarios {
+  shortfall = "  not accepted: the list allows 1 of these 2 calls\n"
+  findings = [(3, shortfall), (4, shortfall), (6, "")].map(((line, ending)) => """
+    arm.py:{line}:5: another order is better by 100 points
+      written: torque(load, q1, q2)
+      better:  torque(q2, q1, load)
+      reaches: torque at arm.py:1
+      move load from q1 to load
+        +100 its name fits load 100%, and q1 0%
+        +0 it's load in 0 of 2 other calls, and q1 in 2
+      move q2 from load to q1
+        it has no informative name, and only makes room
+      check by hand: names don't say where these go: q1, q2
+    {ending}
+
+    """)
+  summary = "Checked 3 of 3 calls in 1 file: 3 suspicious, 0 accepted.\n"
+  expect_run([("arm.py", torques), ("ok.txt", lift_line)], "--accept ok.txt arm.py", CommandResult {
+    exit_code: 1,
+    stdout: "Suspicious calls:\n\n{findings.join("")}{summary}",
+  })
+}
+
+const tip = "def tip(boom, bucket): ...\ntip(bucket, boom)\n"
+const tip_line = "accept arm.py in <module>: tip(boom=bucket, bucket=boom)"
+
+test "an accepted call is still another caller, and a broken source exits with 2" with scenarios {
+  files: List<(Text, Text)> = [
+    ("arm.py", "{tip}def dig():\n    tip(bucket, boom)\n"),
+    ("broken.py", "def (\n"),
+    ("ok.txt", "{tip_line}\n"),
+  ]
+  stdout = """
+    Suspicious calls:
+
+    arm.py:4:5: another order is better by 200 points
+      written: tip(bucket, boom)
+      better:  tip(boom, bucket)
+      reaches: tip at arm.py:1
+      move bucket from boom to bucket
+        +100 its name fits bucket 100%, and boom 0%
+        +0 it's bucket in 0 of 1 other call, and boom in 1
+      move boom from bucket to boom
+        +100 its name fits boom 100%, and bucket 0%
+        +0 it's boom in 0 of 1 other call, and bucket in 1
+
+    Checked 2 of 2 calls in 1 file: 1 suspicious, 1 accepted.
+
+    """
+  stderr = "swapspot: broken.py:1: invalid syntax\n"
+  expect_run(files, "--accept ok.txt .", CommandResult { exit_code: 2, stdout, stderr })
+}
+
+test "an accept file that can't be used is named, and nothing is printed" with scenarios {
+  (file, problem) = each(
+    ("ok.txt", "ok.txt:2: expected 'accept ' or '#' at its start"),
+    ("gone.txt", "gone.txt: no such file or folder"),
+    ("docs", "docs: it's a folder"),
+    ("latin.txt", "latin.txt: it isn't UTF-8 text"),
+  )
+  options = each("", "--list")
+  with_tool(() => {
+    write_file("arm.py", tip)
+    write_file("ok.txt", "{tip_line}\narm.py:2:1\n")
+    write_file("latin.txt", concat(["# H", [0xf6], "he\n"]))
+    expect run_command("{options} --accept {file} arm.py")
+      == CommandResult { exit_code: 2, stderr: "swapspot: {problem}\n" }
   })
 }

@@ -1,17 +1,22 @@
 // Words an analysis for the person who ran the command.
 import printf
 import ./accept_line
+import ./acceptance { Review, Suspect }
 import ./analysis { Analysis, Finding, Site }
 import ./names { Name }
 import ./source { Source }
 import ./suggestion { Move }
 import ./syntax { Argument, Call }
 
-pub fn text(found: Analysis, sources: [Source]) -> Text {
-  var lines = section("Suspicious calls", found.suspicious, found.sites, sources)
-  title = "Deliberate swaps, where a function calls itself"
-  lines.append(section(title, found.deliberate, found.sites, sources))
-  lines.push(summary(found, sources))
+pub fn text(found: Analysis, review: Review, sources: [Source]) -> Text {
+  suspicious = review.suspects.map(suspect => {
+    describe(suspect.finding, found.sites, sources) + shortfall(suspect)
+  })
+
+  deliberate = found.deliberate.map(finding => describe(finding, found.sites, sources))
+  var lines = section("Suspicious calls", suspicious)
+  lines.append(section("Deliberate swaps, where a function calls itself", deliberate))
+  lines.push(summary(found, review, sources))
 
   // Names and code come from other people's files, and mustn't be able to drive the terminal.
   lines.map(line => printf.replace_control_chars(line) + "\n").join("")
@@ -22,10 +27,10 @@ pub fn accept_lines(found: Analysis, sources: [Source]) -> Text {
   lines.sorted().map(line => line + "\n").join("")
 }
 
-fn section(title: Str, findings: [Finding], sites: [Site], sources: [Source]) -> List<Text> {
-  if findings.is_empty() { return [] }
+fn section(title: Str, paragraphs: [List<Text>]) -> List<Text> {
+  if paragraphs.is_empty() { return [] }
   var lines: List<Text> = ["{title}:", ""]
-  for finding in findings { lines.append(describe(finding, sites, sources) + [""]) }
+  for paragraph in paragraphs { lines.append(paragraph + [""]) }
   lines
 }
 
@@ -46,6 +51,12 @@ fn describe(finding: Finding, sites: [Site], sources: [Source]) -> List<Text> {
   }
 
   lines
+}
+
+fn shortfall(suspect: Suspect) -> List<Text> {
+  if suspect.allowed == 0 { return [] }
+  share = "{suspect.allowed.with_commas()} of these {suspect.copies.with_commas()} calls"
+  ["  not accepted: the list allows {share}"]
 }
 
 // Arguments with no informative name score the same anywhere. So once one of them has to move, the
@@ -109,10 +120,13 @@ fn signed(points: Int) -> Text {
   if points < 0 { "{points}" } else { "+{points}" }
 }
 
-fn summary(found: Analysis, sources: [Source]) -> Text {
+fn summary(found: Analysis, review: Review, sources: [Source]) -> Text {
   call_count = sources.sum(source => source.module.calls.size)
+  suspicious = review.suspects.size
+  accepted = found.suspicious.size - suspicious
   deliberate = found.deliberate.size
   "Checked {found.sites.size.with_commas()} of {call_count.with_noun("call")} in "
-    + "{sources.size.with_noun("file")}: {found.suspicious.size.with_commas()} suspicious"
+    + "{sources.size.with_noun("file")}: {suspicious.with_commas()} suspicious"
+    + (if review.file is none { "" } else { ", {accepted.with_commas()} accepted" })
     + if deliberate > 0 { ", and {deliberate.with_noun("deliberate swap")}." } else { "." }
 }

@@ -2,7 +2,8 @@ import ./helpers { sources_of }
 
 fn report_on(code: Str) -> Text {
   sources = sources_of([("a.py", code)])
-  text(analysis.analyze(sources, 60), sources)
+  found = analysis.analyze(sources, 60)
+  text(found, acceptance.review(found, sources, none), sources)
 }
 
 test "suspicious calls are listed with their evidence, the clearest first" {
@@ -99,7 +100,8 @@ test "advice that guesses lists every value that it cannot place, and no other a
   ])
   found = analysis.analyze(sources, 60)
   [finding] = (found.suspicious + found.deliberate) else return
-  lines = text(found, sources).lines().map(line => copy line)
+  lines =
+    text(found, acceptance.review(found, sources, none), sources).lines().map(line => copy line)
 
   unnamed = order.filter_map(at => copy try meant[at]?.shown)
   is_moved = lines.has("    it has no informative name, and only makes room")
