@@ -472,3 +472,64 @@ test "an accept file that can't be used is named, and nothing is printed" with s
       == CommandResult { exit_code: 2, stderr: "swapspot: {problem}\n" }
   })
 }
+
+test "a call whose values now land elsewhere is reported, and its line is unused" with scenarios {
+  line = "accept arm.py in <module>: tip(boom=bucket, stick=stick, bucket=boom)"
+  files: List<(Text, Text)> = [
+    ("arm.py", "def tip(stick, boom, bucket): ...\ntip(bucket, stick, boom)\n"),
+    ("ok.txt", "# Reviewed when boom came first.\n{line}\n"),
+  ]
+  stdout = """
+    Suspicious calls:
+
+    arm.py:2:1: another order is better by 300 points
+      written: tip(bucket, stick, boom)
+      better:  tip(stick, boom, bucket)
+      reaches: tip at arm.py:1
+      move bucket from stick to bucket
+        +100 its name fits bucket 100%, and stick 0%
+      move stick from boom to stick
+        +100 its name fits stick 100%, and boom 0%
+      move boom from bucket to boom
+        +100 its name fits boom 100%, and bucket 0%
+
+    Unused accept lines:
+
+    ok.txt:2: {line}
+
+    Checked 1 of 1 call in 1 file: 1 suspicious, 0 accepted.
+
+    """
+  expect_run(files, "--accept ok.txt arm.py", CommandResult { exit_code: 1, stdout })
+}
+
+test "a line's spare copies are unused, even at a margin that flags nothing" with scenarios {
+  gone = "accept gone.py in dig: tip(boom=bucket, bucket=_)"
+  stdout = """
+    Unused accept lines:
+
+    ok.txt:2: {gone}
+    ok.txt:3: {tip_line}
+
+    Checked 1 of 1 call in 1 file: 0 suspicious, 0 accepted.
+
+    """
+  expect_run(
+    [("arm.py", tip), ("ok.txt", "{tip_line}\n  {gone}\n{tip_line}\n")],
+    "--margin 201 --accept ok.txt ./arm.py",
+    CommandResult { stdout },
+  )
+}
+
+test "unused lines follow the deliberate swaps, and can't drive the terminal" with scenarios {
+  with_tool(() => {
+    write_file("span.py", "def span(low, high): span(high, low)\n")
+    write_file("ok.txt", "accept \u{1b}[2J\ta\n")
+    ended = run_command("--accept ./ok.txt span.py")
+    expect ended.exit_code == 0
+      and ended.stdout.ends_with(
+        "%\n\nUnused accept lines:\n\n./ok.txt:1: accept �[2J�a\n\n"
+          + "Checked 1 of 1 call in 1 file: 0 suspicious, 0 accepted, and 1 deliberate swap.\n"
+      )
+  })
+}

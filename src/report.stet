@@ -16,6 +16,7 @@ pub fn text(found: Analysis, review: Review, sources: [Source]) -> Text {
   deliberate = found.deliberate.map(finding => describe(finding, found.sites, sources))
   var lines = section("Suspicious calls", suspicious)
   lines.append(section("Deliberate swaps, where a function calls itself", deliberate))
+  lines.append(unused_section(review))
   lines.push(summary(found, review, sources))
 
   // Names and code come from other people's files, and mustn't be able to drive the terminal.
@@ -32,6 +33,13 @@ fn section(title: Str, paragraphs: [List<Text>]) -> List<Text> {
   var lines: List<Text> = ["{title}:", ""]
   for paragraph in paragraphs { lines.append(paragraph + [""]) }
   lines
+}
+
+fn unused_section(review: Review) -> List<Text> {
+  file = review.file else return []
+  if review.unused.is_empty() { return [] }
+  lines = review.unused.map(entry => "{file.name}:{entry.number}: {entry.line}")
+  section("Unused accept lines", [lines])
 }
 
 fn describe(finding: Finding, sites: [Site], sources: [Source]) -> List<Text> {
