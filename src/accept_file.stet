@@ -5,6 +5,7 @@ import ./accept_line
 pub data AcceptFile {
   name: Text,  // As the user wrote it.
   entries: List<Entry>,
+  ends_mid_line: Bool,  // Its last line has text, and no line break.
 }
 
 // An accept line, trimmed, with its number in the file.
@@ -13,15 +14,18 @@ pub data Entry { number: Int, line: Text }
 pub data BadLine { number: Int }
 
 pub fn parse(name: Str, text: Str) -> AcceptFile {
+  lines = text.lines()
   var entries = List<Entry>()
-  for at, written in text.lines() {
+  for at, written in lines {
     line = unicode.trim(written)
     if line.is_empty() or line.starts_with("#") { continue }
     if not line.starts_with(accept_line.prefix) { fail BadLine { number: at + 1 } }
     entries.push(Entry { number: at + 1, line })
   }
 
-  AcceptFile { name, entries }
+  ends_mid_line =
+    not text.ends_with("\n") and lines.last() is some(last) and not unicode.trim(last).is_empty()
+  AcceptFile { name, entries, ends_mid_line }
 }
 
 pub fn AcceptFile.lines(self) -> List<Text> { @entries.map(entry => entry.line) }

@@ -16,6 +16,7 @@ pub data Review {
   file: AcceptFile?,
   suspects: List<Suspect>,  // In the analysis's order.
   unused: List<Entry>,      // In the file's order.
+  lacking: List<Text>,      // What the file needs to accept the suspects too, sorted.
 }
 
 pub fn review(found: Analysis, sources: [Source], take file: AcceptFile?) -> Review {
@@ -23,7 +24,7 @@ pub fn review(found: Analysis, sources: [Source], take file: AcceptFile?) -> Rev
   flagged = found.suspicious.map(finding => accept_line.of(found.sites[finding.site], sources))
   suspects = suspects_among(found.suspicious, flagged, listed)
   unused = file.map(each => unused_among(each.entries, found.sites, sources)) else []
-  Review { file, suspects, unused }
+  Review { file, suspects, unused, lacking: lacking_lines(flagged, listed) }
 }
 
 // Every checked call counts, flagged or not, so that raising the margin makes no line unused.
@@ -45,6 +46,10 @@ fn suspects_among(findings: [Finding], flagged: [Text], listed: [Text]) -> List<
   }
 
   suspects
+}
+
+fn lacking_lines(flagged: [Text], listed: [Text]) -> List<Text> {
+  surplus(flagged, listed).map(at => flagged[at]).sorted()
 }
 
 // Pairs each line with an equal one of the others, and returns the positions of those left over.

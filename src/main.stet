@@ -17,7 +17,7 @@ data Options {
   paths: Paths,         // Python files, or folders to search
   margin: Margin = 60,  // how many points another order must win by
   accept: cli.File?,    // a list of reviewed calls, which aren't reported
-  list: Bool,           // print each suspicious call's accept line, in place of the report
+  list: Bool,           // print just the accept lines that suspicious calls need
 }
 
 type Paths = List<cli.File> where it.size > 0
@@ -48,7 +48,7 @@ fn main() -> u8 {
   found = analysis.analyze(loader.sources, options.margin)
   review = acceptance.review(found, loader.sources, reviewed)
   output = if options.list {
-    report.accept_lines(found, loader.sources)
+    report.lacking_lines(review)
   } else {
     report.text(found, review, loader.sources)
   }

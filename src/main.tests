@@ -533,3 +533,35 @@ test "unused lines follow the deliberate swaps, and can't drive the terminal" wi
       )
   })
 }
+
+test "--list prints only the lines that the accept file lacks" with scenarios {
+  stdout = lift_line + "accept arm.py in lower: torque(q1=load, q2=_, load=_)\n"
+  expect_run(
+    [("arm.py", torques), ("ok.txt", lift_line)],
+    "--list --accept ok.txt arm.py",
+    CommandResult { exit_code: 1, stdout },
+  )
+}
+
+test "once the list is appended, nothing is suspicious, however the file ended" with scenarios {
+  (before, start) = each(
+    ("", ""),
+    ("\u{feff}", ""),
+    ("# why\r\n", ""),
+    ("# why\n  ", ""),
+    ("# why", "\n"),
+    (lift_line.trim(), "\n"),
+  )
+  with_tool(() => {
+    write_file("arm/a\n\u{1b}\u{202e} .py", tip)
+    write_file("arm.py", torques)
+    write_file("ok.txt", before)
+    listed = run_command("--list --accept ok.txt arm arm.py")
+    expect listed.exit_code == 1 and listed.stdout.starts_with("{start}accept ")
+
+    write_file("ok.txt", before + listed.stdout.trim_suffix(each("", "\n")))
+    expect run_command("--accept ok.txt arm arm.py")
+      == CommandResult { stdout: "Checked 4 of 4 calls in 2 files: 0 suspicious, 4 accepted.\n" }
+    expect run_command("--list --accept ok.txt arm arm.py") == CommandResult {}
+  })
+}

@@ -1,6 +1,5 @@
 // Words an analysis for the person who ran the command.
 import printf
-import ./accept_line
 import ./acceptance { Review, Suspect }
 import ./analysis { Analysis, Finding, Site }
 import ./names { Name }
@@ -23,9 +22,11 @@ pub fn text(found: Analysis, review: Review, sources: [Source]) -> Text {
   lines.map(line => printf.replace_control_chars(line) + "\n").join("")
 }
 
-pub fn accept_lines(found: Analysis, sources: [Source]) -> Text {
-  lines = found.suspicious.map(finding => accept_line.of(found.sites[finding.site], sources))
-  lines.sorted().map(line => line + "\n").join("")
+// Returns what to append to the accept file. Its first line mustn't run on from the file's last.
+pub fn lacking_lines(review: Review) -> Text {
+  if review.lacking.is_empty() { return "" }
+  start = if review.file is some(file) and file.ends_mid_line { "\n" } else { "" }
+  start + review.lacking.map(line => line + "\n").join("")
 }
 
 fn section(title: Str, paragraphs: [List<Text>]) -> List<Text> {
