@@ -31,6 +31,17 @@ test ! -e ran  # The code wasn't run.
 test ! -s err  # Python's warning about the escape wasn't passed on.
 expect_exit 0 "$PROGRAM" --margin 200 code
 
+# The list is adopted as README.md says, even with a file whose name isn't UTF-8.
+mkdir old
+cp code/dig.py old/
+cp code/dig.py "old/$(printf 'h\366he').py"
+expect_exit 2 "$PROGRAM" --accept ok.txt old
+expect_text err 'ok.txt: no such file'
+printf '# Reviewed.' > ok.txt
+"$PROGRAM" --list --accept ok.txt old >> ok.txt || test $? = 1
+expect_exit 0 "$PROGRAM" --accept ok.txt old
+expect_text out '0 suspicious, 2 accepted.'
+
 # A link to a file that's checked anyway counts once.
 ln -s dig.py code/link.py
 expect_exit 1 "$PROGRAM" code

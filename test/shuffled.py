@@ -3,6 +3,7 @@
 
 Each variable holds its own name, and each function tests that its parameters got theirs. So the
 project runs only if every shuffled call was found and put right, and no right one was disturbed.
+Before they're put right, the shuffled calls are also listed and accepted.
 """
 import os
 import random
@@ -56,11 +57,11 @@ def add_module(name, parameters, calls):
     return sum(is_wrong for _, is_wrong in calls)
 
 
-def save_and_check():
+def save_and_check(*options):
     for name, lines in files.items():
         Path(name).parent.mkdir(exist_ok=True)
         Path(name).write_text("\n".join(lines))
-    return subprocess.run([os.environ["PROGRAM"], "."], capture_output=True, text=True)
+    return subprocess.run([os.environ["PROGRAM"], *options, "."], capture_output=True, text=True)
 
 
 files, wrong_count = {"linkage/__init__.py": []}, 0
@@ -74,6 +75,15 @@ ended = save_and_check()
 report = ended.stdout.splitlines()
 assert ended.returncode == 1 and ended.stderr == "", ended.stderr
 assert report[-1].endswith(f": {wrong_count:,} suspicious."), (report[-1], wrong_count)
+
+listed = save_and_check("--list").stdout.splitlines(keepends=True)
+assert len(listed) == wrong_count and listed == sorted(listed)
+Path("ok.txt").write_text("".join(listed[::2]))
+assert save_and_check("--list", "--accept", "ok.txt").stdout == "".join(listed[1::2])
+Path("ok.txt").write_text("".join(listed))
+accepted = save_and_check("--accept", "ok.txt")
+assert accepted.returncode == 0
+assert accepted.stdout == report[-1].partition(": ")[0] + f": 0 suspicious, {wrong_count:,} accepted.\n"
 
 for heading, better in zip(report, report[2:]):
     if better.startswith("  better:  "):
