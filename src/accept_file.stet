@@ -27,5 +27,3 @@ pub fn parse(name: Str, text: Str) -> AcceptFile {
     not text.ends_with("\n") and lines.last() is some(last) and not unicode.trim(last).is_empty()
   AcceptFile { name, entries, ends_mid_line }
 }
-
-pub fn AcceptFile.lines(self) -> List<Text> { @entries.map(entry => entry.line) }

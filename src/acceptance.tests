@@ -36,7 +36,7 @@ test "the review agrees with a slow model, and the list completes the file" (
     line = calls[finding.site].line()
     allowed = listed.count(each => each.line() == line)
     copies = found.suspicious.count(other => calls[other.site].line() == line)
-    if allowed < copies { suspects.push(Suspect { finding, allowed, copies }) }
+    if allowed < copies { suspects.push(Suspect { finding, line, allowed, copies }) }
     if allowed + lacking.count(each => each == line) < copies { lacking.push(line) }
   }
 
