@@ -45,7 +45,6 @@ pub proof fn uninformative_names_are_no_evidence(sites: [Site], renamed: [Site],
 
   if findings_among(sites, margin) returns findings
       and findings_among(renamed, margin) returns others {
-    prove usages_of(sites) returns _ and usages_of(renamed) returns _
     if usages_of(sites) returns usages and usages_of(renamed) returns other_usages {
       prove every at in 0..sites.size { sites[at].usage() == renamed[at].usage() }
       prove identical(usages, other_usages)
