@@ -6,11 +6,11 @@ angle that's passed as the boom angle.
 Build it with `stet release -o out/swapspot`, which needs Python 3.11 or later and a C compiler. Keep
 the folder that's built beside the program, since that has its Python.
 
-    out/swapspot [--margin POINTS] PATH...
+    out/swapspot [--margin POINTS] [--accept FILE] [--list] PATH...
 
 Each PATH is a Python file or a folder. Name the whole project, because a call is checked only if its
 function is in one of the files. It exits with 0 if nothing is suspicious, 1 if something is, and 2
-if a file couldn't be checked or an option is wrong.
+if a file couldn't be checked, the accept file can't be used or an option is wrong.
 
     $ out/swapspot example
     Suspicious calls:
@@ -38,6 +38,37 @@ if a file couldn't be checked or an option is wrong.
         +89 its name fits start_angle 100%, and end_angle 11%
 
     Checked 4 of 4 calls in 2 files: 1 suspicious, and 1 deliberate swap.
+
+## Accepting reviewed calls
+To adopt the tool on an old project, review what it flags, mend the real swaps, and list the rest.
+
+    $ out/swapspot --list src > accepted.txt
+    $ cat accepted.txt
+    accept src/arm.py in Arm.retract: force(bore=_, head=self.rod, rod=self.head)
+
+Commit that file, with your reasons on lines that start with `#`. The build then runs the first of
+these, and fails only on other calls. When you've reviewed those too, the second adds their lines.
+
+    out/swapspot --accept accepted.txt src
+    out/swapspot --accept accepted.txt --list src >> accepted.txt
+
+**Give the paths the same way each time,** from the same folder. A line names its file as the report
+does, without a leading `./`, so `src` and `./src` agree, but an absolute path doesn't.
+- **A line** has the file, the functions and classes that hold the call (or `<module>`), the function
+  that it reaches, and the value in each parameter, with `_` for one that has no informative name.
+  So you can move a call within its function, wrap it, add its keywords or tune a number. If a named
+  value lands in another parameter, or is shown differently, as `pins[1]` for `pins[0]`, you're told
+  again.
+- **An accepted call** leaves the report, is counted in the summary, and is still another caller.
+  Deliberate swaps stay in their own list.
+- **Each line accepts one call.** If more suspicious calls have a line than the file has copies of
+  it, none of them is accepted, and each finding ends with a line such as
+  `not accepted: the list allows 1 of these 2 calls`.
+- **Unused lines** are those that no checked call has, flagged or not, and spare copies. They're
+  listed before the summary, and don't change the exit code. The lines for a source that couldn't be
+  checked show as unused too, so mend that before you delete them.
+- **`--list`** prints the lines that the suspicious calls still need, sorted, and exits as the report
+  would. It writes no file. If the accept file's last line has no line break, it prints one first.
 
 ## How a call is scored
 Each argument scores points in each parameter that the call fills.
@@ -78,7 +109,7 @@ The proofs begin with a call that has been parsed, resolved and found to fit its
 with the findings, before they're printed. They take as given what an argument's name is, whose
 variable it starts with, how it's split into words, which words are filler, which names are
 uninformative, which functions a call is inside, and whether it has a receiver. Most of the rules
-are in src/rules.stet.
+are in src/rules.stet, and those about accepting are in src/acceptance.stet.
 - A suggestion has exactly the call's arguments, each once. They're in the order that was scored,
   and the moves that are listed are just that order's.
 - Only arguments that land in a named parameter move. A `*list` and the positions after it, a
@@ -96,6 +127,13 @@ are in src/rules.stet.
   argument that gains by moving is one of its parameters. It never is if the call is from elsewhere,
   or an argument that gains is neither a parameter nor a part of one. A call from a function that's
   defined inside the called one counts as calling itself.
+
+The proofs about accepting take as given each call's line, and the lines that were read from the file.
+- A suspicious call is accepted just when the file has exactly its line, at least as often as
+  suspicious calls do. So a line accepts at most one call.
+- The other suspicious calls keep their findings, unchanged and in the same order.
+- The lines for `--list` are those that the file lacks, as often as it lacks them. With them added,
+  every suspicious call is accepted. That they read back as they're printed is only tested.
 
 ## What's checked on every call
 No order scores more than the one that's suggested, and a call that's scored is passed over only if
@@ -119,6 +157,10 @@ all end in its parameters' words.
 - **The printed call.** test/shuffled.py shuffles calls in a project of 40,000, applies the advice,
   and has Python run the result. test/quoted.py has Python read back awkward arguments.
 - **The `check by hand` line,** on drawn shuffles of named and unnamed arguments.
+- **A call's accept line,** and so that it changes when a named value lands in another parameter, and
+  doesn't when the call is rewrapped or an uninformative argument changes. That's on drawn calls too.
+- **Reading the accept file, its unused lines, and the order of `--list`.** The last two are tested
+  against a slow model. test/shuffled.py also lists and accepts all of its shuffled calls.
 - **The report and the exit codes,** and that a file which can't be read or parsed is named.
 
 At run time, the program may only read the paths that it's given. Python parses their bytes in a
