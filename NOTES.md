@@ -1,9 +1,9 @@
 # Notes
 
 ## Open questions
-- **May `--list` begin with a line break?** It's meant to print only the lines that the accept file
-  lacks. But if the file's last line has text and no line break, appending would join two lines and
-  break rule 11. So just then, if there's anything to print, a line break comes first.
+- **Is it tuning when one value's constants trade places?** `f(rod * 0.8, rod * 1.2, head)` keeps its
+  accept line if the first two are swapped, since that's also what tuning both numbers would give.
+  Rule 9 is taken to be about the value, `rod`, which still lands in the same two parameters.
 
 ## Rules that must always hold
 1. A suggestion has exactly the arguments that I wrote, each once.
@@ -22,6 +22,9 @@
    value now lands in another parameter, I'm told again.
 10. Accepting a call changes no other finding's order, gain or evidence.
 11. Once I append what `--list` prints to the accept file, the same run finds nothing suspicious.
+12. Multiplying or dividing an argument by a number changes no finding's order or gain, unless that
+    argument is itself a constant.
+13. A value's constants move with it in a suggestion.
 
 ## Other rules
 - A folder is searched for .py files, except in hidden folders, site-packages, node_modules and
@@ -50,6 +53,10 @@
 - A name is seen through attributes, subscripts, a minus sign, calls with no arguments, and
   conversions such as `float` and `np.radians`. A value's method, as in `boom.round(2)`, isn't one,
   but anything that's imported is taken for a module there.
+- It's also seen through multiplying or dividing by constants, anywhere among those, so
+  `(angles * DEG)[0]` counts as `angles[0]`, and `(pose * 2).boom` as `pose.boom`.
+- A constant is known by its spelling alone, in any alphabet, so `folder / NAME` counts as `folder`.
+  `1e-3` and `0x10` are constants. `True`, `2j`, `+2`, `float(2)` and `SCALES[0]` aren't.
 - An argument that spans lines or has a character that can't be printed is shown on one line, as
   Python would write it. If Python can't, it's shown with � for each control character.
 - Python also writes each argument in an f-string that has a string of several lines in its braces,
@@ -80,6 +87,9 @@
   with the greatest gain first.
 - A call in a decorator, a default, an annotation or a list of bases isn't in that definition's body,
   so its accept line names only the definitions around that one.
+- An accept line leaves out the constants that a name is seen through, with their signs, and keeps
+  the rest. So `-float(rod * 0.8)` is `-float(rod)`, `-2 * rod` is `rod`, and `pins[2 * i]` stays.
+- If the accept file's last line has text and no line break, `--list` prints one before its lines.
 - An accept line has � for each control character, as the report does, and is matched in that form.
   Only one leading `./` is dropped from its file's name.
 - The accept file is UTF-8, with or without a byte-order mark, and any other is an error. Its lines
