@@ -350,7 +350,7 @@ class Reader:
     def name_of(self, node, block):
         """Returns the variable that a value comes from, if any, and the names that describe the value.
 
-        For `-radians(arm["boom"])`, the variable is arm, and the names are arm and boom.
+        For `-radians(arm["boom"] / 10)`, the variable is arm, and the names are arm and boom.
         """
         parts = []
         while True:
@@ -367,6 +367,8 @@ class Reader:
                     pass
                 case ast.Call(func=function, args=[first, *_]) if self.is_conversion(function, block):
                     node = first
+                case ast.BinOp() if value := scaled_value(node):
+                    node = value
                 case _:
                     return None, parts[::-1]
 
@@ -374,9 +376,7 @@ class Reader:
         """`np.round(boom)` is still boom, but `boom.round(digits)` isn't digits."""
         if last_name(function) not in CONVERSIONS:
             return False
-        root = function
-        while isinstance(root, ast.Attribute):
-            root = root.value
+        root = root_of(function)
         if not isinstance(root, ast.Name):
             return False
         name = block.mangled(root.id)
@@ -399,6 +399,45 @@ class Reader:
         if not rest:
             return first[node.col_offset:node.end_col_offset].decode()
         return b"\n".join([first[node.col_offset:], *rest[:-1], rest[-1][:node.end_col_offset]]).decode()
+
+
+def scaled_value(node):
+    """Returns what a product multiplies or divides by constants, or None if it has no one such value."""
+    value = node
+    while True:
+        match value:
+            case ast.BinOp(op=ast.Mult() | ast.Div(), left=left, right=right) if is_constant_factor(right):
+                value = left
+            case ast.BinOp(op=ast.Mult(), left=left, right=right) if is_constant_factor(left):
+                value = right
+            case _:
+                return None if isinstance(value, ast.BinOp) or is_constant_factor(value) else value
+
+
+def is_constant_factor(node):
+    """Numbers and names such as `math.pi` and `DEG` are, as are their negatives, products and quotients."""
+    pending = [node]
+    while pending:
+        match pending.pop():
+            case ast.BinOp(op=ast.Mult() | ast.Div(), left=left, right=right):
+                pending += left, right
+            case ast.UnaryOp(op=ast.USub(), operand=operand):
+                pending.append(operand)
+            case ast.Constant(value=number) if type(number) in (int, float):  # True is an instance of int.
+                pass
+            case (ast.Name(id=name) | ast.Attribute(attr=name)) as dotted if name == "pi" or name.isupper():
+                if not isinstance(root_of(dotted), ast.Name):
+                    return False
+            case _:
+                return False
+    return True
+
+
+def root_of(node):
+    """Returns what comes before the dots, such as `links[0]` in `links[0].pin.x`."""
+    while isinstance(node, ast.Attribute):
+        node = node.value
+    return node
 
 
 def unparsed(node):

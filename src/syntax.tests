@@ -42,6 +42,45 @@ test "a name is seen through attributes, keys, signs, getters and conversions" {
   expect name_of(each("1.5", "'boom'", "boom + 1", "len(boom)", "not boom", "[boom]")) == ""
 }
 
+test "a name is seen through multiplying or dividing by constants" {
+  constant = each("180", "0.5", "1e-3", "0x10", "pi", "np.pi", "K2", "Δ", "self.units.MM_PER_M")
+  form = each(
+    "arm.boom * @",
+    "@ * arm.boom",
+    "arm.boom / @",
+    "-(@ / 180) * arm.boom / (2 * -@)",
+    "@ * (@ * arm.boom)",
+    "float(arm['boom']) / @",
+    "-round(-(arm.boom * @), 2) * @",
+    "(arm * @).boom",
+    "(arm.boom * @)[0]",
+  )
+  expect name_of(form.replace("@", constant)) == "arm.boom"
+}
+
+test "any other arithmetic has no name" {
+  other = each("scale", "Scale", "Pi", "_", "角", "DEG.real", "load().DEG", "SCALES[0]", "float(2)")
+  expect name_of(each("boom * {other}", "{other} * boom", "boom / (2 * {other})")) == ""
+}
+
+test "only * and / count, by real numbers, and only if the value isn't the divisor" {
+  value = each(
+    "boom {each("//", "%", "**", "@", "+", "-")} 2",
+    "boom * {each("True", "2j", "'2'", "+2", "(1 + 2)", "2 ** 3", "boom")}",
+    "boom * DEG + 0.1",
+    "1 / boom",
+    "2 * (1 / boom)",
+    "2 / (boom * 3)",
+  )
+  expect name_of(value) == ""
+}
+
+test "a constant has its name by itself, and none in a product of constants" {
+  expect name_of(each("BOOM", "-BOOM", "float(BOOM) / 1000", "BOOM[0] * 2")) == "BOOM"
+  expect name_of("load().BOOM * 2") == "load.BOOM"
+  expect name_of(each("30 * DEG", "BOOM / 1000", "2 * -arm.BOOM", "float(BOOM * 2) * 3")) == ""
+}
+
 test "a conversion gives its argument's name only if it's a function, and not a value's method" {
   conversion =
     each("abs", "deg2rad", "degrees", "float", "int", "rad2deg", "radians", "round", "str")
@@ -68,6 +107,8 @@ test "an argument is local to the def whose variable its name starts with" {
   (statement, owner) = each(
     ("solve(boom)", "f"),
     ("solve(-float(boom.links[0].angle()))", "f"),
+    ("solve(units.MM * boom / 2)", "f"),
+    ("K = 2; solve(K * stick)", ""),
     ("stick = 0; solve(stick)", "f"),
     ("[solve(boom) for _ in poses]", "f"),
     ("watch(lambda: solve(boom))", "f"),
@@ -123,6 +164,11 @@ test "what isn't Python is refused" {
 }
 
 test "a long sum is read" { expect name_of("a +\n".repeat(2000) + "a") == "" }
+
+test "a long product keeps its name" {
+  factors = "2 *\n".repeat(2000)
+  expect name_of(each("{factors}boom", "boom * {factors}2", "boom / ({factors}2)")) == "boom"
+}
 
 test "damaged source is read or refused" (position: u8, new_byte: u8) {
   var source = copy "def f(a, *b):\n  return [g(x.y, k=a) for x in b]\n".bytes
