@@ -1,5 +1,5 @@
 // Words the line that stands for a call in the list of reviewed calls. It says what lands where,
-// and leaves out the call's place and layout, so that it outlasts harmless edits.
+// and leaves out the call's place, layout and constants, so that it outlasts harmless edits.
 import printf
 import ./analysis { Site }
 import ./names { Name }
@@ -22,5 +22,5 @@ pub fn of(site: Site, sources: [Source]) -> Text {
 }
 
 fn value_of(argument: Argument) -> Str {
-  if Name.of(argument.name_parts) is none { "_" } else { argument.text }
+  if Name.of(argument.name_parts) is none { "_" } else { argument.unscaled_text else argument.text }
 }

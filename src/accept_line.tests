@@ -17,9 +17,42 @@ test "a call keeps its line when it's moved, wrapped, given keywords or tuned" {
     "force(\n0.12,\nself\n.rod, self.head,\n)",
     "force(rod=self.head, bore=0.12, head=self.rod)",
     "force({each("0.14", "tmp", "q1", "bore + 1")}, self.rod, self.head)",
+    "force(tmp * 2, self.rod * {each("0.8", "0.75", "-BAR", "\n2")}, BAR * self.head / 10)",
   )
   expect line_in("{force}def retract(self):\n  {call}")
     == "accept a.py in retract: force(bore=_, head=self.rod, rod=self.head)"
+}
+
+// Returns how a line shows a value.
+fn value_in_line(value: Str) -> Text {
+  line = line_in("def f(rod): ...\nf({value})")
+  line.trim_prefix("accept a.py in <module>: f(rod=").trim_suffix(")")
+}
+
+test "a line shows a scaled value just as it would without its constants" {
+  value = each("rod", "-rod", `row["rod"]`, "pins[2 * i]", "load(1).rod", "float( rod )")
+  scaled = each("{value} * 0.8", "-(math.pi / 180) * ({value})", "2 * ({value} /\n MM)")
+  outer = each("@", "-@", "np.radians(@)", `round(@, 2 * DIGITS, mode="up")`)
+  written = outer.replace("@", "({scaled})") + each("", " / 3")
+  expect value_in_line(written) == outer.replace("@", value)
+}
+
+test "a line keeps what follows a scaled value, and a product that has no name" {
+  (value, expected) = each(
+    (`(rows * 2)["rod"][1:, 0].mean()`, `rows["rod"][1:, 0].mean()`),
+    ("(-arm * 2).rod", "(-arm).rod"),
+    ("(await (rod * 2))[0]", "(await rod)[0]"),
+    ("((end - start) / 2).seconds * 3", "((end - start) / 2).seconds"),
+    ("(load(1) * 2).rod", "(load(1) * 2).rod"),
+    ("ROD", "ROD"),
+    ("ROD / 1000", "_"),
+  )
+  expect value_in_line(value) == expected
+}
+
+test "a line leaves out the constants of a call that Python misplaces" {
+  code = "def f(rod): ...\nf\"\"\"é \{f'''é \{f(round(rod * 2, ndigits=1))}\n'''}\"\"\""
+  expect line_in(code) == "accept a.py in <module>: f(rod=round(rod, ndigits=1))"
 }
 
 test "a line leaves out the arguments that can't move" {

@@ -694,3 +694,56 @@ test "once the list is appended, nothing is suspicious, however the file ended" 
     expect run_command("--list --accept ok.txt arm arm.py") == CommandResult {}
   })
 }
+
+const retract_line = "accept arm.py in Arm.retract: force(bore=_, head=self.rod, rod=self.head)\n"
+
+test "--list leaves a value's constants out" with scenarios {
+  code = """
+    def force(bore, head, rod):
+        pass
+    class Arm:
+        def retract(self):
+            force(tmp * 2, self.rod * 0.8, BAR * self.head / 10)
+    """
+  expect_report(code, 1, retract_line, options: "--list")
+}
+
+test "a call stays accepted when its constants are tuned" with scenarios {
+  code = """
+    def force(bore, head, rod):
+        pass
+    class Arm:
+        def retract(self):
+            force(120 * MM, self.rod * 0.75, self.head)
+    """
+  stdout = "Checked 1 of 1 call in 1 file: 0 suspicious, 1 accepted.\n"
+  files: List<(Text, Text)> = [("arm.py", code), ("ok.txt", retract_line)]
+  expect_run(files, "--accept ok.txt arm.py", CommandResult { stdout })
+}
+
+test "an old line with _ for a scaled value no longer matches" with scenarios {
+  files: List<(Text, Text)> = [
+    ("arm.py", "def force(bore, head, rod):\n    pass\nforce(0.12, rod * 0.8, head)\n"),
+    ("ok.txt", "accept arm.py in <module>: force(bore=_, head=_, rod=head)\n"),
+  ]
+  stdout = """
+    Suspicious calls:
+
+    arm.py:3:1: another order is better by 200 points
+      written: force(0.12, rod * 0.8, head)
+      better:  force(0.12, head, rod * 0.8)
+      reaches: force at arm.py:1
+      move rod * 0.8 from head to rod
+        +100 its name fits rod 100%, and head 0%
+      move head from rod to head
+        +100 its name fits head 100%, and rod 0%
+
+    Unused accept lines:
+
+    ok.txt:1: accept arm.py in <module>: force(bore=_, head=_, rod=head)
+
+    Checked 1 of 1 call in 1 file: 1 suspicious, 0 accepted.
+
+    """
+  expect_run(files, "--accept ok.txt arm.py", CommandResult { exit_code: 1, stdout })
+}

@@ -4,6 +4,7 @@ import builtins
 import warnings
 from collections import namedtuple
 from importlib.util import decode_source
+from itertools import pairwise
 
 from stet import (
     Argument, Binding, Call, Class, Exports, Field, Function, FunctionKind, Module, ModuleName,
@@ -343,24 +344,28 @@ class Reader:
             passing, node = Passing.star, node.value
         else:
             passing = Passing.position
-        variable, parts = self.name_of(node, block)
+        variable, parts, path = self.name_of(node, block)
         local_to = variable and self.blocks[block.owner_of(block.mangled(variable))].function
-        return Argument(passing, self.text_of(node), parts, local_to)
+        return Argument(passing, self.text_of(node), self.unscaled_text(path), parts, local_to)
 
     def name_of(self, node, block):
-        """Returns the variable that a value comes from, if any, and the names that describe the value.
+        """Returns the variable that a value comes from, if any, the names that describe it, and their path.
 
         For `-radians(arm["boom"] / 10)`, the variable is arm, and the names are arm and boom.
+        The path has the value's nodes, from the outermost to the last that gives a name.
         """
-        parts = []
+        parts, path, depth = [], [], 0
         while True:
+            path.append(node)
             match node:
                 case ast.Name(id=name):
-                    return name, [name, *reversed(parts)]
+                    return name, [name, *reversed(parts)], path
                 case ast.Attribute(value=node, attr=name):
                     parts.append(name)
+                    depth = len(path)
                 case ast.Subscript(value=node, slice=ast.Constant(value=str(key))):
                     parts.append(printable(key))
+                    depth = len(path)
                 case ast.Subscript(value=node) | ast.Await(value=node) | ast.UnaryOp(op=ast.USub(), operand=node):
                     pass
                 case ast.Call(func=node, args=[], keywords=[]):
@@ -370,7 +375,7 @@ class Reader:
                 case ast.BinOp() if value := scaled_value(node):
                     node = value
                 case _:
-                    return None, parts[::-1]
+                    return None, parts[::-1], path[:depth]
 
     def is_conversion(self, function, block):
         """`np.round(boom)` is still boom, but `boom.round(digits)` isn't digits."""
@@ -382,6 +387,33 @@ class Reader:
         name = block.mangled(root.id)
         owner = self.blocks[block.owner_of(name)]
         return root is function or name in owner.imported or name not in owner.names
+
+    def unscaled_text(self, path):
+        """Returns a value's text without the constants on its name's path, or None if there are none."""
+        text = None
+        for inner, outer in pairwise(reversed(path)):
+            if isinstance(outer, ast.BinOp):
+                text = text or self.text_of(inner)
+            elif text:
+                text = self.text_around(text, outer)
+        return text
+
+    def text_around(self, text, node):
+        """Returns the text of a node on a name's path, given that of the next node in."""
+        owner = f"({text})" if text.startswith(("-", "await ")) else text
+        match node:
+            case ast.UnaryOp():
+                return f"-{text}"
+            case ast.Await():
+                return f"await {owner}"
+            case ast.Attribute(attr=name):
+                return f"{owner}.{name}"
+            case ast.Subscript(slice=key):
+                return f"{owner}[{self.text_of(key)}]"
+            case ast.Call(args=[]):
+                return f"{owner}()"
+            case ast.Call(func=conversion, args=[_, *rest], keywords=keywords):
+                return f"{self.text_of(conversion)}({', '.join([text, *map(self.text_of, rest + keywords)])})"
 
     def text_of(self, node):
         """Returns an expression on one printable line, in a form that's valid as any argument."""

@@ -81,6 +81,7 @@ pub data Call {
 pub data Argument {
   passing: Passing,
   text: Text,              // The value as it's written, without a keyword or stars.
+  unscaled_text: Text?,    // If its name is seen through constants, the value without them.
   name_parts: List<Text>,  // Such as arm and angle for `arm.angle`. A literal or a sum has none.
   // The `def` that has the first of those as its own variable. There's none for a global, for a
   // lambda's or a comprehension's variable, or in `load(1).boom`.
