@@ -294,3 +294,62 @@ test "a function's calls to itself set no example" {
   code = "def f(a, b):\n" + "  f(curl, lift)\n".repeat(9) + "f(lift, curl)"
   expect not suspicious_in(code, 1).has("11: curl, lift")
 }
+
+// None of these is a constant, though some have one or are named by one.
+table Value | text: Str {
+  boom      | "boom"
+  bucket    | "bucket"
+  negated   | "-stick"
+  attribute | "arm.boom"
+  converted | "float(BUCKET)"
+  habit     | "lift"
+  filler    | "tmp"
+  sum       | "-(boom + 1)"
+  inverse   | "1 / stick"
+  product   | "boom * scale"
+  scaled    | "DEG * bucket"
+}
+
+table Scaling | before: Str            | after: Str {
+  times       | ""                     | " * 0.8"
+  divided     | ""                     | " / 1000"
+  negative    | ""                     | " * -2"
+  leading     | "2 * "                 | ""
+  grouped     | "-(math.pi / 180) * (" | ")"
+  units       | "("                    | ") / units.MM_PER_M"
+}
+
+data Scaled { value: Value, scalings: List<Scaling> }
+data DrawnCall { arguments: [Scaled; 3], is_recursive: Bool }
+
+fn Scaled.text(self) -> Text {
+  var text = copy @value.text
+  for scaling in @scalings { text = "{scaling.before}{text}{scaling.after}" }
+  text
+}
+
+// The calls that are inside the function have to come first.
+fn findings_in(calls: [DrawnCall], margin: Margin, text_of: fn(Scaled) -> Text) -> List<Finding> {
+  var code = "def f(boom, stick, bucket):\n  pass\n"
+  for call in calls {
+    indent = if call.is_recursive { "  " } else { "" }
+    code.add("{indent}f({call.arguments.map(argument => text_of(argument)).join(", ")})\n")
+  }
+
+  found = analyze(sources_of([("a.py", code)]), margin)
+  found.suspicious + found.deliberate
+}
+
+test "scaling any arguments changes no finding, and each one's constants move with it" (
+  drawn: List<DrawnCall>,
+  points: u8,
+) {
+  calls = drawn.sorted_by(call => not call.is_recursive)
+  margin = Int(points) % 100 + 1
+  expected = findings_in(calls, margin, argument => copy argument.value.text).map(plain => Finding {
+    ..plain,
+    values: plain.suggestion.order.map(from => calls[plain.site].arguments[from].text()),
+  })
+
+  expect findings_in(calls, margin, argument => argument.text()) == expected
+}

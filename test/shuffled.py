@@ -3,7 +3,8 @@
 
 Each variable holds its own name, and each function tests that its parameters got theirs. So the
 project runs only if every shuffled call was found and put right, and no right one was disturbed.
-Before they're put right, the shuffled calls are also listed and accepted.
+Before they're put right, the shuffled calls are also listed and accepted. Some values are multiplied
+by constants, which are 1 so that they leave them as they are.
 """
 import os
 import random
@@ -14,6 +15,7 @@ from pathlib import Path
 PARTS, MEASURES = ("boom", "stick", "bucket", "link"), ("angle", "length", "x", "y")
 NAMES = [f"{part}_{measure}" for part in PARTS for measure in MEASURES]
 MODULE_COUNT, CALLS_PER_MODULE, WIDEST_CALL = 200, 200, 1000
+SCALINGS = ["%s"] * 9 + ["%s * 1", "ONE * %s", "str(-1 * -ONE * %s)"]
 rng = random.Random(1)
 
 
@@ -38,11 +40,13 @@ def routines(parameters):
 def call(parameters):
     """Returns a call, and whether it's wrong."""
     values = rng.sample(parameters, len(parameters)) if rng.random() < 0.1 else parameters
+    is_wrong = values != parameters
+    values = [rng.choice(SCALINGS) % value for value in values]
     positions = rng.randint(0, len(values))
     keywords = [f"{name}={value}" for name, value in zip(parameters, values)][positions:]
     rng.shuffle(keywords)
     start = rng.choice(["solve(", "routines.solve(", "arm.move(", "Arm.move(arm, ", "Arm.make(", "Pose("])
-    return start + ", ".join(values[:positions] + keywords) + ")", values != parameters
+    return start + ", ".join(values[:positions] + keywords) + ")", is_wrong
 
 
 def add_module(name, parameters, calls):
@@ -51,6 +55,7 @@ def add_module(name, parameters, calls):
         f"from linkage import {name} as routines",
         f"from linkage.{name} import *",
         "arm = Arm()",
+        "ONE = 1",
         *[f"{each} = {each!r}" for each in parameters],
         *[text for text, _ in calls],
     ]
@@ -78,6 +83,7 @@ assert report[-1].endswith(f": {wrong_count:,} suspicious."), (report[-1], wrong
 
 listed = save_and_check("--list").stdout.splitlines(keepends=True)
 assert len(listed) == wrong_count and listed == sorted(listed)
+assert not any("*" in line for line in listed)
 Path("ok.txt").write_text("".join(listed[::2]))
 assert save_and_check("--list", "--accept", "ok.txt").stdout == "".join(listed[1::2])
 Path("ok.txt").write_text("".join(listed))
