@@ -59,6 +59,8 @@ does, without a leading `./`, so `src` and `./src` agree, but an absolute path d
   So you can move a call within its function, wrap it, add its keywords or tune a number. If a named
   value lands in another parameter, or is shown differently, as `pins[1]` for `pins[0]`, you're told
   again.
+- **A value's constants are left out,** so `self.rod * 0.8` is `self.rod`, and you can tune them. An
+  older line that has `_` or the constants there no longer matches, so list that call again.
 - **An accepted call** leaves the report, is counted in the summary, and is still another caller.
   Deliberate swaps stay in their own list.
 - **Each line accepts one call.** If more suspicious calls have a line than the file has copies of
@@ -79,6 +81,9 @@ Each argument scores points in each parameter that the call fills.
 - **Other callers give up to 50,** by how many of them pass that name to that parameter. If the name
   fits 100% another parameter that the call fills, they give points only where it fits 100%, so
   copies of a mistake can't hide each other. Their line keeps its true counts, and may show `+0`.
+- **A value keeps its name through a change of units,** if it's only multiplied by constants, on
+  either side, or divided by them. So `bucket_angle * math.pi / 180`, `-(1000 * arm.boom)` and
+  `float(row["stick"] / MM)` count as the values inside them do, and their constants move with them.
 - **An uninformative name** (`tmp`, `a`, `arg2`), a literal or a sum scores nothing anywhere.
 
 A call is flagged if the best order scores at least the margin more than the one that's written. The
@@ -98,6 +103,13 @@ checked calls, nearly all of them harmless, and 150 flags 4. NOTES.md has the fi
       check by hand: names don't say where these go: q1, q2
 
   Move the named arguments as it says, and place the listed ones yourself.
+- **Only `*` and `/` by constants keep a name.** A constant is a whole or decimal number, a plain or
+  dotted name whose last part is `pi` or has a capital and no small letter (`DEG`, `units.MM_PER_M`),
+  or a negative, product or quotient of constants. So `1 / ratio`, `boom_length * scale`,
+  `boom_length // 2` and `boom_angle * DEG + 0.1` have no name. Nor has a product of constants alone,
+  such as `30 * DEG` or `BOOM_LENGTH / 1000`, though `BOOM_LENGTH` by itself has.
+- **Constants are never evidence.** A swap of `rod * 0.8` and `rod * 1.2` isn't flagged, and doesn't
+  change the call's accept line.
 - **Copies can still excuse a name that fits only in part.** For `def reach(boom_angle, boom_length,
   stick_angle, stick_length)`, one `reach(pose.stick, boom_length, pose.boom, stick_length)` is
   flagged, and two pass.
@@ -145,6 +157,8 @@ all end in its parameters' words.
 ## What's only tested
 - **Parsing,** including arguments' names, calls in nests of f-strings, and whose variable a name is
   in nests of inner functions.
+- **Seeing a name through constants,** and so that scaling an argument changes no finding, and that
+  its constants move with it. Drawn calls are compared with the same calls unscaled.
 - **Which function a call reaches.** test/reached.py draws scopes, imports and class trees, and has
   Python run them. No call may be resolved wrongly, and where no name is bound twice, none may be
   missed. Its projects keep to what NOTES.md assumes, such as that nothing is patched from outside.
@@ -159,6 +173,7 @@ all end in its parameters' words.
 - **The `check by hand` line,** on drawn shuffles of named and unnamed arguments.
 - **A call's accept line,** and so that it changes when a named value lands in another parameter, and
   doesn't when the call is rewrapped or an uninformative argument changes. That's on drawn calls too.
+  That it leaves out a value's constants is tested on examples.
 - **Reading the accept file, its unused lines, and the order of `--list`.** The last two are tested
   against a slow model. test/shuffled.py also lists and accepts all of its shuffled calls.
 - **The report and the exit codes,** and that a file which can't be read or parsed is named.
