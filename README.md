@@ -138,7 +138,8 @@ are in src/rules.stet, and those about accepting are in src/acceptance.stet.
 - A swap is listed as deliberate, and not as suspicious, if a function calls itself and each
   argument that gains by moving is one of its parameters. It never is if the call is from elsewhere,
   or an argument that gains is neither a parameter nor a part of one. A call from a function that's
-  defined inside the called one counts as calling itself.
+  defined inside the called one counts as calling itself. An argument is known by its name here, so
+  `end / 2` is the parameter `end`.
 
 The proofs about accepting take as given each call's line, and the lines that were read from the file.
 - A suspicious call is accepted just when the file has exactly its line, at least as often as
