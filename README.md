@@ -118,28 +118,31 @@ checked calls, nearly all of them harmless, and 150 flags 4. NOTES.md has the fi
 
 ## What's proved
 The proofs begin with a call that has been parsed, resolved and found to fit its function, and end
-with the findings, before they're printed. They take as given what an argument's name is, whose
-variable it starts with, how it's split into words, which words are filler, which names are
-uninformative, which functions a call is inside, and whether it has a receiver. Most of the rules
-are in src/rules.stet, and those about accepting are in src/acceptance.stet.
+with the findings, before they're printed. So they take the reading of your code as given: each
+argument's name and whose variable it is, a name's words and which of them say nothing, and which
+functions a call is inside. Most of the rules are in src/rules.stet, and those about accepting are
+in src/acceptance.stet.
 - A suggestion has exactly the call's arguments, each once. They're in the order that was scored,
   and the moves that are listed are just that order's.
 - Only arguments that land in a named parameter move. A `*list` and the positions after it, a
-  `**dict`, a written receiver and what goes to `*args` or `**kwargs` stay where they are.
+  `**dict` and what goes to `*args` or `**kwargs` stay where they are. So does a receiver, such as
+  `arm` in `Arm.solve(arm, boom)`. Telling whether a call has one is only tested.
 - A call is listed only if the arguments that move gain at least the margin between them.
 - An uninformative argument scores nothing in any parameter. Renaming any such arguments to other
   uninformative names, in any calls, changes no finding's order, gain, evidence or list.
 - A call is never flagged if each argument has exactly its parameter's name, by itself or as the
   last part of one such as `pose.boom_angle`, whatever other callers do.
-- Two arguments with exactly the names of each other's parameters are always listed, at a margin of
-  up to 200, if the names are informative and either share no word or differ only in filler words.
-  Other callers can't excuse them.
+- A plain swap, such as `f(stick, boom)` for `def f(boom, stick)`, is always found at a margin of up
+  to 200, whatever other callers do. The two names must be informative, and either share no word or
+  differ only in filler words. So this doesn't cover `boom_angle` and `bucket_angle`, nor a dotted
+  name such as `self.boom`. Finding those swaps is only tested.
 - Other callers never lower what an argument gains by moving to a parameter that its name fits 100%.
+  They can still excuse the call, by their votes for the argument that would have to make room.
 - A swap is listed as deliberate, and not as suspicious, if a function calls itself and each
-  argument that gains by moving is one of its parameters. It never is if the call is from elsewhere,
-  or an argument that gains is neither a parameter nor a part of one. A call from a function that's
-  defined inside the called one counts as calling itself. An argument is known by its name here, so
-  `end / 2` is the parameter `end`.
+  argument that gains by moving is one of its own parameters. Here `end / 2` and `end[0]` count as
+  the parameter `end`, and a call from an inner function counts as the outer one's.
+- A swap is never listed as deliberate if the call is from outside the function, or if an argument
+  that gains is neither one of its parameters nor a part of one, such as `end.angle`.
 
 The proofs about accepting take as given each call's line, and the lines that were read from the file.
 - A suspicious call is accepted just when the file has exactly its line, at least as often as
@@ -165,8 +168,9 @@ all end in its parameters' words.
   missed. Its projects keep to what NOTES.md assumes, such as that nothing is patched from outside.
 - **Which calls fit, which have a receiver, and a dataclass's parameters.** test/bound.py draws
   signatures, members, dataclasses and calls, and asks Python where each argument lands.
-- **Splitting names, which are uninformative, and how well a name fits,** and so that any other
-  swap of names which share words is found.
+- **Splitting names, which are uninformative, and how well a name fits,** and so finding any swap
+  but a plain one. Names that differ only in case or in a repeated word, as `theta_dot` and
+  `theta_dot_dot` do, aren't told apart.
 - **Other callers' votes, and so the gains,** against a slow model on drawn calls.
 - **That ties go to the order with the fewest moves,** against trying every order of up to six.
 - **The printed call.** test/shuffled.py shuffles calls in a project of 40,000, applies the advice,
