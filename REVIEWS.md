@@ -100,3 +100,133 @@ These follow README.md or NOTES.md, and could still hurt.
   `round(bucket_angle, 3)`, though README.md says that a number can be tuned.
 - **A very long line is slow.** A generated table of 200,000 calls takes 77 s on one line, and 10 s
   with a call on each.
+
+## 2027-01-09, at 4ccd7f1
+The code is the same as in the review above, so its bugs stand, and the numbers go on from there. I
+read the code, and ran the built program where that review didn't:
+- Import cycles, each way of writing `__all__`, part of a package, modules that share a name with
+  Python's own, and about 30 small cases of classes, annotations and recursion.
+- Keys with punctuation, numbered names, pairs of points, and parameters with defaults.
+- Eleven encodings, broken files, expressions up to 20,000 deep, odd options and a full output device.
+- A project whose files are named after the parser's own modules, such as ast.py. None was run.
+- Python's library, with its files in two orders, and installed packages such as SymPy.
+- 20,000 files, 50,000 classes, 600 mixins, 400 arguments and 100,000 accept lines. Each run took
+  under 30 s.
+
+Nothing panicked, and I found no new fault in accepting calls. I didn't check README.md's list of
+what's proved, as the issue asked me to skip that.
+
+### Bugs, worst first
+**8. A swap of `x` and `y` is "mended" by mixing two points.** This is a worse case of bug 2.
+
+    def line(x1, y1, x2, y2): pass
+    line(pivot.y, pivot.x, tip.y, tip.x)
+
+The advice should be `line(pivot.x, pivot.y, tip.x, tip.y)`, or should say to check the order by hand.
+The program says `line(tip.x, pivot.y, pivot.x, tip.y)`, with no warning. That takes each end's `x`
+from the other point, and then passes even at `--margin 1`.
+
+**9. One import from its own package turns off all checks of a class or function.**
+
+    # linkage/__init__.py
+    from .core import *
+    from .paths import *
+    # linkage/core.py
+    class Arm:
+        def tip(self, boom_angle, bucket_angle): pass
+    # linkage/paths.py
+    from linkage import Arm
+    # dig.py
+    from linkage import Arm
+    Arm().tip(bucket_angle, boom_angle)
+
+`Arm` only ever means one thing, so by NOTES.md the swap should be flagged. It is, if paths.py says
+`from linkage.core import Arm`. As written, the program checks no call and exits 0, even if that
+import is under `if TYPE_CHECKING:`.
+
+A variable that's assigned from itself does the same. Let `Link` have `parent: "Link"` and `def
+turn(self, boom, stick)`. In `def f(link: Link)`, `link.turn(stick, boom)` is no longer checked once
+the function has `link = link.parent`, though `up = link.parent` and `up.turn(stick, boom)` are followed.
+
+**10. A key with a dot or a slash is read as its first word, or not at all.** Columns of logged data
+often have such names.
+
+    def lift(boom_angle, boom_length): pass
+    lift(row["boom.length"], row["boom.angle"])
+    def turn(boom, angle): pass
+    turn(link, row["boom.angle"])
+
+The first call should be flagged and the second should pass, as they do with `row["boom angle"]` or
+`row.boom.angle`. The program passes the first, even at `--margin 1`. It flags the second by 100, and
+advises `turn(row["boom.angle"], link)`. For `def tip(boom_angle, bucket_angle)`, it also passes
+`tip(row["arm.bucket_angle"], row["arm.boom_angle"])` and the same with `"arm/bucket/angle"` and
+`"arm/boom/angle"`, at any margin.
+
+**11. A right call is checked against the wrong module, when a file isn't loaded.** Let linkage/ have
+an empty `__init__.py`, and these:
+
+    # linkage/math.py
+    def atan2(x, y): pass
+    # linkage/dig.py
+    import math
+    math.atan2(y, x)
+
+Run `swapspot linkage/dig.py linkage/math.py`, as a hook that's given the changed files would.
+linkage/ is a package, so by NOTES.md and in Python this is Python's own `math`, and nothing should be
+flagged. Nothing is, if the whole folder is named. The program flags the call by 200 and advises
+`math.atan2(x, y)`. README.md warns only that calls may go unchecked on part of a project.
+
+Likewise, in bug 3's second project, make app/linkage.py a plain file that's cut short. The error is
+reported, but app/dig.py's right call is then said to reach old/linkage.py, and told to swap.
+
+**12. `__all__` is ignored if it's added to or annotated.**
+
+    # linkage.py
+    __all__ = ["reach"]
+    __all__ += ["lift"]
+    def reach(): pass
+    def lift(): pass
+    def pow(exponent, base): pass
+    # dig.py
+    from linkage import *
+    pow(base, exponent)
+
+Python calls its builtin, so nothing should be flagged. The program says that the call reaches
+linkage.py, and advises `pow(exponent, base)`. So it does with `__all__.append("lift")` or
+`__all__: list[str] = []`. It can hide a swap too. If linkage.py has a `clamp` that it doesn't export,
+and dig.py also imports `*` from a module with `def clamp(low, high)`, then `clamp(high, low)` is
+flagged without the `+=` line, and goes unchecked with it.
+
+**13. An `__init__` that takes `*args` hides a swap in a named tuple or `__new__`.**
+
+    Base = namedtuple("Base", "boom stick")
+    class Pose(Base):
+        def __init__(self, *args): assert self.boom > 0
+    Pose(stick, boom)
+
+Python puts `stick` in the field `boom`, so this should be flagged, as it is without the `__init__`.
+The program counts the call as checked, and exits 0. It does the same for a class with `def
+__new__(cls, boom, stick)` that has or inherits such an `__init__`.
+
+### For the owner to decide
+These follow README.md or NOTES.md, and could still hurt.
+- **Skipping a parameter with a default is never caught.** For `def tip(boom_angle, stick_angle=0,
+  bucket_angle=0)`, `tip(boom_angle, bucket_angle)` passes at any margin. For `def reach(boom, stick,
+  bucket=0)`, `reach(stick, bucket)` is told to become `reach(bucket, stick)`, which passes the bucket
+  as the boom, and is then no longer flagged.
+- **Counting from 0 gets a right call scrambled.** For `def fk(theta1, theta2, theta3)`,
+  `fk(theta0, theta1, theta2)` is flagged by 190, and told to become `fk(theta1, theta2, theta0)`.
+- **A prefix and a unit hide a swap.** For `def tip(boom_angle, bucket_angle)`,
+  `tip(cmd_bucket_rad, cmd_boom_rad)` gains 52, and so passes by default. A swap of
+  `row.get("bucket_angle")` and `row.get("boom_angle")` passes at any margin.
+- **A swap that's passed on to another object doesn't fail the build.** In `Arm.tip(self, boom,
+  stick)`, `self.follower.tip(stick, boom)` is listed as deliberate if the follower is an `Arm` too.
+- **Part of a name can fit the wrong parameter 100%.** Each of these right calls is flagged by 100:
+  `viscosity(grade, oil_temp)` for `(oil, temperature)`, `arc(0.5, rad)` for `(radius, angle)`,
+  `turn(link, boomangle)` for `(boom, angle)`, and `dup(tmp.copy(), True)` for `(source, copy)`.
+- **A stray module stands in for Python's own.** If tools/math.py has `def atan2(x, y)`, the right call
+  `math.atan2(y, x)` in app/dig.py is told to swap, though the whole project is named.
+- **Some code goes unchecked with exit 0.** A link to a folder is skipped without a word, despite rule
+  7. A call from tests/ into src/linkage/core.py isn't checked unless src/linkage/ has an `__init__.py`.
+- **An editor's files fail the run.** Emacs's lock `.#a.py` and macOS's `._a.py` each give exit 2,
+  since hidden folders are skipped and hidden files aren't.
