@@ -1,6 +1,9 @@
 // Compares whole analyses with a slow model of the README's scores, which shares no code with them.
+import ./acceptance
 import ./analysis
 import ./helpers { sources_of }
+import ./report
+import ./source { Source }
 
 table Function | parameter_list: Str {
   f            | "boom_angle, bucket_angle, a"
@@ -70,9 +73,24 @@ fn model_points(calls: [Drawn], own: Size, from: Size, to: Size) -> Int {
 
 const orders: [[Size; 3]; 6] = [[0, 1, 2], [0, 2, 1], [1, 0, 2], [1, 2, 0], [2, 0, 1], [2, 1, 0]]
 
+fn model_total(calls: [Drawn], own: Size, order: [Size]) -> Int {
+  orders[0].sum(to => model_points(calls, own, order[to], to))
+}
+
 fn model_gain(calls: [Drawn], own: Size) -> Int {
-  totals = orders.map(order => orders[0].sum(to => model_points(calls, own, order[to], to)))
+  totals = orders.map(order => model_total(calls, own, order))
   (totals.max() else panic("there are orders")) - totals[0]
+}
+
+// The calls have to be sorted by their callers.
+fn sources_with(calls: [Drawn]) -> List<Source> {
+  var code = ""
+  for function in Function.all {
+    code.add("def {function.name}({function.parameter_list}):\n  pass\n")
+    for call in calls.filter(call => call.caller == function) { code.add("  {call.text()}\n") }
+  }
+
+  sources_of([("a.py", code)])
 }
 
 test "just the calls that a plain model flags are found, with its gains" (
@@ -81,17 +99,43 @@ test "just the calls that a plain model flags are found, with its gains" (
 ) {
   calls = drawn.sorted_by(call => call.caller.name)
   margin = Int(threshold) + 1
-  var code = ""
-  for function in Function.all {
-    code.add("def {function.name}({function.parameter_list}):\n  pass\n")
-    for call in calls.filter(call => call.caller == function) { code.add("  {call.text()}\n") }
-  }
-
-  found = analysis.analyze(sources_of([("a.py", code)]), margin)
+  found = analysis.analyze(sources_with(calls), margin)
   findings = found.suspicious + found.deliberate
   expect found.sites.size == calls.size
   expect findings.map(finding => (finding.site, finding.suggestion.gain)).sorted()
     == List
       .filled_by(calls.size, at => (Size(at), model_gain(calls, at)))
       .filter(((_, gain)) => gain >= margin)
+}
+
+// Returns the values to check by hand, given the suggested order of a call's written arguments.
+fn model_guesses(calls: [Drawn], own: Size, written_order: [Size]) -> Text? {
+  parameters = if calls[own].has_keywords { orders[1] } else { orders[0] }  // In written order.
+  var suggested = orders[0]
+  for to, from in written_order { suggested[parameters[to]] = parameters[from] }
+
+  ties =
+    orders.filter(order => model_total(calls, own, order) == model_total(calls, own, suggested))
+  unsettled = parameters.filter(from => ties.any(order => order.find(from) != suggested.find(from)))
+  values = unsettled.map(from => copy calls[own].values[from].text)
+  if unsettled.all(from => suggested[from] == from) or Set.of(values).size == 1 { return none }
+  values.join(", ")
+}
+
+test "a finding warns of just the values that an equally good order puts elsewhere" (
+  drawn: List<Drawn>,
+) {
+  calls = drawn.sorted_by(call => call.caller.name)
+  sources = sources_with(calls)
+  found = analysis.analyze(sources, 1)
+  printed = report.text(found, acceptance.review(found, sources, none), sources)
+  warnings = printed.split_text("\n\n")
+    .filter(paragraph => paragraph.starts_with("a.py:"))
+    .map(paragraph => paragraph.cut_text("  check by hand: names don't say where these go: ").1)
+
+  findings = found.suspicious + found.deliberate
+  expect warnings.size == findings.size
+  for at, finding in findings {
+    expect warnings[at] == model_guesses(calls, finding.site, finding.suggestion.order)
+  }
 }
