@@ -25,6 +25,8 @@
 12. Multiplying or dividing an argument by a number changes no finding's order or gain, unless that
     argument is itself a constant.
 13. A value's constants move with it in a suggestion.
+14. If an equally good order would put a moved argument elsewhere, I'm told to check it by hand,
+    unless all such arguments are written alike.
 
 ## Other rules
 - A folder is searched for .py files, except in hidden folders, site-packages, node_modules and

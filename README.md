@@ -95,14 +95,17 @@ checked calls, nearly all of them harmless, and 150 flags 4. NOTES.md has the fi
 - **The advice can be wrong if something redirects the call.** A call is checked against the `def`
   that the code names, even where a decorator, an override, patching or a base class that can't be
   resolved might send it elsewhere. Check that the `reaches:` line names the function that runs.
-- **Names can't place uninformative arguments.** If a suggestion moves one to make room, it may have
-  guessed wrongly, and a swap of two such arguments is never flagged. So the finding ends with a
-  line that lists all of them that are free to move, in written order, unless they're all alike. For
-  `def torque(q1, q2, load)`, `torque(load, q1, q2)` is told to become `torque(q2, q1, load)`, with:
+- **Names can't settle every order.** An argument is unsettled if another order that scores just as
+  well as the suggestion, other callers' points included, puts it in a different parameter. If a
+  suggestion moves one, it may have guessed wrongly, and the wrong call would then pass. So the
+  finding ends with a line that lists all the unsettled arguments, named or not, in written order,
+  unless they're all written alike. For `def line(x1, y1, x2, y2)`, `line(pivot.y, pivot.x, tip.y,
+  tip.x)` is told to become `line(tip.x, pivot.y, pivot.x, tip.y)`, which mixes the points, with:
 
-      check by hand: names don't say where these go: q1, q2
+      check by hand: names don't say where these go: pivot.y, pivot.x, tip.y, tip.x
 
-  Move the named arguments as it says, and place the listed ones yourself.
+  Move any other arguments as it says, and place the listed ones yourself. Two uninformative
+  arguments, such as `q1` and `q2`, always tie, so a swap of them is never flagged.
 - **Only `*` and `/` by constants keep a name.** A constant is a whole or decimal number, a plain or
   dotted name whose last part is `pi` or has a capital and no small letter (`DEG`, `units.MM_PER_M`),
   or a negative, product or quotient of constants. So `1 / ratio`, `boom_length * scale`,
@@ -172,10 +175,12 @@ all end in its parameters' words.
   but a plain one. Names that differ only in case or in a repeated word, as `theta_dot` and
   `theta_dot_dot` do, aren't told apart.
 - **Other callers' votes, and so the gains,** against a slow model on drawn calls.
-- **That ties go to the order with the fewest moves,** against trying every order of up to six.
+- **That ties go to the order with the fewest moves, and which arguments are unsettled,** against
+  trying every order of up to six.
 - **The printed call.** test/shuffled.py shuffles calls in a project of 40,000, applies the advice,
   and has Python run the result. test/quoted.py has Python read back awkward arguments.
-- **The `check by hand` line,** on drawn shuffles of named and unnamed arguments.
+- **The `check by hand` line,** on drawn shuffles of named and unnamed arguments, and against the
+  slow model of the votes.
 - **A call's accept line,** and so that it changes when a named value lands in another parameter, and
   doesn't when the call is rewrapped or an uninformative argument changes. That's on drawn calls too.
   That it leaves out a value's constants is tested on examples.

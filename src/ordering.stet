@@ -5,14 +5,18 @@
 // argument that an order puts there.
 part proofs/ordering
 
-import graph
+import graph { Graph }
 
 pub const max_points = 150
 
 pub type Points = Int where 0 <= it <= max_points
 pub type Margin = Int where it >= 1, "must be at least 1"
 
-pub data Improvement { order: List<Size>, gain: Int }
+pub data Improvement {
+  order: List<Size>,
+  gain: Int,
+  unsettled: List<Size>,  // The arguments that an equally good order puts elsewhere, as written.
+}
 
 // How many more points the arguments score in an order's slots than where they're written.
 pub spec fn gain_of(points: [List<Points>], order: [Size]) -> Int {
@@ -75,7 +79,8 @@ pub fn improve(points: [List<Points>], margin: Margin) -> Improvement? {
 
   var gain = 0
   for slot, argument in order { gain += points[slot][argument] - points[argument][argument] }
-  if gain >= margin { Improvement { order, gain } } else { none }
+  if gain < margin { return none }
+  Improvement { order, gain, unsettled: unsettled_in(order, points, prices) }
 }
 
 // Of the orders with the most points, returns one that moves the fewest arguments.
@@ -137,4 +142,26 @@ fn prices_for(points: [List<Points>], order: [Size]) -> List<Int> {
   }
 
   panic("the solver missed a better order")
+}
+
+// At those prices, the best orders are just the ones that give each slot an argument that it likes
+// as much as its own. So an argument has another place if a ring of slots could each take the next
+// one's.
+fn unsettled_in(order: [Size], points: [List<Points>], prices: [Int]) -> List<Size> {
+  takes = Graph.filled_by(order.size, (edit edges, slot) => {
+    surplus = points[slot][order[slot]] - prices[order[slot]]
+    for holder, argument in order {
+      if holder != slot and points[slot][argument] - prices[argument] == surplus {
+        edges.add(holder)
+      }
+    }
+  })
+
+  rings = takes.strongly_connected_components()
+  var unsettled = List<Size>()
+  for slot, argument in order {
+    if takes.is_on_cycle(rings, slot) { unsettled.push(argument) }
+  }
+
+  unsettled.sorted()
 }

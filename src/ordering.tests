@@ -1,23 +1,29 @@
 test "a swap is suggested from the margin up, and not below it" {
   points: List<List<Points>> = [[10, 100], [100, 10]]
-  expect improve(points, 180) == Improvement { order: [1, 0], gain: 180 }
+  expect improve(points, 180) == Improvement { order: [1, 0], gain: 180, unsettled: [] }
   expect improve(points, 181) is none
 }
 
 test "three arguments can rotate" {
   expect improve([[0, 0, 90], [90, 0, 0], [0, 90, 0]], 1)
-    == Improvement { order: [2, 0, 1], gain: 270 }
+    == Improvement { order: [2, 0, 1], gain: 270, unsettled: [] }
 }
 
 test "the best order isn't the one that takes the best pair first" {
   expect improve([[0, 100, 90], [0, 90, 0], [50, 0, 0]], 1)
-    == Improvement { order: [2, 1, 0], gain: 140 }
+    == Improvement { order: [2, 1, 0], gain: 140, unsettled: [] }
 }
 
 test "a tie, a single argument and no arguments give no suggestion" {
   expect improve([[70, 70], [70, 70]], 1) is none
   expect improve([[0]], 1) is none
   expect improve([], 1) is none
+}
+
+test "an argument is unsettled by a tie that takes three moves, but not by a slot that it can't have" {
+  expect improve([[0, 9, 9, 9], [9, 0, 9, 0], [9, 9, 0, 0], [0, 0, 0, 9]], 1)?.unsettled
+    == [0, 1, 2]
+  expect improve([[0, 9], [9, 9]], 1)?.unsettled == []
 }
 
 test "the check on the solver accepts a best order that takes it many rounds" {
@@ -76,6 +82,11 @@ test "it agrees with trying every order" (levels: [Level; 36], count: Count, thr
   if improve(points, margin) is some(better) {
     expect all_orders(count).has(better.order) and rank(points, better.order) == best
     expect better.gain == gain and gain >= margin
+
+    ties = all_orders(count).filter(order => rank(points, order).0 == best.0)
+    expect better.unsettled == better.order.sorted().filter(argument => {
+      ties.any(order => order.find(argument) != better.order.find(argument))
+    })
   } else {
     expect gain < margin
   }

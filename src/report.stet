@@ -4,8 +4,8 @@ import ./acceptance { Review, Suspect }
 import ./analysis { Analysis, Finding, Site }
 import ./names { Name }
 import ./source { Source }
-import ./suggestion { Move }
-import ./syntax { Argument, Call }
+import ./suggestion { Move, Suggestion }
+import ./syntax { Call }
 
 pub fn text(found: Analysis, review: Review, sources: [Source]) -> Text {
   suspicious = review.suspects.map(suspect => {
@@ -55,7 +55,7 @@ fn describe(finding: Finding, sites: [Site], sources: [Source]) -> List<Text> {
     "  reaches: {site.callee.name} at {callee_place}",
   ]
   for move in finding.suggestion.moves { lines.append(explain(move, site, sites, sources)) }
-  if guessed_values(finding, site) is some(values) {
+  if guessed_values(finding.suggestion, call) is some(values) {
     lines.push("  check by hand: names don't say where these go: {values.join(", ")}")
   }
 
@@ -68,18 +68,13 @@ fn shortfall(suspect: Suspect) -> List<Text> {
   ["  not accepted: the list allows {share}"]
 }
 
-// Arguments with no informative name score the same anywhere. So once one of them has to move, the
-// places of all that could are a guess, unless they're all written alike.
-fn guessed_values(finding: Finding, site: Site) -> List<Text>? {
-  arguments = site.call.arguments
-  if not finding.suggestion.moves.any(move => is_unnamed(arguments[move.argument])) { return none }
-  values = site.slots
-    .filter(slot => is_unnamed(arguments[slot.argument]))
-    .map(slot => arguments[slot.argument].text)
+// Once an unsettled argument has to move, the places of all of them are a guess, unless they're all
+// written alike.
+fn guessed_values(better: Suggestion, call: Call) -> List<Text>? {
+  if not better.moves.any(move => better.unsettled.has(move.argument)) { return none }
+  values = better.unsettled.map(argument => call.arguments[argument].text)
   if values.all(value => value == values[0]) { none } else { values }
 }
-
-fn is_unnamed(argument: Argument) -> Bool { Name.of(argument.name_parts) is none }
 
 fn place_of(site: Site, sources: [Source]) -> Text {
   "{sources[site.source].name}:{site.call.line}:{site.call.column}"
@@ -104,7 +99,7 @@ fn explain(move: Move, site: Site, sites: [Site], sources: [Source]) -> List<Tex
   from = site.callee.parameters[move.from].name
   to = site.callee.parameters[move.to].name
   heading = "  move {argument.text} from {from} to {to}"
-  if is_unnamed(argument) {
+  if Name.of(argument.name_parts) is none {
     return [heading, "    it has no informative name, and only makes room"]
   }
 

@@ -30,6 +30,7 @@ pub data Suggestion {
   order: List<Size>,  // For each of the call's slots, the slot whose argument goes there.
   gain: Int,
   moves: List<Move>,
+  unsettled: List<Size>,  // The arguments that an equally good order puts elsewhere, as written.
 }
 
 // Whether the moves are just those that the order makes, and the gain is what they add up to.
@@ -245,7 +246,8 @@ pub fn Question.suggest(self, margin: Margin) -> Suggestion? {
 
   better = try ordering.improve(points, margin)
   moves = moves_of(better.order, @slots, evidence)
-  Suggestion { order: better.order, gain: better.gain, moves }
+  unsettled = better.unsettled.map(slot => @slots[slot].argument)
+  Suggestion { order: better.order, gain: better.gain, moves, unsettled }
 }
 
 fn moves_of(order: [Size], slots: [Landing], evidence: [List<Evidence>]) -> List<Move> {

@@ -36,6 +36,7 @@ test "a swap is suggested with its evidence" {
       Move { argument: 0, from: 0, to: 2, before: wrong, after: right },
       Move { argument: 2, from: 2, to: 0, before: wrong, after: right },
     ],
+    unsettled: [],
   }
 }
 
