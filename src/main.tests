@@ -851,3 +851,43 @@ test "there's no warning if other callers settle a tie, or it's unmoved or writt
     """
   expect_report(code, 1, report)
 }
+
+test "parameters that differ only in a repeated word, or in case, are told apart" with scenarios {
+  code = """
+    def torque(theta_dot, theta_dot_dot, load): ...
+    torque(load, theta_dot, self.thetaDotDot)
+    def area(D_rod, d_rod): ...
+    area(d_rod, D_rod)
+    def ring(D_rod, d_rod): ...
+    ring(D_ROD, 0.5)
+    ring(0.5, D_ROD)
+    ring(self.D_rod, self.d_rod)
+    """
+  report = """
+    Suspicious calls:
+
+    arm.py:2:1: another order is better by 300 points
+      written: torque(load, theta_dot, self.thetaDotDot)
+      better:  torque(theta_dot, self.thetaDotDot, load)
+      reaches: torque at arm.py:1
+      move load from theta_dot to load
+        +100 its name fits load 100%, and theta_dot 0%
+      move theta_dot from theta_dot_dot to theta_dot
+        +100 its name fits theta_dot 100%, and theta_dot_dot 0%
+      move self.thetaDotDot from load to theta_dot_dot
+        +100 its name fits theta_dot_dot 100%, and load 0%
+
+    arm.py:4:1: another order is better by 200 points
+      written: area(d_rod, D_rod)
+      better:  area(D_rod, d_rod)
+      reaches: area at arm.py:3
+      move d_rod from D_rod to d_rod
+        +100 its name fits d_rod 100%, and D_rod 0%
+      move D_rod from d_rod to D_rod
+        +100 its name fits D_rod 100%, and d_rod 0%
+
+    Checked 5 of 5 calls in 1 file: 2 suspicious.
+
+    """
+  expect_report(code, 1, report)
+}
