@@ -141,12 +141,19 @@ test "votes keep names apart by filler words only for a function that does" {
   expect suspicious_in("def f(a, b): pass\n" + calls, 1).is_empty()
 }
 
-// With so few words, names often differ only in the filler words, temp and bar, or in their order.
-type Word = oil | link | temp | bar
+// With so few words, names often differ only in the filler words, temp and bar, or in their order,
+// their repeats, their case or their underscores.
+table Word | text: Str {
+  oil      | "oil"
+  link     | "link"
+  temp     | "temp"
+  bar      | "bar"
+  capital  | "Oil"
+  gap      | ""
+}
 
 fn identifier_of(wording: [Word]) -> Text {
-  var words = List<Text>()
-  for word in wording { words.push_unique(word.name) }
+  var words = wording.map(word => copy word.text)
   if not words.has("link") { words.push_unique("oil") }  // This keeps the name informative.
   words.join("_")
 }

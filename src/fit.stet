@@ -136,3 +136,13 @@ pub fn Vocabulary.fit(self, reading: Reading, parameter: Size) -> Percent {
   known_count = reading.known_words.size
   100 * shared * known_count / ((shared + unshared) * (known_count + reading.stray_count))
 }
+
+// An argument that has exactly a parameter's informative name fits it fully, and no other as well.
+pub proof fn own_name_fits_best(parameter_names: [Text], own: Size, other: Size) {
+  require own < parameter_names.size, other < parameter_names.size
+  claim if Name.of([parameter_names[own]]) is some(name) {
+    vocabulary = Vocabulary.of(parameter_names)
+    (vocabulary.fit(vocabulary.read(name), other) == 100)
+      == (parameter_names[other] == parameter_names[own])
+  }
+}

@@ -54,6 +54,33 @@ test "elsewhere, filler words are ignored" {
 
 expect fits("boom", "value _") == [0, 0]
 
+// Names that are made of these often differ in just one way.
+table Piece | text: Str {
+  theta     | "theta"
+  capital   | "Theta"
+  dot       | "dot"
+  dots      | "dots"
+  letter    | "d"
+  number    | "1"
+  filler    | "Tmp"
+  gap       | "_"
+}
+
+test "a parameter's own name fits no other as well" (drawn: List<List<Piece>>) {
+  var parameters = List<Text>()
+  for pieces in drawn {
+    parameters.push_unique(pieces.map(piece => copy piece.text).join(""))
+  }
+
+  vocabulary = Vocabulary.of(parameters)
+  for own, parameter in parameters {
+    name = Name.of([parameter]) else continue
+    for other in 0..parameters.size {
+      expect (vocabulary.fit(vocabulary.read(name), other) == 100) == (other == own)
+    }
+  }
+}
+
 test "a parameter's own name always fits it fully" (first: Text, others: List<Text>) {
   name = Name.of([first]) else return
   vocabulary = Vocabulary.of([first] + others)

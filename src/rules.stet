@@ -46,7 +46,7 @@ spec fn Site.is_well_named(self) -> Bool {
 }
 
 // Whether two arguments are variables with the names of each other's parameters, and those names
-// are informative, and either share no word or differ only in filler words.
+// are informative, and either share no word or differ only in filler words, repeats or style.
 spec fn Site.has_plain_swap(self) -> Bool {
   any first in @slots {
     any second in @slots {
@@ -59,7 +59,8 @@ spec fn Site.has_plain_swap(self) -> Bool {
         and Name.of(first_parts) is not none
         and Name.of(second_parts) is not none
         and (names.are_unrelated(names.words_of(first_name), names.words_of(second_name))
-          or Spelling.of(first_name).is_twin_of(Spelling.of(second_name)))
+          or (first_name != second_name
+            and names.words_of(first_name) == names.words_of(second_name)))
     }
   }
 }

@@ -9,6 +9,7 @@ table Function | parameter_list: Str {
   f            | "boom_angle, bucket_angle, a"
   g            | "boom_angle, bucket_angle, a"
   h            | "link, link_bar, a"
+  k            | "link, Link, link_link"
 }
 
 // Values with the same meaning count as one name. One with no meaning is uninformative. The last
@@ -26,24 +27,39 @@ table Value  | text: Str         | meaning: Str   | fits: [Int; 3] | h_meaning: 
   link_bar   | "link_bar"        | "link"         | [0, 0, 0]      | "link bar"     | [0, 100, 0]
   own_bar    | "self.linkBar"    | "link"         | [0, 0, 0]      | "link bar"     | [0, 100, 0]
   link_tmp   | "link_tmp"        | "link"         | [0, 0, 0]      | "link"         | [100, 100, 0]
+  capital    | "self.Link"       | "link"         | [0, 0, 0]      | "link"         | [100, 0, 0]
+  capitals   | "LINK"            | "link"         | [0, 0, 0]      | "link"         | [100, 0, 0]
+  repeated   | "linkLink"        | "link"         | [0, 0, 0]      | "link"         | [100, 100, 0]
   letter     | "a"               | ""             | [0, 0, 0]      | ""             | [0, 0, 0]
   filler     | "self.tmp"        | ""             | [0, 0, 0]      | ""             | [0, 0, 0]
   bar        | "bar"             | ""             | [0, 0, 0]      | ""             | [0, 0, 0]
   literal    | "0.5"             | ""             | [0, 0, 0]      | ""             | [0, 0, 0]
 }
 
-fn Value.meaning_in(self, callee: Function) -> Str {
-  if callee is :h { @h_meaning } else { @meaning }
+// Returns a value's meaning and its fits. k's parameters differ in case and in a repeated word.
+fn Value.reading_in(self, callee: Function) -> (Str, [Int; 3]) {
+  match (callee, self) {
+    (:f | :g, _) => (@meaning, @fits)
+    (:h, _) => (@h_meaning, @h_fits)
+    (:k, :link) => ("just link", [100, 0, 0])
+    (:k, :capital) => ("just Link", [0, 100, 0])
+    (:k, :capitals) => ("link", [100, 100, 0])
+    (:k, :repeated) => ("link link", [0, 0, 100])
+    (:k, :link_bar | :own_bar | :link_tmp) => ("link", [100, 100, 100])
+    (:k, _) => (@meaning, [0, 0, 0])
+  }
 }
+
+fn Value.meaning_in(self, callee: Function) -> Str { @reading_in(callee).0 }
 
 // A call is in the body of one function, and passes a value to each parameter of one.
 data Drawn { caller: Function, callee: Function, values: [Value; 3], has_keywords: Bool }
 
 fn Drawn.text(self) -> Text {
   [first, second, third] = @values
-  keyword = if @callee is :h { "link_bar" } else { "bucket_angle" }
+  keywords = @callee.parameter_list.split_text(", ").list()
   arguments = if @has_keywords {
-    "{first.text}, a={third.text}, {keyword}={second.text}"
+    "{first.text}, {keywords[2]}={third.text}, {keywords[1]}={second.text}"
   } else {
     "{first.text}, {second.text}, {third.text}"
   }
@@ -54,8 +70,7 @@ fn Drawn.text(self) -> Text {
 fn model_points(calls: [Drawn], own: Size, from: Size, to: Size) -> Int {
   callee = calls[own].callee
   value = calls[own].values[from]
-  meaning = value.meaning_in(callee)
-  fits = if callee is :h { value.h_fits } else { value.fits }
+  (meaning, fits) = value.reading_in(callee)
   if meaning == "" { return 0 }
   if fits[from] == 100 { return fits[to] }
   if fits.has(100) and fits[to] != 100 { return fits[to] }
