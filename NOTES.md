@@ -27,6 +27,7 @@
 13. A value's constants move with it in a suggestion.
 14. If an equally good order would put a moved argument elsewhere, I'm told to check it by hand,
     unless all such arguments are written alike.
+15. An argument that has exactly a parameter's informative name fits no other parameter as well.
 
 ## Other rules
 - A folder is searched for .py files, except in hidden folders, site-packages, node_modules and
@@ -71,9 +72,11 @@
   evidence of `bucket_angle` alone.
 - The order of a name's words counts only between parameters that differ in nothing else. Then
   `cab_to_world` doesn't fit `world_to_cab` at all. Other callers' votes always keep the two apart.
-- Where parameters differ only in filler words, or in where those stand, other callers' votes for
-  that function keep the filler words of a name whose last part spells one of them. Any other name
+- Where parameters differ only in filler words or repeats, or in where those stand, other callers'
+  votes for that function keep those of a name whose last part spells one of them. Any other name
   loses its own, so for `lift(link, link_bar)`, `link_tmp` fits both and is voted on as `link`.
+- Where parameters have just the same words, a name whose last part is exactly one of them is voted
+  on apart from every other. So for `area(D_rod, d_rod)`, `D_ROD` shares no votes with either.
 - A word of three letters or more matches a longer one that it begins, as `len` does `length`, if
   only one of the parameters' words could be meant.
 - Other callers aren't consulted about a name that fits 100% where it stands. A function's calls to

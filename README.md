@@ -76,8 +76,11 @@ does, without a leading `./`, so `src` and `./src` agree, but an absolute path d
 Each argument scores points in each parameter that the call fills.
 - **Its name gives up to 100,** for the words that it shares with the parameter's. A word that only
   one parameter has weighs four times as much as one that two have. Filler words such as `tmp`,
-  `temp` and `bar` are ignored, except between parameters that differ in nothing else. There a name
-  whose last part spells one, as `self.oilTemp` does `oil_temp`, fits `oil_bar` 0%.
+  `temp` and `bar` are ignored, and so are repeats, except between parameters that differ in nothing
+  else. There a name whose last part spells one, as `self.oilTemp` does `oil_temp`, fits `oil_bar`
+  0%, and `theta_dot_dot` fits `theta_dot` 0%.
+- **Case and underscores count only between parameters with just the same words,** such as `D_rod`
+  and `d_rod`. A name whose last part is exactly one of them fits the others 0%. `D_ROD` fits both.
 - **Other callers give up to 50,** by how many of them pass that name to that parameter. If the name
   fits 100% another parameter that the call fills, they give points only where it fits 100%, so
   copies of a mistake can't hide each other. Their line keeps its true counts, and may show `+0`.
@@ -137,8 +140,9 @@ in src/acceptance.stet.
   last part of one such as `pose.boom_angle`, whatever other callers do.
 - A plain swap, such as `f(stick, boom)` for `def f(boom, stick)`, is always found at a margin of up
   to 200, whatever other callers do. The two names must be informative, and either share no word or
-  differ only in filler words. So this doesn't cover `boom_angle` and `bucket_angle`, nor a dotted
-  name such as `self.boom`. Finding those swaps is only tested.
+  differ only in filler words, repeats, case or underscores. So this doesn't cover `boom_angle` and
+  `bucket_angle`, nor a dotted name such as `self.boom`. Finding those swaps is only tested.
+- A variable that has exactly a parameter's informative name fits it 100%, and every other one less.
 - Other callers never lower what an argument gains by moving to a parameter that its name fits 100%.
   They can still excuse the call, by their votes for the argument that would have to make room.
 - A swap is listed as deliberate, and not as suspicious, if a function calls itself and each
@@ -172,8 +176,7 @@ all end in its parameters' words.
 - **Which calls fit, which have a receiver, and a dataclass's parameters.** test/bound.py draws
   signatures, members, dataclasses and calls, and asks Python where each argument lands.
 - **Splitting names, which are uninformative, and how well a name fits,** and so finding any swap
-  but a plain one. Names that differ only in case or in a repeated word, as `theta_dot` and
-  `theta_dot_dot` do, aren't told apart.
+  but a plain one.
 - **Other callers' votes, and so the gains,** against a slow model on drawn calls.
 - **That ties go to the order with the fewest moves, and which arguments are unsettled,** against
   trying every order of up to six.

@@ -101,10 +101,13 @@ fn Vocabulary.is_reversal(self, words: [Text], parameter_words: [Text]) -> Bool 
     and @parameters.any(other => other == words)
 }
 
-// Filler words too matter only if they're all that tells parameters apart, as in `oil_temp,
-// oil_bar`. A name that spells one of those says that it's none of the others.
+// Filler words, repeats and style too matter only if they're all that tells parameters apart, as in
+// `oil_temp, oil_bar` or `D_rod, d_rod`. A name that spells one of those says that it's none of the
+// others. Where they differ only in style, it has to be exact.
 pub fn Vocabulary.rules_out(self, spelling: Spelling, parameter: Size) -> Bool {
-  spelling.is_twin_of(@spellings[parameter]) and @spellings.has(spelling)
+  wanted = @spellings[parameter]
+  (spelling.is_twin_of(wanted) and @spellings.any(other => other.words == spelling.words))
+    or (spelling.is_restyling_of(wanted) and @spellings.any(other => other.text == spelling.text))
 }
 
 // Returns the weight of the words that both names have, as a share of those that either has. Stray
@@ -121,15 +124,27 @@ pub fn Vocabulary.fit(self, reading: Reading, parameter: Size) -> Percent {
     result == 0
   }
 
+  claim if result == 100 {
+    names.are_alike(reading.known_words, @parameters[parameter])
+      and not @is_reversal(reading.known_words, @parameters[parameter])
+  }
+
   parameter_words = @parameters[parameter]
   var shared = 0, unshared = 0
-  for word in reading.known_words {
+  for at, word in reading.known_words {
+    invariant (unshared == 0)
+      == every done in reading.known_words[..at] { parameter_words.has(done) }
+
     if parameter_words.has(word) { shared += @weight(word) } else { unshared += @weight(word) }
   }
 
   if shared == 0 or @is_reversal(reading.known_words, parameter_words) { return 0 }
   if @rules_out(reading.spelling, parameter) { return 0 }
-  for word in parameter_words {
+  for at, word in parameter_words {
+    invariant (unshared == 0)
+      == (reading.known_words.all(known => parameter_words.has(known))
+        and every done in parameter_words[..at] { reading.known_words.has(done) })
+
     if not reading.known_words.has(word) { unshared += @weight(word) }
   }
 
@@ -140,9 +155,19 @@ pub fn Vocabulary.fit(self, reading: Reading, parameter: Size) -> Percent {
 // An argument that has exactly a parameter's informative name fits it fully, and no other as well.
 pub proof fn own_name_fits_best(parameter_names: [Text], own: Size, other: Size) {
   require own < parameter_names.size, other < parameter_names.size
-  claim if Name.of([parameter_names[own]]) is some(name) {
-    vocabulary = Vocabulary.of(parameter_names)
-    (vocabulary.fit(vocabulary.read(name), other) == 100)
-      == (parameter_names[other] == parameter_names[own])
+  claim if Name.of([parameter_names[own]]) is some(name)
+      and Vocabulary.of(parameter_names) returns vocabulary
+      and vocabulary.read(name) returns reading
+      and vocabulary.fit(reading, other) returns fit {
+    (fit == 100) == (parameter_names[other] == parameter_names[own])
+  }
+
+  if Vocabulary.of(parameter_names) returns vocabulary {
+    words = vocabulary.parameters[own]
+    others = vocabulary.parameters[other]
+    if names.are_alike(words, others) {
+      pigeonhole(words, word => word, others)
+      pigeonhole(others, word => word, words)
+    }
   }
 }

@@ -42,14 +42,26 @@ test "letters and numbers tell related names apart" {
 test "a name that spells one of the parameters that differ only in filler words fits no other" {
   expect fits(each("oil_temp", "self.oilTemp", "pump.OIL_TEMP"), "oil_temp oil_bar oil temp_oil")
     == [100, 0, 0, 0]
-  expect fits("oil_temp", "oil_temp oilTemp oil_bar oil_level") == [100, 100, 0, 5]
+  expect fits("OIL_TEMP", "oil_temp oilTemp oil_bar oil_level") == [100, 100, 0, 5]
 }
 
-test "elsewhere, filler words are ignored" {
+test "nor does one that spells one of those that differ only in a repeated word" {
+  expect fits(each("pin_to_pin", "self.pinToPin"), "pin_to_pin pin_to") == [100, 0]
+  expect fits(each("pin_to", "PIN_TO"), "pin_to_pin pin_to") == [0, 100]
+}
+
+test "nor does one that ends in exactly one of those that have just the same words" {
+  expect fits("oil_temp", "oil_temp oilTemp oil_bar oil_level") == [100, 0, 0, 5]
+  expect fits(each("D_rod", "cylinder.D_rod"), "D_rod d_rod _d_rod") == [100, 0, 0]
+  expect fits(each("D_ROD", "dRod", "D.rod", "tmp_D_rod"), "D_rod d_rod") == [100, 100]
+}
+
+test "elsewhere, filler words, repeats and case are ignored" {
   expect fits(each("oil", "oil.temp", "tmp_oil_temp", "oil_value"), "oil_temp oil_bar")
     == [100, 100]
   expect fits("oil_bar", "oil_temp load") == [100, 0]
-  expect fits("pin_to_pin", "pin_to_pin pin_to") == [100, 100]
+  expect fits("pin_to_to", "pin_to_pin pin_to") == [100, 100]
+  expect fits(each("pin_to_pin", "Pin_to"), "pin_to load") == [100, 0]
 }
 
 expect fits("boom", "value _") == [0, 0]

@@ -8,21 +8,33 @@ const max_points = 50
 
 pub type VotePoints = Int where 0 <= it < max_points
 
+// What names are compared by.
+data NameKey { words: List<Text>, exact_text: Text? }
+
 pub type Habits {
-  twins: List<Spelling>,  // The parameters that differ from another only in filler words.
-  // By a name's words and then by parameter, the callers, in rising order.
-  callers: Map<List<Text>, Map<Size, List<Size>>> = Map(),
+  twins: Set<List<Text>> = Set(),  // The words of each parameter that has a twin.
+  restyled: Set<Text> = Set(),     // Each parameter that has just the same words as another.
+  // By name and then by parameter, the callers, in rising order.
+  callers: Map<NameKey, Map<Size, List<Size>>> = Map(),
 }
 
 pub fn Habits.new(parameters: [Spelling]) -> Habits {
-  Habits { twins: names.twins_among(parameters) }
+  var habits = Habits {}
+  for _, alike in parameters.group_by(each => each.plain_words) {
+    for each in alike {
+      if alike.any(other => each.is_twin_of(other)) { habits.twins.add(each.words) }
+      if alike.any(other => each.is_restyling_of(other)) { habits.restyled.add(each.text) }
+    }
+  }
+
+  habits
 }
 
 // Callers are numbered, and have to be recorded in that order.
 pub fn Habits.record(edit self, caller: Size, names: [Name?], slots: [Landing]) {
   claim if slots.all(slot => names[slot.argument] is none) { identical(self, old self) }
 
-  var parameters = Map<List<Text>, List<Size>>()
+  var parameters = Map<NameKey, List<Size>>()
   for slot in slots {
     name = names[slot.argument] else continue
     parameters.get_or_insert(@key_of(name), []).push(slot.parameter)
@@ -35,9 +47,13 @@ pub fn Habits.record(edit self, caller: Size, names: [Name?], slots: [Landing]) 
 }
 
 // `liftAngle`, `self.lift_angle` and `lift.angle` are all the same name. So is `tmp_lift_angle`,
-// since a name keeps its filler words only if it spells one of the twins.
-fn Habits.key_of(self, name: Name) -> List<Text> {
-  name.owner_words + if @twins.has(name.spelling) { name.spelling.words } else { name.words }
+// since a name keeps its filler words, repeats and style only where those tell parameters apart.
+fn Habits.key_of(self, name: Name) -> NameKey {
+  Spelling { text, words, .. } = name.spelling
+  NameKey {
+    words: name.owner_words + if @twins.has(words) { words } else { name.words },
+    exact_text: if @restyled.has(text) { text } else { none },
+  }
 }
 
 // Of the `total` other callers that pass a name, `count` give it to one parameter.

@@ -9,27 +9,29 @@ const filler_words: List<Text> = [
   "bar", "baz",
 ]
 
-// All of an identifier's words, filler included. `oil_temp` and `oilTemp` have the same spelling.
-pub type Spelling { pub readonly words: List<Text>, without_filler: List<Text> }
+// An identifier, from its most exact form to its loosest.
+pub type Spelling {
+  pub readonly text: Text,
+  pub readonly words: List<Text>,        // All of them, so `oil_temp` and `oilTemp` have the same.
+  pub readonly plain_words: List<Text>,  // Each once, without the filler words.
+}
 
 pub fn Spelling.of(identifier: Str) -> Spelling {
+  claim result.text == identifier and result.plain_words == words_of(identifier)
+
   words = split(identifier)
-  Spelling { words, without_filler: words.filter(word => not filler_words.has(word)) }
+  Spelling { text: identifier, words, plain_words: plain(words) }
 }
 
-// Twins differ only in filler words, as `oil_temp`, `oil_bar` and `oil` do.
+// Twins differ only in filler words or in repeats, as `oil_temp`, `oil_bar`, `oil` and `oil_oil`
+// do.
 pub fn Spelling.is_twin_of(self, other: Spelling) -> Bool {
-  @without_filler == other.without_filler and @words != other.words
+  @plain_words == other.plain_words and @words != other.words
 }
 
-// Returns those of the spellings that have a twin among them.
-pub fn twins_among(spellings: [Spelling]) -> List<Spelling> {
-  var twins = List<Spelling>()
-  for _, alike in spellings.group_by(each => each.without_filler) {
-    if alike.any(each => each.is_twin_of(alike[0])) { twins.extend(alike) }
-  }
-
-  twins
+// Restylings have just the same words, as `D_rod`, `d_rod` and `dRod` do.
+pub fn Spelling.is_restyling_of(self, other: Spelling) -> Bool {
+  @words == other.words and @text != other.text
 }
 
 // The name of an argument that says something about its value. There's none for `tmp` or `a1`.
@@ -53,6 +55,11 @@ pub spec fn Name.is_just(self, words: [Text]) -> Bool {
 
 pub spec fn are_unrelated(first: [Text], second: [Text]) -> Bool {
   every word in first { not second.has(word) }
+}
+
+// Whether they have the same words, in any order.
+pub spec fn are_alike(first: [Text], second: [Text]) -> Bool {
+  (every word in first { second.has(word) }) and every word in second { first.has(word) }
 }
 
 // Reads a name from its dotted parts. Returns none if it's uninformative.
@@ -87,12 +94,19 @@ pub fn words_of(identifier: Str) -> List<Text> {
   claim if identifier.is_empty() { result.is_empty() }
   claim are_distinct(result)
 
-  var words = List<Text>()
-  for word in split(identifier) {
-    if not filler_words.has(word) { words.push_unique(word) }
+  plain(split(identifier))
+}
+
+fn plain(words: [Text]) -> List<Text> {
+  claim if words.is_empty() { result.is_empty() }
+  claim are_distinct(result)
+
+  var kept = List<Text>()
+  for word in words {
+    if not filler_words.has(word) { kept.push_unique(word) }
   }
 
-  words
+  kept
 }
 
 fn split(identifier: Str) -> List<Text> {

@@ -16,12 +16,14 @@ pub data Usage {
   slots: List<Landing>,
 }
 
-// Whether an argument spells a parameter that differs from the given one only in filler words.
+// Whether an argument spells a twin of the given parameter, or is exactly a restyling of it.
 pub spec fn Usage.spells_twin(self, argument: Size, parameter: Size) -> Bool {
   @names.get(argument) is some(some(name))
     and @parameters.get(parameter) is some(wanted)
-    and name.spelling.is_twin_of(Spelling.of(wanted))
-    and any other in @parameters { Spelling.of(other) == name.spelling }
+    and ((name.spelling.is_twin_of(Spelling.of(wanted))
+        and any other in @parameters { Spelling.of(other).words == name.spelling.words })
+      or (name.spelling.is_restyling_of(Spelling.of(wanted))
+        and any other in @parameters { Spelling.of(other).text == name.spelling.text }))
 }
 
 // Whether an argument's name has just a parameter's words, and doesn't spell its twin.
