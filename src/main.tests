@@ -891,3 +891,60 @@ test "parameters that differ only in a repeated word, or in case, are told apart
     """
   expect_report(code, 1, report)
 }
+
+test "--list shows whole the named values that would be shown alike" with scenarios {
+  code = """
+    def force(bore, head, rod): ...
+    def press(bore, head, rod, load, low, high): ...
+    def push():
+        force(head, rod * 0.8, rod * 1.2)
+    def pull():
+        force(head, rod * 1.2, rod * 0.8)
+    def hold():
+        press(head * 2, rod, rod / 2, load * G, tmp * 2, tmp * 3)
+    """
+  report = """
+    accept arm.py in hold: press(bore=head, head=rod, rod=rod / 2, load=load, low=_, high=_)
+    accept arm.py in pull: force(bore=head, head=rod * 1.2, rod=rod * 0.8)
+    accept arm.py in push: force(bore=head, head=rod * 0.8, rod=rod * 1.2)
+
+    """
+  expect_report(code, 1, report, options: "--list")
+}
+
+test "an accepted call is reported again when two values of one name trade places" with scenarios {
+  code = """
+    def force(bore, head, rod): ...
+    def push():
+        force(head / 10, rod * 0.8, rod * 1.2)
+    def pull():
+        force(head, rod * 1.2, rod * 0.8)
+    """
+  accepted = """
+    accept arm.py in push: force(bore=head, head=rod * 0.8, rod=rod * 1.2)
+    accept arm.py in pull: force(bore=head, head=rod * 0.8, rod=rod * 1.2)
+    """
+  stdout = """
+    Suspicious calls:
+
+    arm.py:5:5: another order is better by 100 points
+      written: force(head, rod * 1.2, rod * 0.8)
+      better:  force(rod * 1.2, head, rod * 0.8)
+      reaches: force at arm.py:1
+      move head from bore to head
+        +100 its name fits head 100%, and bore 0%
+        +0 it's head in 0 of 1 other call, and bore in 1
+      move rod * 1.2 from head to bore
+        +0 its name fits bore 0%, and head 0%
+      check by hand: names don't say where these go: rod * 1.2, rod * 0.8
+
+    Unused accept lines:
+
+    ok.txt:2: accept arm.py in pull: force(bore=head, head=rod * 0.8, rod=rod * 1.2)
+
+    Checked 2 of 2 calls in 1 file: 1 suspicious, 1 accepted.
+
+    """
+  files: List<(Text, Text)> = [("arm.py", code), ("ok.txt", accepted)]
+  expect_run(files, "--accept ok.txt arm.py", CommandResult { exit_code: 1, stdout })
+}
