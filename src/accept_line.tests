@@ -111,3 +111,40 @@ test "two calls share a line just when each named value lands in the same parame
 
   expect (line_for(first, position_counts.0) == line_for(second, position_counts.1)) == is_alike
 }
+
+// A value is one of these forms, around a name that may be scaled.
+type Variable = rod | head
+
+table Form  | text: Str {
+  plain     | "@"
+  negated   | "-(@)"
+  converted | "float(@)"
+  owner     | "(@).x"
+}
+
+table Scaling | text: Str {
+  unscaled    | "@"
+  less        | "@ * 0.8"
+  more        | "@ * 1.2"
+  leading     | "-2 * @"
+  divided     | "@ / MM"
+}
+
+data Scaled { variable: Variable, form: Form, scaling: Scaling }
+
+fn Scaled.text(self) -> Text {
+  @form.text.replace("@", @scaling.text.replace("@", @variable.name))
+}
+
+fn line_of_scaled(values: [Scaled; 3]) -> Text {
+  line_in("{force}force({values.map(value => value.text()).join(", ")})")
+}
+
+test "a line changes whenever two named values that are written differently trade places" (
+  values: [Scaled; 3],
+) {
+  (first, second) = each((0, 1), (0, 2), (1, 2))
+  var swapped = values
+  swapped.swap(first, second)
+  expect (line_of_scaled(swapped) == line_of_scaled(values)) == (values[first] == values[second])
+}
