@@ -1,9 +1,9 @@
 # Notes
 
 ## Open questions
-- **Is it tuning when one value's constants trade places?** `f(rod * 0.8, rod * 1.2, head)` keeps its
-  accept line if the first two are swapped, since that's also what tuning both numbers would give.
-  Rule 9 is taken to be about the value, `rod`, which still lands in the same two parameters.
+- **Should rule 16 cover values that go to `*args` or `**kwargs`?** It's taken to be about the values
+  that an accept line shows, and those aren't among them. So for `def force(bore, head, *rest)`,
+  `force(head, rod * 0.8, rod * 1.2)` keeps its line if the last two are swapped.
 
 ## Rules that must always hold
 1. A suggestion has exactly the arguments that I wrote, each once.
@@ -28,6 +28,7 @@
 14. If an equally good order would put a moved argument elsewhere, I'm told to check it by hand,
     unless all such arguments are written alike.
 15. An argument that has exactly a parameter's informative name fits no other parameter as well.
+16. If two named values that are written differently trade places, the call's accept line changes.
 
 ## Other rules
 - A folder is searched for .py files, except in hidden folders, site-packages, node_modules and
@@ -92,8 +93,8 @@
   with the greatest gain first.
 - A call in a decorator, a default, an annotation or a list of bases isn't in that definition's body,
   so its accept line names only the definitions around that one.
-- An accept line leaves out the constants that a name is seen through, with their signs, and keeps
-  the rest. So `-float(rod * 0.8)` is `-float(rod)`, `-2 * rod` is `rod`, and `pins[2 * i]` stays.
+- The constants that an accept line leaves out are those that a name is seen through, with their
+  signs. So `-float(rod * 0.8)` is `-float(rod)`, `-2 * rod` is `rod`, and `pins[2 * i]` stays.
 - If the accept file's last line has text and no line break, `--list` prints one before its lines.
 - An accept line has � for each control character, as the report does, and is matched in that form.
   Only one leading `./` is dropped from its file's name.

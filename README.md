@@ -61,6 +61,9 @@ does, without a leading `./`, so `src` and `./src` agree, but an absolute path d
   again.
 - **A value's constants are left out,** so `self.rod * 0.8` is `self.rod`, and you can tune them. An
   older line that has `_` or the constants there no longer matches, so list that call again.
+- **Named values that would be shown alike are shown whole,** as in `force(bore=head, head=rod * 0.8,
+  rod=rod * 1.2)`, so that a swap of them changes the line. List such a call again when you tune it,
+  or if its line is an older one without the constants.
 - **An accepted call** leaves the report, is counted in the summary, and is still another caller.
   Deliberate swaps stay in their own list.
 - **Each line accepts one call.** If more suspicious calls have a line than the file has copies of
@@ -114,8 +117,8 @@ checked calls, nearly all of them harmless, and 150 flags 4. NOTES.md has the fi
   or a negative, product or quotient of constants. So `1 / ratio`, `boom_length * scale`,
   `boom_length // 2` and `boom_angle * DEG + 0.1` have no name. Nor has a product of constants alone,
   such as `30 * DEG` or `BOOM_LENGTH / 1000`, though `BOOM_LENGTH` by itself has.
-- **Constants are never evidence.** A swap of `rod * 0.8` and `rod * 1.2` isn't flagged, and doesn't
-  change the call's accept line.
+- **Constants are never evidence.** A swap of `rod * 0.8` and `rod * 1.2` isn't flagged, though it
+  changes the call's accept line.
 - **Copies can still excuse a name that fits only in part.** For `def reach(boom_angle, boom_length,
   stick_angle, stick_length)`, one `reach(pose.stick, boom_length, pose.boom, stick_length)` is
   flagged, and two pass.
@@ -185,8 +188,9 @@ all end in its parameters' words.
 - **The `check by hand` line,** on drawn shuffles of named and unnamed arguments, and against the
   slow model of the votes.
 - **A call's accept line,** and so that it changes when a named value lands in another parameter, and
-  doesn't when the call is rewrapped or an uninformative argument changes. That's on drawn calls too.
-  That it leaves out a value's constants is tested on examples.
+  doesn't when the call is rewrapped or an uninformative argument changes. That's on drawn calls too,
+  as is that it changes when two scaled values trade places. Which constants it leaves out is tested
+  on examples.
 - **Reading the accept file, its unused lines, and the order of `--list`.** The last two are tested
   against a slow model. test/shuffled.py also lists and accepts all of its shuffled calls.
 - **The report and the exit codes,** and that a file which can't be read or parsed is named.

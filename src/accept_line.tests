@@ -50,6 +50,17 @@ test "a line keeps what follows a scaled value, and a product that has no name" 
   expect value_in_line(value) == expected
 }
 
+test "only named values in the line that would be shown alike keep their constants" {
+  (arguments, landings) = each(
+    ("rod*2, rod, 3 * rod", "bore=rod*2, head=rod, rod=3 * rod"),
+    ("rod *\n 2, head * 2, rod / 2", "bore=rod * 2, head=head, rod=rod / 2"),
+    ("rod * 2, -rod * 2, self.rod * 2", "bore=rod, head=-rod, rod=self.rod"),
+    ("tmp * 2, tmp * 3, rod * 2, rod * 3, load=rod * 4", "bore=_, head=_, rod=rod"),
+  )
+  expect line_in("def f(bore, head, rod, *rest, **more): ...\nf({arguments})")
+    == "accept a.py in <module>: f({landings})"
+}
+
 test "a line leaves out the constants of a call that Python misplaces" {
   code = "def f(rod): ...\nf\"\"\"é \{f'''é \{f(round(rod * 2, ndigits=1))}\n'''}\"\"\""
   expect line_in(code) == "accept a.py in <module>: f(rod=round(rod, ndigits=1))"
