@@ -948,3 +948,39 @@ test "an accepted call is reported again when two values of one name trade place
   files: List<(Text, Text)> = [("arm.py", code), ("ok.txt", accepted)]
   expect_run(files, "--accept ok.txt arm.py", CommandResult { exit_code: 1, stdout })
 }
+
+test "a key's punctuation hides no swap, and gets no right call flagged" with scenarios {
+  code = """
+    def lift(boom_angle, boom_length): ...
+    lift(row["boom.length"], row["boom:angle"])
+    def tip(boom_angle, bucket_angle): ...
+    tip(row["/arm/bucket/angle"], row["arm.boom_angle."])
+    def turn(boom, angle): ...
+    turn(link, row["boom.angle"])
+    """
+  report = """
+    Suspicious calls:
+
+    arm.py:2:1: another order is better by 178 points
+      written: lift(row["boom.length"], row["boom:angle"])
+      better:  lift(row["boom:angle"], row["boom.length"])
+      reaches: lift at arm.py:1
+      move row["boom.length"] from boom_angle to boom_length
+        +89 its name fits boom_length 100%, and boom_angle 11%
+      move row["boom:angle"] from boom_length to boom_angle
+        +89 its name fits boom_angle 100%, and boom_length 11%
+
+    arm.py:4:1: another order is better by 178 points
+      written: tip(row["/arm/bucket/angle"], row["arm.boom_angle."])
+      better:  tip(row["arm.boom_angle."], row["/arm/bucket/angle"])
+      reaches: tip at arm.py:3
+      move row["/arm/bucket/angle"] from boom_angle to bucket_angle
+        +89 its name fits bucket_angle 100%, and boom_angle 11%
+      move row["arm.boom_angle."] from bucket_angle to boom_angle
+        +89 its name fits boom_angle 100%, and bucket_angle 11%
+
+    Checked 3 of 3 calls in 1 file: 2 suspicious.
+
+    """
+  expect_report(code, 1, report)
+}
