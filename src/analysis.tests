@@ -360,3 +360,49 @@ test "scaling any arguments changes no finding, and each one's constants move wi
 
   expect findings_in(calls, margin, argument => argument.text()) == expected
 }
+
+// Every ASCII punctuation mark but the dot and the slash, and a few other marks and spaces.
+const word_breaks = "!\"#$%&'()*+,-:;<=>?@[\\]^_`\{|}~ \t·–°→（、"
+
+table KeyWord | text: Str {
+  boom        | "boom"
+  angle       | "angle"
+  length      | "Length"
+  filler      | "value"
+  numbered    | "pin2"
+  accented    | "höhe"
+  marked      | "कोण"
+}
+
+data KeyPart { words: List<(KeyWord, u8)>, leading_break: u8?, is_after_slash: Bool }
+
+fn word_break(choice: u8) -> Text {
+  chars = word_breaks.char_list()
+  "\\u{Int(chars[Int(choice) % chars.size]).hex(4)}"
+}
+
+fn suggestions_in(code: Str) -> List<Suggestion> {
+  analyze(sources_of([("a.py", code)]), 1).suspicious.map(finding => finding.suggestion)
+}
+
+test "a key counts as the attributes that it spells, whatever its punctuation" (
+  parts: List<KeyPart>,
+  owner: KeyWord,
+) {
+  var key = "", attributes = ""
+  for at, each in parts {
+    if at > 0 {
+      key.add(if each.is_after_slash { "/" } else { "." })
+    }
+
+    if each.leading_break is some(choice) { key.add(word_break(choice)) }
+    for (word, choice) in each.words { key.add(word.text + word_break(choice)) }
+    if not each.words.is_empty() {
+      attributes.add("." + each.words.map(((word, _)) => copy word.text).join("_"))
+    }
+  }
+
+  code = "def f(boom_angle, boom_length, pin2_höhe, कोण): pass\nf(0, @, 0, 0)\nf(0, 0, @, 0)\nf(0, 0, 0, @)"
+  (keyed, dotted) = ("{owner.text}['{key}']", owner.text + attributes)
+  expect suggestions_in(code.replace("@", keyed)) == suggestions_in(code.replace("@", dotted))
+}
