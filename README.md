@@ -90,6 +90,9 @@ Each argument scores points in each parameter that the call fills.
 - **A value keeps its name through a change of units,** if it's only multiplied by constants, on
   either side, or divided by them. So `bucket_angle * math.pi / 180`, `-(1000 * arm.boom)` and
   `float(row["stick"] / MM)` count as the values inside them do, and their constants move with them.
+- **A key is part of a name.** A dot or a slash in it separates parts, so `row["arm/boom.angle"]`
+  counts as `row.arm.boom.angle`. A part with no words is ignored. Any other punctuation separates
+  words, as a space does.
 - **An uninformative name** (`tmp`, `a`, `arg2`), a literal or a sum scores nothing anywhere.
 
 A call is flagged if the best order scores at least the margin more than the one that's written. The
@@ -170,7 +173,7 @@ all end in its parameters' words.
 
 ## What's only tested
 - **Parsing,** including arguments' names, calls in nests of f-strings, and whose variable a name is
-  in nests of inner functions.
+  in nests of inner functions. Drawn keys are compared with the attributes that they spell.
 - **Seeing a name through constants,** and so that scaling an argument changes no finding, and that
   its constants move with it. Drawn calls are compared with the same calls unscaled.
 - **Which function a call reaches.** test/reached.py draws scopes, imports and class trees, and has

@@ -1,6 +1,7 @@
 """The Python side of syntax.stet: lists a file's scopes, definitions and calls."""
 import ast
 import builtins
+import unicodedata
 import warnings
 from collections import namedtuple
 from importlib.util import decode_source
@@ -364,7 +365,7 @@ class Reader:
                     parts.append(name)
                     depth = len(path)
                 case ast.Subscript(value=node, slice=ast.Constant(value=str(key))):
-                    parts.append(printable(key))
+                    parts.extend(reversed(parts_of_key(key)))
                     depth = len(path)
                 case ast.Subscript(value=node) | ast.Await(value=node) | ast.UnaryOp(op=ast.USub(), operand=node):
                     pass
@@ -431,6 +432,18 @@ class Reader:
         if not rest:
             return first[node.col_offset:node.end_col_offset].decode()
         return b"\n".join([first[node.col_offset:], *rest[:-1], rest[-1][:node.end_col_offset]]).decode()
+
+
+def parts_of_key(key):
+    """Returns `arm`, `boom_angle` and `max deg` for "/arm/boom_angle.max:deg"."""
+    parts = ("".join(map(unpunctuated, part)) for part in key.replace("/", ".").split("."))
+    return [printable(part) for part in parts if part.strip("_ ")]
+
+
+def unpunctuated(char):
+    """An underscore stays, since a key may be exactly a parameter's name."""
+    is_separator = char.isspace() or unicodedata.category(char)[0] in "PS"
+    return " " if is_separator and char != "_" else char
 
 
 def scaled_value(node):

@@ -42,6 +42,12 @@ test "a name is seen through attributes, keys, signs, getters and conversions" {
   expect name_of(each("1.5", "'boom'", "boom + 1", "len(boom)", "not boom", "[boom]")) == ""
 }
 
+test "a key has a part between each dot or slash, unless that has no words" {
+  expect only_argument(`row["/arm/D_rod..max:deg"]["_"]["(%)"].pin`).name_parts
+    == ["row", "arm", "D_rod", "max deg", "pin"]
+  expect name_of(`load(1)["."]`) == ""
+}
+
 test "a name is seen through multiplying or dividing by constants" {
   constant = each("180", "0.5", "1e-3", "0x10", "pi", "np.pi", "K2", "Δ", "self.units.MM_PER_M")
   form = each(
