@@ -984,3 +984,61 @@ test "a key's punctuation hides no swap, and gets no right call flagged" with sc
     """
   expect_report(code, 1, report)
 }
+
+test "a class is still checked when its package's module imports it back" with scenarios {
+  files: List<(Text, Text)> = [
+    ("linkage/__init__.py", "from .core import *\nfrom .paths import *\n"),
+    ("linkage/core.py", "class Arm:\n    def tip(self, boom_angle, bucket_angle): ...\n"),
+    ("linkage/paths.py", "from linkage import Arm\n"),
+    ("dig.py", "from linkage import Arm\nArm().tip(bucket_angle, boom_angle)\n"),
+  ]
+  stdout = """
+    Suspicious calls:
+
+    dig.py:2:1: another order is better by 178 points
+      written: Arm().tip(bucket_angle, boom_angle)
+      better:  Arm().tip(boom_angle, bucket_angle)
+      reaches: Arm.tip at linkage/core.py:2
+      move bucket_angle from boom_angle to bucket_angle
+        +89 its name fits bucket_angle 100%, and boom_angle 11%
+      move boom_angle from bucket_angle to boom_angle
+        +89 its name fits boom_angle 100%, and bucket_angle 11%
+
+    Checked 1 of 2 calls in 4 files: 1 suspicious.
+
+    """
+  expect_run(files, ".", CommandResult { exit_code: 1, stdout })
+}
+
+test "a variable that's assigned from itself is checked if it keeps its class" with scenarios {
+  code = """
+    class Pin:
+        def turn(self, stick, boom): ...
+    class Link:
+        parent: "Link"
+        pin: Pin
+        def turn(self, boom, stick): ...
+    def walk(link: Link):
+        link.turn(stick, boom)
+        link = link.parent
+    def hop(link: Link):
+        link = link.pin
+        link.turn(stick, boom)
+    """
+  report = """
+    Suspicious calls:
+
+    arm.py:8:5: another order is better by 200 points
+      written: link.turn(stick, boom)
+      better:  link.turn(boom, stick)
+      reaches: Link.turn at arm.py:6
+      move stick from boom to stick
+        +100 its name fits stick 100%, and boom 0%
+      move boom from stick to boom
+        +100 its name fits boom 100%, and stick 0%
+
+    Checked 1 of 2 calls in 1 file: 1 suspicious.
+
+    """
+  expect_report(code, 1, report)
+}
