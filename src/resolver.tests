@@ -347,3 +347,109 @@ test "a named tuple takes its fields" {
   )
   expect constructor_parameters(code) == "x y"
 }
+
+// Three variables are assigned new objects, unknown values, each other and each other's members.
+type Variable = Int where 0 <= it < 3
+type Value = link | pin | unknown | same(Variable) | parent(Variable) | mate(Variable)
+type Place = function | instance | modules
+
+// What a variable may hold.
+type Holding = nothing | link | pin | anything
+
+// Applies all the assignments until nothing changes. A variable that gets no value from them must
+// have one from somewhere else.
+fn model_holdings(assignments: [(Variable, Value)]) -> [Holding; 3] {
+  var held = [Holding.nothing; 3]
+  loop {
+    before = held
+    for (variable, value) in assignments {
+      given: Holding = match value {
+        :link => :link
+        :pin => :pin
+        :unknown => :anything
+        :same(other) | :parent(other) => held[other]
+        :mate(other) => match held[other] {
+          :link => :pin
+          :pin => :link
+          else => held[other]
+        }
+      }
+
+      if given is not :nothing and given != held[variable] {
+        held[variable] = if held[variable] is :nothing { given } else { :anything }
+      }
+    }
+
+    if held == before { held[held.find(:nothing) else return held] = :anything }
+  }
+}
+
+const parts = """
+  class Link:
+    def turn(self): pass
+    parent: "Link"
+    mate: "Pin"
+  class Pin:
+    def turn(self): pass
+    parent: "Pin"
+    mate: Link
+  """
+
+fn Place.spelling(self, variable: Variable) -> Text {
+  match self {
+    :function => "v{variable}"
+    :instance => "self.v{variable}"
+    :modules => "m{variable}.v"
+  }
+}
+
+fn Place.statement(self, variable: Variable, value: Value) -> Text {
+  if self is :modules and value is :same(other) { return "from m{other} import v" }
+  target = if self is :modules { "v" } else { @spelling(variable) }
+  target + " = " + match value {
+    :link => "Link()"
+    :pin => "Pin()"
+    :unknown => "load[0]"
+    :same(other) => @spelling(other)
+    :parent(other) => "{@spelling(other)}.parent"
+    :mate(other) => "{@spelling(other)}.mate"
+  }
+}
+
+test "a variable resolves just if it only ever holds one class, whichever is asked about first" (
+  assignments: List<(Variable, Value)>,
+  asked: List<Variable>,
+) {
+  place = each(Place.all)
+  imports = "from parts import *\nimport m0, m1, m2\n"
+  var modules = List.filled(3, copy imports)
+  var code = "{imports}class Arm:\n  def f(self):\n    pass\n"
+  for (variable, value) in assignments {
+    statement = place.statement(variable, value)
+    if place is :modules {
+      modules[variable].add("{statement}\n")
+    } else {
+      code.add("    {statement}\n")
+    }
+  }
+
+  for variable in asked { code.add("    {place.spelling(variable)}.turn()\n") }
+  sources = sources_of([
+    ("a.py", code),
+    ("parts.py", parts),
+    ("m0.py", modules[0]),
+    ("m1.py", modules[1]),
+    ("m2.py", modules[2]),
+  ])
+
+  var resolver = Resolver.new(sources)
+  calls = sources[0].module.calls.last_items(asked.size)
+  held = model_holdings(assignments)
+  for at, variable in asked {
+    expect (resolver.callee(0, calls[at])?.name else "unresolved") == match held[variable] {
+      :link => "Link.turn"
+      :pin => "Pin.turn"
+      :nothing | :anything => "unresolved"
+    }
+  }
+}

@@ -23,6 +23,10 @@ FEW_NAMES = {
 }
 
 
+def path_of(module):
+    return module.replace(".", "/") + ("/__init__.py" if module in PACKAGES else ".py")
+
+
 def indented(lines):
     return ["    " + line for line in lines]
 
@@ -42,15 +46,26 @@ class Project:
         self.rng, self.is_tidy, self.name_counts = random.Random(seed), is_tidy, Counter()
         self.modules, self.files = {name: Thing("module", {}) for name in MODULES}, {}
         self.declared = set()  # The global or nonlocal names of the function that's being drawn.
+        self.imports = []  # Each name that's imported, as its module, its name there, the importer and its alias.
         for self.module in MODULES:
             package, _, name = self.module.rpartition(".")
             if package:
                 self.modules[package].members[name] = self.modules[self.module]
             scope = Scope("module", ChainMap(self.modules[self.module].members), 0, {})
-            path = self.module.replace(".", "/") + ("/__init__.py" if self.module in PACKAGES else ".py")
-            self.files[path] = self.statements(scope, self.rng.randint(4, 14))
+            lines = self.files[path_of(self.module)] = self.statements(scope, self.rng.randint(4, 14))
             if self.chance(0.2):
-                self.files[path].append(f"__all__ = {[name for name in scope.names if self.chance(0.7)]}")
+                lines.append(f"__all__ = {[name for name in scope.names if self.chance(0.7)]}")
+        self.add_cycles()
+
+    def add_cycles(self):
+        """Imports some names back, and assigns some to themselves. That gives none a new meaning."""
+        for module, name, importer, alias in self.imports:
+            lines = self.files[path_of(module)]
+            is_exported = not any(line.startswith("__all__") and repr(name) not in line for line in lines)
+            if is_exported and self.chance(0.3):
+                lines += ["if boom == bucket:", f"    from {importer} import {alias} as {name}"]
+            if self.chance(0.1):
+                self.files[path_of(importer)] += attempt(f"{alias}_again = {alias}", f"{alias} = {alias}_again")
 
     def chance(self, probability):
         return self.rng.random() < probability
@@ -189,6 +204,7 @@ class Project:
             return attempt(f"import {target} as {self.bind(scope.names, module)}")
         if form == "star":
             scope.names.update(module.members)
+            self.imports += [(target, name, self.module, name) for name in module.members]
             return attempt(f"from {self.spelling(target)} import *")
         name, thing = self.rng.choice(list(module.members.items()))
         if not self.is_tidy and package == self.module and self.chance(0.5):
@@ -197,6 +213,7 @@ class Project:
             alias, scope.names[name] = name, thing
         else:
             alias = self.bind(scope.names, thing)
+        self.imports.append((target, name, self.module, alias))
         return attempt(f"from {self.spelling(target)} import {name} as {alias}")
 
     def spelling(self, target):
