@@ -43,6 +43,11 @@
 - That counts what `import *` brings, a class's member beside what's assigned to `self`, a global or
   a builtin beside a name that's used in a class's body, and what a subclass may inherit if it binds
   a name only under a condition.
+- A binding that leads back to its own name, as `link = link.parent` or a package's import of its own
+  class does, changes nothing if it gives what the name's other bindings do. A name that gets no
+  value from the files is unknown, and so is a builtin's that's copied to itself, as in `open = open`.
+- If an `__init__.py` has `from . import fast` for no submodule among the files, and also binds `fast`
+  to a module or an instance, that name is unknown, since there may be a compiled submodule.
 - A decorator or a metaclass is taken to keep a function's or a class's parameters, and a method not
   to be overridden. Patching, as in `arm.solve = f` or `cls.solve = f`, isn't seen, nor is `import *`
   from outside the files. A base that can't be resolved is taken to leave alone what its subclass

@@ -177,8 +177,10 @@ all end in its parameters' words.
 - **Seeing a name through constants,** and so that scaling an argument changes no finding, and that
   its constants move with it. Drawn calls are compared with the same calls unscaled.
 - **Which function a call reaches.** test/reached.py draws scopes, imports and class trees, and has
-  Python run them. No call may be resolved wrongly, and where no name is bound twice, none may be
-  missed. Its projects keep to what NOTES.md assumes, such as that nothing is patched from outside.
+  Python run them. No call may be resolved wrongly, and where no name has two meanings, none may be
+  missed, even if names are imported back. Its projects keep to what NOTES.md assumes, such as that
+  nothing is patched from outside. Variables that are assigned from each other, as in `link =
+  link.parent`, are tested against a slow model.
 - **Which calls fit, which have a receiver, and a dataclass's parameters.** test/bound.py draws
   signatures, members, dataclasses and calls, and asks Python where each argument lands.
 - **Splitting names, which are uninformative, and how well a name fits,** and so finding any swap

@@ -114,7 +114,7 @@ fn Resolver.lineage(edit self, class: Id) -> List<Ancestor>? {
   var lineages = List<List<Ancestor>>()
   for position, base in @sources[class.source].module.classes[class.index].bases {
     if base is some(reference) and @is_empty_base(class.source, reference) { continue }
-    target = if base is some(reference) { @resolve(class.source, reference) } else { none }
+    target = if base is some(reference) { @resolve_for_good(class.source, reference) } else { none }
     if target.map(each => uncovered(each)) is some(:class(id)) {
       lineages.push(try @lineage(id))
     } else {

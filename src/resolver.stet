@@ -1,6 +1,6 @@
 // Finds the function that a call reaches. It doesn't follow the order of statements, so a name
 // resolves only if everything that it's ever bound to agrees. When in doubt, it gives no answer.
-part classes
+part classes, meanings
 
 import ./packages { Packages }
 import ./source { Source }
@@ -33,6 +33,7 @@ type Target =
   | module(path: Text)
   // A package's name that meant its submodule until it was bound.
   | hiding(submodule: Text, Target)
+  | pending  // It depends on a name that's still being worked out, and has no meaning so far.
 
 // What a member is looked up on.
 type Access = class | instance
@@ -41,7 +42,7 @@ pub type Resolver {
   sources: [Source],
   packages: Packages,
 
-  known_names: Map<(Size, Size, Text), Target?> = Map(),  // By source, scope and name.
+  meanings: Meanings = Meanings {},
   known_lineages: Map<Id, List<Ancestor>?> = Map(),
   known_fields: Map<Id, List<Field>> = Map(),
 }
@@ -51,7 +52,10 @@ pub fn Resolver.new(sources: [Source]) -> Resolver {
 }
 
 pub fn Resolver.callee(edit self, source: Size, call: Call) -> Callee? {
-  @callee_named(source, try call.callee) catch TooDeep(_) { none }
+  @callee_named(source, try call.callee) catch TooDeep(_) {
+    @meanings.abandon()
+    none
+  }
 }
 
 fn Resolver.callee_named(edit self, source: Size, reference: Reference) -> Callee? {
@@ -104,6 +108,7 @@ fn Resolver.follow(edit self, source: Size, target: Target, step: Step) -> Targe
     (:instance(_), :parents(index)) => :parents(Id { source, index }, :instance)
     (:hiding(submodule, _), :attribute(name)) if @has_attribute(submodule, name) => none
     (:hiding(_, other), _) => @follow(source, other, step)
+    (:pending, _) => :pending
     else => none
   }
 }
@@ -129,20 +134,6 @@ fn Resolver.own_submodule(self, source: Size, name: Str) -> Text? {
   @packages.submodule(try @sources[source].real_path.strip_suffix("/__init__.py"), name)
 }
 
-fn Resolver.look_up(edit self, source: Size, scope: Size, name: Str) -> Target? {
-  max_depth max_chain
-
-  key = (source, scope, copy name)
-  if @known_names.get(key) is some(known) { return known }
-
-  // This answer ends a cycle. It's what Python finds for a package's own `from . import links`.
-  submodule = if scope == 0 { @own_submodule(source, name) } else { none }
-  @known_names[key] = submodule.map(path => Target.module(path))
-  target = if scope == 0 { @global(source, name) } else { @bound_in(source, scope, name) }
-  @known_names[key] = target
-  target
-}
-
 fn Resolver.bound_in(edit self, source: Size, scope: Size, name: Str) -> Target? {
   var targets = List<Target>()
   for binding in try @sources[source].module.scopes[scope].names.get(name) {
@@ -153,8 +144,20 @@ fn Resolver.bound_in(edit self, source: Size, scope: Size, name: Str) -> Target?
 }
 
 fn unanimous(targets: [Target]) -> Target? {
-  first = try targets.first()
-  if targets.all(target => target == first) { first } else { none }
+  var common = copy try targets.first()
+  for target in targets { common = try agreed(common, target) }
+  common
+}
+
+// Returns what a name means if it's bound to both, or none if they're different things.
+fn agreed(first: Target, second: Target) -> Target? {
+  match (first, second) {
+    (:pending, _) => second
+    (_, :pending) => first
+    (:module(path), :hiding(submodule, _)) if path == submodule => second
+    (:hiding(submodule, _), :module(path)) if path == submodule => first
+    else => if first == second { first } else { none }
+  }
 }
 
 // What a module binds has to agree with all that `import *` may bring it.
@@ -163,16 +166,33 @@ fn Resolver.global(edit self, importer: Size, name: Str) -> Target? {
   var targets = List<Target>()
   for source in @binders(importer, name, is_early: true) {
     own = if @gives_value(source, 0, name) { some(try @bound_in(source, 0, name)) } else { none }
+    if own is some(:module(_) | :instance(_)) and @may_be_unseen_submodule(source, name) {
+      return none
+    }
+
     targets.push(match (own, @own_submodule(source, name)) {
       (some(:module(path)), some(submodule)) if path == submodule => :module(path)
+      (none | some(:pending), some(submodule)) => :module(submodule)
       (some(target), some(submodule)) => :hiding(submodule, target)
       (some(target), none) => target
-      (none, some(submodule)) => :module(submodule)
       (none, none) => panic("a binder has a value or a submodule")
     })
   }
 
   unanimous(targets)
+}
+
+// Whether a package binds a name by importing it from itself and also in another way, as in `try:
+// from . import fast` with a fallback. That import may find a submodule that isn't among the
+// sources, such as a compiled one.
+fn Resolver.may_be_unseen_submodule(self, source: Size, name: Str) -> Bool {
+  folder = @sources[source].real_path.strip_suffix("/__init__.py") else return false
+  bindings = @sources[source].module.scopes[0].names.get(name) else return false
+  bindings.size > 1 and @packages.submodule(folder, name) is none and bindings.any(binding => {
+    binding is :imported(module, imported)
+      and imported == name
+      and @locate(source, module) == folder
+  })
 }
 
 // Returns the sources that bind a module's global: itself, and those that it imports `*` from.

@@ -170,6 +170,50 @@ test "imports that go round, or above the root, resolve to nothing" {
   expect reached("from ..... import f\nf()") == "unresolved"
 }
 
+test "a name that's imported back into its package keeps its meaning" {
+  (package, core) = each(
+    ("from .core import *", "core"),
+    ("from .core import f", "core"),
+    ("from .core import f\nfrom . import f", "core"),
+    ("from .f import f", "f"),
+  )
+  paths = each(
+    "from arm import f",
+    "if TYPE_CHECKING:\n  from . import f",
+    "import arm\nf = arm.f",
+    "from arm import *\nf = f",
+  )
+  caller = each("from arm import f", "from arm import *", "from arm.paths import f")
+  expect reached_in([
+    ("a.py", "{caller}\nf()"),
+    ("arm/__init__.py", "{package}\nfrom .paths import *"),
+    ("arm/{core}.py", defines_f),
+    ("arm/paths.py", paths),
+  ]) == "arm/{core}.py:1"
+}
+
+test "a package's import from itself may find a submodule that isn't among the sources" {
+  fallback = each("from . import slow as fast", "from .slow import Slow\n  fast = Slow()")
+  expect reached_in([
+    ("a.py", "from arm import fast\nfast.f(1)"),
+    ("arm/__init__.py", "try:\n  from . import fast\nexcept ImportError:\n  {fallback}"),
+    ("arm/slow.py", "{defines_f}\nclass Slow:\n  def f(self): pass"),
+  ]) == "unresolved"
+}
+
+test "a global that's copied back to itself may be the builtin of its name" {
+  (name, expected) = each(("f", "a.py:2"), ("open", "unresolved"))
+  copying = each("{name} = {name}", "saved = {name}; {name} = saved")
+  expect reached("if p:\n  def {name}(): pass\nelse:\n  {copying}\n{name}()") == expected
+  expect reached("def open(): pass\nsaved = open\nsaved()") == "a.py:1"
+}
+
+test "a long ring of aliases is followed, and never fills the stack" {
+  (count, expected) = each((200, "a.py:1"), (20_000, "unresolved"))
+  aliases = List.filled_by(count, at => "f{at + 1} = f{at}\nf{at} = f{at + 1}\n").join("")
+  expect reached("def f0(): pass\n{aliases}f{each(0, count)}()") == expected
+}
+
 const arm = """
   class Arm(ABC):
     def __init__(self): pass
@@ -248,6 +292,13 @@ test "a base isn't taken for Python's own just by its name" {
   )
   code = "class Log:\n  def solve(self): pass\n{imports}\nclass Can({base}, Log): pass\nCan.solve()"
   expect reached_in([("a.py", code), ("bus.py", own)]) == expected
+}
+
+test "a base isn't taken from a guess about a name that turns out to mean two things" {
+  code = arm + "Base = Arm\nBase = Base\nclass Long(Base): pass\nBase = Long.solve\n"
+  sources = sources_of([("a.py", "{code}Base()\nLong.solve()")])
+  var resolver = Resolver.new(sources)
+  for call in sources[0].module.calls { expect resolver.callee(0, call) is none }
 }
 
 test "a diamond is searched in Python's order" {

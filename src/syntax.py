@@ -3,7 +3,7 @@ import ast
 import builtins
 import unicodedata
 import warnings
-from collections import namedtuple
+from collections import defaultdict, namedtuple
 from importlib.util import decode_source
 from itertools import pairwise
 
@@ -100,6 +100,7 @@ class Reader:
         self.lines = text.encode().split(b"\n")  # The tree's columns count UTF-8 bytes.
         self.blocks, self.functions, self.calls, self.pending = [], [], [], []
         self.classes, self.star_imports, self.import_lines = [], [], []
+        self.copies = []  # Each assignment of one name to another, with its block.
         self.misplaced = {}  # For each node whose position may be wrong, the f-string that has it.
 
     def read(self, tree):
@@ -109,6 +110,7 @@ class Reader:
             getattr(self, "read_" + type(node).__name__, self.read_children)(node, block)
 
         self.mark_doubtful_names()
+        self.mark_copied_builtins()
         scopes = [Scope({}) for _ in self.blocks]
         for block in self.blocks:
             for name, bindings in block.names.items():
@@ -130,6 +132,19 @@ class Reader:
             if bases_of(node):
                 for name in names - body.certain - body.globals - body.nonlocals:
                     body.bind(name, Binding.unknown)
+
+    def mark_copied_builtins(self):
+        """A global that's copied back to itself, as in `open = open`, may get the builtin of its name."""
+        origins = defaultdict(set)
+        for name, origin, block in self.copies:
+            if block.owner_of(name) == block.owner_of(origin) == 0:
+                origins[name].add(origin)
+        for name in origins.keys() & dir(builtins):
+            reached, newest = set(), {name}
+            while newest := {origin for each in newest for origin in origins[each]} - reached:
+                reached |= newest
+            if name in reached:
+                self.blocks[0].bind(name, Binding.unknown)
 
     def exports(self):
         if any(last_name(getattr(call.func, "value", None)) == "__all__" for call, _ in self.calls):
@@ -263,6 +278,8 @@ class Reader:
             bindings = [Binding.class_(self.add_named_tuple(name, value, fields, block))]
         else:
             bindings = [Alias(value, block)]
+        if isinstance(target, ast.Name) and isinstance(value, ast.Name):
+            self.copies.append((target.id, value.id, block))
         self.store(target, bindings, block)
 
     def store(self, target, bindings, block):
