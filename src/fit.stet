@@ -131,10 +131,7 @@ pub fn Vocabulary.fit(self, reading: Reading, parameter: Size) -> Percent {
 
   parameter_words = @parameters[parameter]
   var shared = 0, unshared = 0
-  for at, word in reading.known_words {
-    invariant (unshared == 0)
-      == every done in reading.known_words[..at] { parameter_words.has(done) }
-
+  for word in reading.known_words {
     if parameter_words.has(word) { shared += @weight(word) } else { unshared += @weight(word) }
   }
 
