@@ -62,11 +62,11 @@
 - A name is seen through attributes, subscripts, a minus sign, calls with no arguments, and
   conversions such as `float` and `np.radians`. A value's method, as in `boom.round(2)`, isn't one,
   but anything that's imported is taken for a module there.
-- A key's punctuation is whatever Unicode calls punctuation, a symbol or white space, such as `\`,
-  `+`, `°` and a tab. A part that's only a filler word isn't ignored, so `row["boom.value"]` counts as
-  `row.boom.value`.
-- A name is also seen through multiplying or dividing by constants, anywhere inside it, so
+- It's also seen through multiplying or dividing by constants, anywhere among those, so
   `(angles * DEG)[0]` counts as `angles[0]`, and `(pose * 2).boom` as `pose.boom`.
+- A key's punctuation is whatever Unicode calls punctuation, a symbol or white space, such as `\`,
+  `+`, `°` and a tab. A part that's only a filler word isn't ignored, so `row["boom.value"]` counts
+  as `row.boom.value`.
 - A constant is known by its spelling alone, in any alphabet, so `folder / NAME` counts as `folder`.
   `1e-3` and `0x10` are constants. `True`, `2j`, `+2`, `float(2)` and `SCALES[0]` aren't.
 - An argument that spans lines or has a character that can't be printed is shown on one line, as

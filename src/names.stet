@@ -23,8 +23,7 @@ pub fn Spelling.of(identifier: Str) -> Spelling {
   Spelling { text: identifier, words, plain_words: plain(words) }
 }
 
-// Twins differ only in filler words or in repeats, as `oil_temp`, `oil_bar`, `oil` and `oil_oil`
-// do.
+// Twins differ only in filler words or repeats, as `oil_temp`, `oil_bar`, `oil` and `oil_oil` do.
 pub fn Spelling.is_twin_of(self, other: Spelling) -> Bool {
   @plain_words == other.plain_words and @words != other.words
 }

@@ -26,7 +26,7 @@ pub spec fn Usage.spells_twin(self, argument: Size, parameter: Size) -> Bool {
         and any other in @parameters { Spelling.of(other).text == name.spelling.text }))
 }
 
-// Whether an argument's name has just a parameter's words, and doesn't spell its twin.
+// Whether an argument's name has just a parameter's words, and doesn't spell its twin or restyling.
 pub spec fn Usage.is_named(self, argument: Size, parameter: Size) -> Bool {
   @names.get(argument) is some(some(name))
     and @parameters.get(parameter) is some(wanted)
@@ -50,8 +50,8 @@ pub spec fn Usage.has_own_names(self) -> Bool {
   }
 }
 
-// Whether two arguments have the names of each other's parameters, which share no word or are
-// twins.
+// Whether two arguments have the names of each other's parameters, which share no word, or are
+// twins or restylings.
 pub spec fn Usage.has_plain_swap(self) -> Bool {
   any first in @slots {
     any second in @slots {

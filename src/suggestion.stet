@@ -89,7 +89,7 @@ pub data Question {
   habits: read Habits,
 }
 
-// Whether an argument's name has just a parameter's words, and doesn't spell its twin.
+// Whether an argument's name has just a parameter's words, and doesn't spell its twin or restyling.
 pub spec fn Question.is_named(self, argument: Size, parameter: Size) -> Bool {
   @names.get(argument) is some(some(name))
     and @vocabulary.parameters.get(parameter) is some(words)
@@ -102,8 +102,8 @@ spec fn Question.spells_twin(self, slot: Landing) -> Bool {
     and @vocabulary.rules_out(name.spelling, slot.parameter)
 }
 
-// Whether two arguments have the names of each other's parameters, which share no word or are
-// twins.
+// Whether two arguments have the names of each other's parameters, which share no word, or are
+// twins or restylings.
 pub spec fn Question.is_plain_swap(self, first: Landing, second: Landing) -> Bool {
   @is_named(first.argument, second.parameter)
     and @is_named(second.argument, first.parameter)

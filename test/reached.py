@@ -3,8 +3,7 @@
 
 Every function takes (boom, bucket) and every call passes (bucket, boom), so the built program
 reports each call that it resolves. It must never name a function other than the one that Python
-reached. A tidy project gives no name two meanings,
-and there it must also resolve every call.
+reached. A tidy project gives no name two meanings, and there it must also resolve every call.
 
 To search further, run it by hand in an empty folder: PROGRAM=... reached.py FIRST_SEED COUNT
 Seeds 3154 and 9439 go against what NOTES.md assumes of a base that can't be resolved.
