@@ -188,8 +188,9 @@ all end in its parameters' words.
 - **Other callers' votes, and so the gains,** against a slow model on drawn calls.
 - **That ties go to the order with the fewest moves, and which arguments are unsettled,** against
   trying every order of up to six.
-- **The printed call.** test/shuffled.py shuffles calls in a project of 40,000, applies the advice,
-  and has Python run the result. test/quoted.py has Python read back awkward arguments.
+- **The printed call.** test/shuffled.py shuffles calls in a project of 20,000, applies the advice,
+  and has Python run the result. slow/shuffled.sh does that with 40,000, and is run by hand.
+  test/quoted.py has Python read back awkward arguments.
 - **The `check by hand` line,** on drawn shuffles of named and unnamed arguments, and against the
   slow model of the votes.
 - **A call's accept line,** and so that it changes when a named value lands in another parameter, and

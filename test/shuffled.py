@@ -14,7 +14,7 @@ from pathlib import Path
 
 PARTS, MEASURES = ("boom", "stick", "bucket", "link"), ("angle", "length", "x", "y")
 NAMES = [f"{part}_{measure}" for part in PARTS for measure in MEASURES]
-MODULE_COUNT, CALLS_PER_MODULE, WIDEST_CALL = 200, 200, 1000
+MODULE_COUNT, CALLS_PER_MODULE, WIDEST_CALL = int(sys.argv[1]) if sys.argv[1:] else 100, 200, 1000
 SCALINGS = ["%s"] * 9 + ["%s * 1", "ONE * %s", "str(-1 * -ONE * %s)"]
 rng = random.Random(1)
 
