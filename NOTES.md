@@ -1,10 +1,5 @@
 # Notes
 
-## Open questions
-- **Should rule 16 cover values that go to `*args` or `**kwargs`?** It's taken to be about the values
-  that an accept line shows, and those aren't among them. So for `def force(bore, head, *rest)`,
-  `force(head, rod * 0.8, rod * 1.2)` keeps its line if the last two are swapped.
-
 ## Rules that must always hold
 1. A suggestion has exactly the arguments that I wrote, each once.
 2. A call is flagged only when another order beats mine by at least the margin that I chose.
@@ -19,7 +14,7 @@
 8. Other callers never lower what an argument gains by moving to a parameter that its name fits
    100%, however often the mistake is copied.
 9. An accept line accepts at most one call, and only one that has exactly that line. If a named
-   value now lands in another parameter, I'm told again.
+   value now lands in another named parameter, I'm told again.
 10. Accepting a call changes no other finding's order, gain or evidence.
 11. Once I append what `--list` prints to the accept file, the same run finds nothing suspicious.
 12. Multiplying or dividing an argument by a number changes no finding's order or gain, unless that
@@ -28,7 +23,8 @@
 14. If an equally good order would put a moved argument elsewhere, I'm told to check it by hand,
     unless all such arguments are written alike.
 15. An argument that has exactly a parameter's informative name fits no other parameter as well.
-16. If two named values that are written differently trade places, the call's accept line changes.
+16. If two named values that are written differently trade places, and both land in named
+    parameters, the call's accept line changes. It doesn't cover `*args` or `**kwargs`.
 
 ## Other rules
 - A folder is searched for .py files, except in hidden folders, site-packages, node_modules and

@@ -122,6 +122,9 @@ checked calls, nearly all of them harmless, and 150 flags 4. NOTES.md has the fi
   such as `30 * DEG` or `BOOM_LENGTH / 1000`, though `BOOM_LENGTH` by itself has.
 - **Constants are never evidence.** A swap of `rod * 0.8` and `rod * 1.2` isn't flagged, though it
   changes the call's accept line.
+- **An accept line covers only the values that land in a named parameter,** and not those that go to
+  `*args` or `**kwargs`. For `def force(bore, head, *rest)`, `force(head, rod * 0.8, rod * 1.2)` keeps
+  its line if the last two are swapped.
 - **Copies can still excuse a name that fits only in part.** For `def reach(boom_angle, boom_length,
   stick_angle, stick_length)`, one `reach(pose.stick, boom_length, pose.boom, stick_length)` is
   flagged, and two pass.
