@@ -1042,3 +1042,262 @@ test "a variable that's assigned from itself is checked if it keeps its class" w
     """
   expect_report(code, 1, report)
 }
+
+test "a dataclass and a function are reached through their package" with scenarios {
+  pose = """
+    from dataclasses import dataclass
+    @dataclass
+    class Base:
+        boom: float
+    @dataclass
+    class Pose(Base):
+        stick: float
+        bucket: float = 0
+    """
+  dig = """
+    from linkage import Pose, tip
+    Pose(stick, boom, bucket=bucket)
+    tip(bucket, boom)
+    """
+  stdout = """
+    Suspicious calls:
+
+    dig.py:2:1: another order is better by 200 points
+      written: Pose(stick, boom, bucket=bucket)
+      better:  Pose(boom, stick, bucket=bucket)
+      reaches: Pose at linkage/pose.py:6
+      move stick from boom to stick
+        +100 its name fits stick 100%, and boom 0%
+      move boom from stick to boom
+        +100 its name fits boom 100%, and stick 0%
+
+    dig.py:3:1: another order is better by 200 points
+      written: tip(bucket, boom)
+      better:  tip(boom, bucket)
+      reaches: tip at linkage/tip.py:1
+      move bucket from boom to bucket
+        +100 its name fits bucket 100%, and boom 0%
+      move boom from bucket to boom
+        +100 its name fits boom 100%, and bucket 0%
+
+    Checked 2 of 2 calls in 4 files: 2 suspicious.
+
+    """
+  files: List<(Text, Text)> = [
+    ("linkage/__init__.py", "from .pose import Pose\nfrom .tip import tip\n"),
+    ("linkage/pose.py", pose),
+    ("linkage/tip.py", "def tip(boom, bucket): ...\n"),
+    ("dig.py", dig),
+  ]
+  expect_run(files, ".", CommandResult { exit_code: 1, stdout })
+}
+
+test "super(), a written receiver and a named tuple are followed" with scenarios {
+  code = """
+    from collections import namedtuple
+    Pin = namedtuple("Pin", "x y")
+    class Arm:
+        def tip(self, boom, bucket): ...
+        def curl(self, rod, head): ...
+    class Long(Arm):
+        def tip(self, boom, bucket):
+            super().tip(bucket, boom)
+            Arm.curl(self, head, rod)
+            return Pin(y, x)
+    """
+  stdout = """
+    Suspicious calls:
+
+    arm.py:8:9: another order is better by 200 points
+      written: super().tip(bucket, boom)
+      better:  super().tip(boom, bucket)
+      reaches: Arm.tip at arm.py:4
+      move bucket from boom to bucket
+        +100 its name fits bucket 100%, and boom 0%
+      move boom from bucket to boom
+        +100 its name fits boom 100%, and bucket 0%
+
+    arm.py:9:9: another order is better by 200 points
+      written: Arm.curl(self, head, rod)
+      better:  Arm.curl(self, rod, head)
+      reaches: Arm.curl at arm.py:5
+      move head from rod to head
+        +100 its name fits head 100%, and rod 0%
+      move rod from head to rod
+        +100 its name fits rod 100%, and head 0%
+
+    arm.py:10:16: another order is better by 200 points
+      written: Pin(y, x)
+      better:  Pin(x, y)
+      reaches: Pin at arm.py:2
+      move y from x to y
+        +100 its name fits y 100%, and x 0%
+      move x from y to x
+        +100 its name fits x 100%, and y 0%
+
+    Checked 3 of 5 calls in 1 file: 3 suspicious.
+
+    """
+  expect_run([("arm.py", code)], "arm.py", CommandResult { exit_code: 1, stdout })
+}
+
+test "a call isn't checked if its name has two meanings, or its arguments don't fit"
+    with scenarios {
+  old = """
+    __all__ = ["reach"]
+    def clamp(high, low): ...
+    def reach(boom, stick): ...
+    """
+  dig = """
+    from limits import *
+    from old import *
+    clamp(high, low)
+    reach(stick, boom, 1)
+    if metric:
+        def lift(load, height): ...
+    else:
+        def lift(height, load): ...
+    lift(height, load)
+    if debug:
+        def open(file, mode): ...
+    else:
+        open = open
+    open(mode, file)
+    """
+  stdout = """
+    Suspicious calls:
+
+    dig.py:3:1: another order is better by 200 points
+      written: clamp(high, low)
+      better:  clamp(low, high)
+      reaches: clamp at limits.py:1
+      move high from low to high
+        +100 its name fits high 100%, and low 0%
+      move low from high to low
+        +100 its name fits low 100%, and high 0%
+
+    Checked 1 of 4 calls in 3 files: 1 suspicious.
+
+    """
+  files: List<(Text, Text)> = [
+    ("limits.py", "def clamp(low, high): ...\n"),
+    ("old.py", old),
+    ("dig.py", dig),
+  ]
+  expect_run(files, ".", CommandResult { exit_code: 1, stdout })
+}
+
+test "word order and abbreviations count, and letters and an ambiguous abbreviation don't"
+    with scenarios {
+  code = """
+    def place(cab_to_world, world_to_cab): ...
+    place(world_to_cab, cab_to_world)
+    def reach(boom_length, boom_angle): ...
+    reach(boom_ang, boomLen)
+    def add(a, b): ...
+    add(b, a)
+    def aim(position, posture, load): ...
+    aim(0, 0, pos)
+    """
+  stdout = """
+    Suspicious calls:
+
+    arm.py:2:1: another order is better by 200 points
+      written: place(world_to_cab, cab_to_world)
+      better:  place(cab_to_world, world_to_cab)
+      reaches: place at arm.py:1
+      move world_to_cab from cab_to_world to world_to_cab
+        +100 its name fits world_to_cab 100%, and cab_to_world 0%
+      move cab_to_world from world_to_cab to cab_to_world
+        +100 its name fits cab_to_world 100%, and world_to_cab 0%
+
+    arm.py:4:1: another order is better by 178 points
+      written: reach(boom_ang, boomLen)
+      better:  reach(boomLen, boom_ang)
+      reaches: reach at arm.py:3
+      move boom_ang from boom_length to boom_angle
+        +89 its name fits boom_angle 100%, and boom_length 11%
+      move boomLen from boom_angle to boom_length
+        +89 its name fits boom_length 100%, and boom_angle 11%
+
+    Checked 4 of 4 calls in 1 file: 2 suspicious.
+
+    """
+  expect_run([("arm.py", code)], "-m 1 arm.py", CommandResult { exit_code: 1, stdout })
+}
+
+test "a name is seen through keys, getters and conversions, and a wrapped argument is unwrapped"
+    with scenarios {
+  code = """
+    import numpy as np
+    def tip(boom, bucket, *rest, **more): ...
+    tip(np.radians(
+        row["bucket"]), bucket=arm.get_boom(), **options)
+    def lift(boom, stick, bucket): ...
+    lift(boom, *row, stick)
+    def show(angle, digits): ...
+    def log(boom, digits):
+        show(boom.round(digits), 3)
+    """
+  stdout = """
+    Suspicious calls:
+
+    arm.py:3:1: another order is better by 200 points
+      written: tip(np.radians(row['bucket']), bucket=arm.get_boom(), **options)
+      better:  tip(arm.get_boom(), bucket=np.radians(row['bucket']), **options)
+      reaches: tip at arm.py:2
+      move np.radians(row['bucket']) from boom to bucket
+        +100 its name fits bucket 100%, and boom 0%
+      move arm.get_boom() from bucket to boom
+        +100 its name fits boom 100%, and bucket 0%
+
+    Checked 3 of 6 calls in 1 file: 1 suspicious.
+
+    """
+  expect_run([("arm.py", code)], "arm.py", CommandResult { exit_code: 1, stdout })
+}
+
+test "installed packages are skipped, and a folder with no Python files is named" with scenarios {
+  stdout = """
+    Suspicious calls:
+
+    src/arm.py:2:1: another order is better by 200 points
+      written: tip(bucket, boom)
+      better:  tip(boom, bucket)
+      reaches: tip at src/arm.py:1
+      move bucket from boom to bucket
+        +100 its name fits bucket 100%, and boom 0%
+      move boom from bucket to boom
+        +100 its name fits boom 100%, and bucket 0%
+
+    Checked 1 of 1 call in 1 file: 1 suspicious.
+
+    """
+  stderr = "swapspot: docs: it has no Python files\n"
+  files: List<(Text, Text)> = [
+    ("src/arm.py", "def tip(boom, bucket): ...\ntip(bucket, boom)\n"),
+    ("src/.venv/broken.py", "("),
+    ("src/env/site-packages/other.py", "def tip(boom, bucket): ...\ntip(bucket, boom)\n"),
+    ("src/node_modules/other.py", "def tip(boom, bucket): ...\ntip(bucket, boom)\n"),
+    ("docs/notes.txt", "boom\n"),
+  ]
+  expect_run(files, "src src/arm.py docs", CommandResult { exit_code: 2, stdout, stderr })
+}
+
+test "an accept line doesn't cover what goes to *args" with scenarios {
+  stdout = "Checked 1 of 1 call in 1 file: 0 suspicious, 1 accepted.\n"
+  files: List<(Text, Text)> = [
+    ("arm.py", "def force(bore, head, *rest): ...\nforce(head, rod * 1.2, rod * 0.8)\n"),
+    (
+      "ok.txt",
+      "# Listed as force(head, rod * 0.8, rod * 1.2).\naccept arm.py in <module>: force(bore=head, head=rod)\n",
+    ),
+  ]
+  expect_run(files, "--accept ok.txt arm.py", CommandResult { stdout })
+}
+
+test "a margin of 0 is refused, and nothing is checked" with scenarios {
+  stderr = "swapspot: --margin: must be at least 1 (see --help)\n"
+  files: List<(Text, Text)> = [("arm.py", "def tip(boom, bucket): ...\ntip(bucket, boom)\n")]
+  expect_run(files, "--margin 0 arm.py", CommandResult { exit_code: 2, stderr })
+}
