@@ -9,36 +9,33 @@ pub type Percent = Int where 0 <= it <= 100
 
 // The words of one function's parameters.
 pub type Vocabulary {
-  pub readonly parameters: List<List<Text>>,
-  pub readonly spellings: List<Spelling>,
+  pub readonly parameters: List<Spelling>,
   parameter_counts: Map<Text, Int>,  // How many of the parameters have each word.
 }
-  claim @spellings.size == @parameters.size
   claim every _, count in @parameter_counts { count >= 1 }
-  claim every words in @parameters {
-    every word in words { @parameter_counts.has(word) }
+  claim every parameter in @parameters {
+    every word in parameter.words { @parameter_counts.has(word) }
   }
 
 pub fn Vocabulary.of(parameter_names: [Text]) -> Vocabulary {
   claim result.parameters.size == parameter_names.size
-  claim every at, name in parameter_names { result.parameters[at] == names.words_of(name) }
-  claim every at, name in parameter_names { result.spellings[at] == Spelling.of(name) }
+  claim every at, name in parameter_names { result.parameters[at].words == names.words_of(name) }
+  claim every at, name in parameter_names { result.parameters[at] == Spelling.of(name) }
 
-  parameters = parameter_names.map(name => names.words_of(name))
+  parameters = parameter_names.map(name => Spelling.of(name))
   var parameter_counts = Map<Text, Int>()
-  for words in parameters {
-    for word in words { parameter_counts.increment(word) }
+  for parameter in parameters {
+    for word in parameter.words { parameter_counts.increment(word) }
   }
 
-  spellings = parameter_names.map(name => Spelling.of(name))
-  Vocabulary { parameters, spellings, parameter_counts }
+  Vocabulary { parameters, parameter_counts }
 }
 
 // An argument's name, in the words of a Vocabulary.
 pub data Reading {
   known_words: List<Text>,  // In the order that they're written.
   stray_count: Size,        // How many of its words no parameter has.
-  spelling: Spelling,
+  last_part: Spelling,
 }
 
 // Whether it has those words, and no others.
@@ -47,28 +44,29 @@ pub spec fn Reading.is_just(self, words: [Text]) -> Bool {
 }
 
 pub fn Vocabulary.read(self, name: Name) -> Reading {
-  claim every words in @parameters {
-    if name.is_just(words) { result.is_just(words) }
+  claim every parameter in @parameters {
+    if name.is_just(parameter.words) { result.is_just(parameter.words) }
   }
 
-  claim result.spelling == name.spelling
+  claim result.last_part == name.last_part
 
+  words = name.last_part.words
   var known_words = List<Text>(), stray_count = 0
 
   // An owner is often just a container, as in `config.boom_angle`, so its words are never strays.
   for word in name.owner_words {
-    if @parameter_counts.has(word) and not name.words.has(word) { known_words.push_unique(word) }
+    if @parameter_counts.has(word) and not words.has(word) { known_words.push_unique(word) }
   }
 
-  for at, word in name.words {
-    invariant if name.owner_words.is_empty() and @parameters.has(name.words) {
-      stray_count == 0 and known_words == name.words[..at]
+  for at, word in words {
+    invariant if name.owner_words.is_empty() and @parameters.any(each => each.words == words) {
+      stray_count == 0 and known_words == words[..at]
     }
 
     if @known_form(word) is some(known) { known_words.push_unique(known) } else { stray_count += 1 }
   }
 
-  Reading { known_words, stray_count, spelling: name.spelling }
+  Reading { known_words, stray_count, last_part: name.last_part }
 }
 
 // Returns the parameters' spelling of a word: the word itself, or else the only one that it's short
@@ -98,45 +96,45 @@ fn Vocabulary.is_reversal(self, words: [Text], parameter_words: [Text]) -> Bool 
   words != parameter_words
     and words.size == parameter_words.size
     and words.all(word => parameter_words.has(word))
-    and @parameters.any(other => other == words)
+    and @parameters.any(other => other.words == words)
 }
 
 // Filler words, repeats and style too matter only if they're all that tells parameters apart, as in
 // `oil_temp, oil_bar` or `D_rod, d_rod`. A name that spells one of those says that it's none of the
 // others. Where they differ only in style, it has to be exact.
 pub fn Vocabulary.rules_out(self, spelling: Spelling, parameter: Size) -> Bool {
-  wanted = @spellings[parameter]
-  (spelling.is_twin_of(wanted) and @spellings.any(other => other.words == spelling.words))
-    or (spelling.is_restyling_of(wanted) and @spellings.any(other => other.text == spelling.text))
+  wanted = @parameters[parameter]
+  (spelling.is_twin_of(wanted) and @parameters.any(other => other.all_words == spelling.all_words))
+    or (spelling.is_restyling_of(wanted) and @parameters.any(other => other.text == spelling.text))
 }
 
 // Returns the weight of the words that both names have, as a share of those that either has. Stray
 // words dilute that, since `file_size` isn't a `file`.
 pub fn Vocabulary.fit(self, reading: Reading, parameter: Size) -> Percent {
   require parameter < @parameters.size
-  claim if reading.is_just(@parameters[parameter]) and not reading.known_words.is_empty() {
-    result == 100 or @rules_out(reading.spelling, parameter)
+  claim if reading.is_just(@parameters[parameter].words) and not reading.known_words.is_empty() {
+    result == 100 or @rules_out(reading.last_part, parameter)
   }
 
-  claim if @rules_out(reading.spelling, parameter) { result == 0 }
+  claim if @rules_out(reading.last_part, parameter) { result == 0 }
 
-  claim if every word in reading.known_words { not @parameters[parameter].has(word) } {
+  claim if every word in reading.known_words { not @parameters[parameter].words.has(word) } {
     result == 0
   }
 
   claim if result == 100 {
-    names.are_alike(reading.known_words, @parameters[parameter])
-      and not @is_reversal(reading.known_words, @parameters[parameter])
+    names.are_alike(reading.known_words, @parameters[parameter].words)
+      and not @is_reversal(reading.known_words, @parameters[parameter].words)
   }
 
-  parameter_words = @parameters[parameter]
+  parameter_words = @parameters[parameter].words
   var shared = 0, unshared = 0
   for word in reading.known_words {
     if parameter_words.has(word) { shared += @weight(word) } else { unshared += @weight(word) }
   }
 
   if shared == 0 or @is_reversal(reading.known_words, parameter_words) { return 0 }
-  if @rules_out(reading.spelling, parameter) { return 0 }
+  if @rules_out(reading.last_part, parameter) { return 0 }
   for at, word in parameter_words {
     invariant (unshared == 0)
       == (reading.known_words.all(known => parameter_words.has(known))
@@ -160,8 +158,8 @@ pub proof fn own_name_fits_best(parameter_names: [Text], own: Size, other: Size)
   }
 
   if Vocabulary.of(parameter_names) returns vocabulary {
-    words = vocabulary.parameters[own]
-    others = vocabulary.parameters[other]
+    words = vocabulary.parameters[own].words
+    others = vocabulary.parameters[other].words
     if names.are_alike(words, others) {
       pigeonhole(words, word => word, others)
       pigeonhole(others, word => word, words)

@@ -12,7 +12,7 @@ pub type VotePoints = Int where 0 <= it < max_points
 data NameKey { words: List<Text>, exact_text: Text? }
 
 pub type Habits {
-  twins: Set<List<Text>> = Set(),  // The words of each parameter that has a twin.
+  twins: Set<List<Text>> = Set(),  // All the words of each parameter that has a twin.
   restyled: Set<Text> = Set(),     // Each parameter that has just the same words as another.
   // By name and then by parameter, the callers, in rising order.
   callers: Map<NameKey, Map<Size, List<Size>>> = Map(),
@@ -20,9 +20,9 @@ pub type Habits {
 
 pub fn Habits.new(parameters: [Spelling]) -> Habits {
   var habits = Habits {}
-  for _, alike in parameters.group_by(each => each.plain_words) {
+  for _, alike in parameters.group_by(each => each.words) {
     for each in alike {
-      if alike.any(other => each.is_twin_of(other)) { habits.twins.add(each.words) }
+      if alike.any(other => each.is_twin_of(other)) { habits.twins.add(each.all_words) }
       if alike.any(other => each.is_restyling_of(other)) { habits.restyled.add(each.text) }
     }
   }
@@ -49,9 +49,9 @@ pub fn Habits.record(edit self, caller: Size, names: [Name?], slots: [Landing]) 
 // `liftAngle`, `self.lift_angle` and `lift.angle` are all the same name. So is `tmp_lift_angle`,
 // since a name keeps its filler words, repeats and style only where those tell parameters apart.
 fn Habits.key_of(self, name: Name) -> NameKey {
-  Spelling { text, words, .. } = name.spelling
+  Spelling { text, all_words, words } = name.last_part
   NameKey {
-    words: name.owner_words + if @twins.has(words) { words } else { name.words },
+    words: name.owner_words + if @twins.has(all_words) { all_words } else { words },
     exact_text: if @restyled.has(text) { text } else { none },
   }
 }

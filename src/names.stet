@@ -1,4 +1,7 @@
 // Splits names into words, and tells the names that say something from those that don't.
+//
+// Here and in the modules that score names, an identifier's `words` are the ones that count: each
+// once, without the filler words. Only `all_words` has fillers and repeats.
 import unicode
 
 // Words that could describe any value, and so say nothing about this one.
@@ -12,35 +15,34 @@ const filler_words: List<Text> = [
 // An identifier, from its most exact form to its loosest.
 pub type Spelling {
   pub readonly text: Text,
-  pub readonly words: List<Text>,        // All of them, so `oil_temp` and `oilTemp` have the same.
-  pub readonly plain_words: List<Text>,  // Each once, without the filler words.
+  pub readonly all_words: List<Text>,  // Both oil and temp, for `oil_temp` or `oilTemp`.
+  pub readonly words: List<Text>,      // Just oil, for those.
 }
+  claim are_distinct(@words)
 
 pub fn Spelling.of(identifier: Str) -> Spelling {
-  claim result.text == identifier and result.plain_words == words_of(identifier)
+  claim result.text == identifier and result.words == words_of(identifier)
 
-  words = split(identifier)
-  Spelling { text: identifier, words, plain_words: plain(words) }
+  all_words = split(identifier)
+  Spelling { text: identifier, all_words, words: words_that_count(all_words) }
 }
 
 // Twins differ only in filler words or repeats, as `oil_temp`, `oil_bar`, `oil` and `oil_oil` do.
 pub fn Spelling.is_twin_of(self, other: Spelling) -> Bool {
-  @plain_words == other.plain_words and @words != other.words
+  @words == other.words and @all_words != other.all_words
 }
 
-// Restylings have just the same words, as `D_rod`, `d_rod` and `dRod` do.
+// Restylings differ only in case or underscores, as `D_rod`, `d_rod` and `dRod` do.
 pub fn Spelling.is_restyling_of(self, other: Spelling) -> Bool {
-  @words == other.words and @text != other.text
+  @all_words == other.all_words and @text != other.text
 }
 
 // The name of an argument that says something about its value. There's none for `tmp` or `a1`.
 pub type Name {
-  pub readonly words: List<Text>,        // From the last part: angle, in `arm.bucket.angle`.
-  pub readonly owner_words: List<Text>,  // From the parts before it: arm and bucket.
-  pub readonly spelling: Spelling,       // Of the last part.
+  pub readonly owner_words: List<Text>,  // Such as arm and bucket, in `arm.bucket.angle`.
+  pub readonly last_part: Spelling,      // Such as angle, there.
 }
-  claim @words.any(is_informative) or @owner_words.any(is_informative)
-  claim are_distinct(@words)
+  claim @last_part.words.any(is_informative) or @owner_words.any(is_informative)
 
 spec fn are_distinct(words: [Text]) -> Bool {
   every later in 0..words.size {
@@ -49,7 +51,7 @@ spec fn are_distinct(words: [Text]) -> Bool {
 }
 
 pub spec fn Name.is_just(self, words: [Text]) -> Bool {
-  @words == words and @owner_words.is_empty()
+  @last_part.words == words and @owner_words.is_empty()
 }
 
 pub spec fn are_unrelated(first: [Text], second: [Text]) -> Bool {
@@ -66,19 +68,18 @@ pub fn Name.of(parts: [Text]) -> Name? {
   claim if result is some(name) and parts.size == 1 { name.is_just(words_of(parts[0])) }
   claim if parts.last() is some(last) { may_end_in(result, words_of(last)) }
   claim if result is some(name) and parts.last() is some(last) {
-    name.spelling == Spelling.of(last)
+    name.last_part == Spelling.of(last)
   }
 
-  last_part = try parts.last()
-  words = words_of(last_part)
+  last_part = Spelling.of(try parts.last())
   owner_words = words_of(parts[..parts.size - 1].join("_"))
-  if not words.any(is_informative) and not owner_words.any(is_informative) { return none }
-  Name { words, owner_words, spelling: Spelling.of(last_part) }
+  if not last_part.words.any(is_informative) and not owner_words.any(is_informative) { return none }
+  Name { owner_words, last_part }
 }
 
 // Whether a name's last part may have those words. If it's uninformative, they have to be too.
 pub fn may_end_in(name: Name?, words: [Text]) -> Bool {
-  if name is some(known) { known.words == words } else { not words.any(is_informative) }
+  if name is some(known) { known.last_part.words == words } else { not words.any(is_informative) }
 }
 
 // A number or a single letter helps to tell `link_a` from `link_b`, but means nothing by itself,
@@ -93,15 +94,15 @@ pub fn words_of(identifier: Str) -> List<Text> {
   claim if identifier.is_empty() { result.is_empty() }
   claim are_distinct(result)
 
-  plain(split(identifier))
+  words_that_count(split(identifier))
 }
 
-fn plain(words: [Text]) -> List<Text> {
-  claim if words.is_empty() { result.is_empty() }
+fn words_that_count(all_words: [Text]) -> List<Text> {
+  claim if all_words.is_empty() { result.is_empty() }
   claim are_distinct(result)
 
   var kept = List<Text>()
-  for word in words {
+  for word in all_words {
     if not filler_words.has(word) { kept.push_unique(word) }
   }
 

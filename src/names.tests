@@ -24,9 +24,10 @@ test "an axis or any real word is informative" {
 
 test "the owner's words are kept apart" {
   expect Name.of(["self", "arm", "bucket", "angle"])
-    == Name { words: ["angle"], owner_words: ["arm", "bucket"], spelling: Spelling.of("angle") }
+    == Name { owner_words: ["arm", "bucket"], last_part: Spelling.of("angle") }
   expect Name.of(["bucket", "value"])
-    == Name { words: [], owner_words: ["bucket"], spelling: Spelling.of("value") }
+    == Name { owner_words: ["bucket"], last_part: Spelling.of("value") }
+  expect Spelling.of("angle").words == ["angle"] and Spelling.of("value").words == []
 }
 
 test "splitting loses nothing but separators" (identifier: Text) {

@@ -20,10 +20,10 @@ pub data Usage {
 pub spec fn Usage.spells_twin(self, argument: Size, parameter: Size) -> Bool {
   @names.get(argument) is some(some(name))
     and @parameters.get(parameter) is some(wanted)
-    and ((name.spelling.is_twin_of(Spelling.of(wanted))
-        and any other in @parameters { Spelling.of(other).words == name.spelling.words })
-      or (name.spelling.is_restyling_of(Spelling.of(wanted))
-        and any other in @parameters { Spelling.of(other).text == name.spelling.text }))
+    and ((name.last_part.is_twin_of(Spelling.of(wanted))
+        and any other in @parameters { Spelling.of(other).all_words == name.last_part.all_words })
+      or (name.last_part.is_restyling_of(Spelling.of(wanted))
+        and any other in @parameters { Spelling.of(other).text == name.last_part.text }))
 }
 
 // Whether an argument's name has just a parameter's words, and doesn't spell its twin or restyling.
@@ -114,15 +114,18 @@ fn Usage.suggest(
   margin: Margin,
 ) -> Suggestion? {
   proved require vocabulary.parameters.size == @parameters.size
-  proved require every at, name in @parameters { vocabulary.parameters[at] == names.words_of(name) }
-  proved require every at, name in @parameters { vocabulary.spellings[at] == Spelling.of(name) }
+  proved require every at, name in @parameters {
+    vocabulary.parameters[at].words == names.words_of(name)
+  }
+
+  proved require every at, name in @parameters { vocabulary.parameters[at] == Spelling.of(name) }
   claim is_fair(result, self, margin)
 
   // Owners alone could make another order win, as in `f(frame.data, can_bus.frame, can_bus)`.
   has_own_names = @slots.all(slot => {
     name = @names[slot.argument]
-    names.may_end_in(name, vocabulary.parameters[slot.parameter])
-      and not (name is some(known) and vocabulary.rules_out(known.spelling, slot.parameter))
+    names.may_end_in(name, vocabulary.parameters[slot.parameter].words)
+      and not (name is some(known) and vocabulary.rules_out(known.last_part, slot.parameter))
   })
 
   if has_own_names { return none }
@@ -148,7 +151,7 @@ fn callers_by_function(usages: [Usage]) -> Map<(Id, List<Text>), List<Size>> {
 }
 
 fn habits_of(callers: [Size], usages: [Usage], vocabulary: Vocabulary) -> Habits {
-  var habits = Habits.new(vocabulary.spellings)
+  var habits = Habits.new(vocabulary.parameters)
   for caller in callers {
     // A function's calls to itself may swap on purpose, so they set no example.
     usage = usages[caller]

@@ -92,14 +92,14 @@ pub data Question {
 // Whether an argument's name has just a parameter's words, and doesn't spell its twin or restyling.
 pub spec fn Question.is_named(self, argument: Size, parameter: Size) -> Bool {
   @names.get(argument) is some(some(name))
-    and @vocabulary.parameters.get(parameter) is some(words)
-    and name.is_just(words)
-    and not @vocabulary.rules_out(name.spelling, parameter)
+    and @vocabulary.parameters.get(parameter) is some(wanted)
+    and name.is_just(wanted.words)
+    and not @vocabulary.rules_out(name.last_part, parameter)
 }
 
 spec fn Question.spells_twin(self, slot: Landing) -> Bool {
   @names.get(slot.argument) is some(some(name))
-    and @vocabulary.rules_out(name.spelling, slot.parameter)
+    and @vocabulary.rules_out(name.last_part, slot.parameter)
 }
 
 // Whether two arguments have the names of each other's parameters, which share no word, or are
@@ -109,8 +109,8 @@ pub spec fn Question.is_plain_swap(self, first: Landing, second: Landing) -> Boo
     and @is_named(second.argument, first.parameter)
     and ((@spells_twin(first) and @spells_twin(second))
       or names.are_unrelated(
-        @vocabulary.parameters[first.parameter],
-        @vocabulary.parameters[second.parameter],
+        @vocabulary.parameters[first.parameter].words,
+        @vocabulary.parameters[second.parameter].words,
       ))
 }
 
