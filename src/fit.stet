@@ -1,4 +1,5 @@
 // Measures how well an argument's name fits each of a function's parameters.
+import ./lookalikes { Lookalikes }
 import ./names { Name, Spelling }
 
 // The weight of a word that only one parameter has.
@@ -10,6 +11,7 @@ pub type Percent = Int where 0 <= it <= 100
 // The words of one function's parameters.
 pub type Vocabulary {
   pub readonly parameters: List<Spelling>,
+  pub readonly lookalikes: Lookalikes,
   parameter_counts: Map<Text, Int>,  // How many of the parameters have each word.
 }
   claim every _, count in @parameter_counts { count >= 1 }
@@ -28,7 +30,7 @@ pub fn Vocabulary.of(parameter_names: [Text]) -> Vocabulary {
     for word in parameter.words { parameter_counts.increment(word) }
   }
 
-  Vocabulary { parameters, parameter_counts }
+  Vocabulary { parameters, lookalikes: Lookalikes.among(parameters), parameter_counts }
 }
 
 // An argument's name, in the words of a Vocabulary.
@@ -99,13 +101,9 @@ fn Vocabulary.is_reversal(self, words: [Text], parameter_words: [Text]) -> Bool 
     and @parameters.any(other => other.words == words)
 }
 
-// Filler words, repeats and style too matter only if they're all that tells parameters apart, as in
-// `oil_temp, oil_bar` or `D_rod, d_rod`. A name that spells one of those says that it's none of the
-// others. Where they differ only in style, it has to be exact.
+// Whether a name spells a lookalike of a parameter, and so isn't meant for it.
 pub fn Vocabulary.rules_out(self, spelling: Spelling, parameter: Size) -> Bool {
-  wanted = @parameters[parameter]
-  (spelling.is_twin_of(wanted) and @parameters.any(other => other.all_words == spelling.all_words))
-    or (spelling.is_restyling_of(wanted) and @parameters.any(other => other.text == spelling.text))
+  @lookalikes.rules_out(spelling, @parameters[parameter])
 }
 
 // Returns the weight of the words that both names have, as a share of those that either has. Stray

@@ -1,6 +1,7 @@
 // Remembers which parameter the callers of one function give each name to.
 import ./landing { Landing }
-import ./names { Name, Spelling }
+import ./lookalikes { Lookalikes, NameKey }
+import ./names { Name }
 
 // Callers can be wrong together, as when a mistake is copied. So they're worth only half as much as
 // a name that fits fully.
@@ -8,27 +9,13 @@ const max_points = 50
 
 pub type VotePoints = Int where 0 <= it < max_points
 
-// What names are compared by.
-data NameKey { words: List<Text>, exact_text: Text? }
-
 pub type Habits {
-  twins: Set<List<Text>> = Set(),  // All the words of each parameter that has a twin.
-  restyled: Set<Text> = Set(),     // Each parameter that has just the same words as another.
+  lookalikes: Lookalikes,
   // By name and then by parameter, the callers, in rising order.
   callers: Map<NameKey, Map<Size, List<Size>>> = Map(),
 }
 
-pub fn Habits.new(parameters: [Spelling]) -> Habits {
-  var habits = Habits {}
-  for _, alike in parameters.group_by(each => each.words) {
-    for each in alike {
-      if alike.any(other => each.is_twin_of(other)) { habits.twins.add(each.all_words) }
-      if alike.any(other => each.is_restyling_of(other)) { habits.restyled.add(each.text) }
-    }
-  }
-
-  habits
-}
+pub fn Habits.new(take lookalikes: Lookalikes) -> Habits { Habits { lookalikes } }
 
 // Callers are numbered, and have to be recorded in that order.
 pub fn Habits.record(edit self, caller: Size, names: [Name?], slots: [Landing]) {
@@ -37,22 +24,12 @@ pub fn Habits.record(edit self, caller: Size, names: [Name?], slots: [Landing]) 
   var parameters = Map<NameKey, List<Size>>()
   for slot in slots {
     name = names[slot.argument] else continue
-    parameters.get_or_insert(@key_of(name), []).push(slot.parameter)
+    parameters.get_or_insert(@lookalikes.key_of(name), []).push(slot.parameter)
   }
 
   for key, given_to in parameters {
     [only] = given_to else continue  // A name that's passed twice doesn't say where it belongs.
     @callers.get_or_insert(key, Map()).get_or_insert(only, []).push(caller)
-  }
-}
-
-// `liftAngle`, `self.lift_angle` and `lift.angle` are all the same name. So is `tmp_lift_angle`,
-// since a name keeps its filler words, repeats and style only where those tell parameters apart.
-fn Habits.key_of(self, name: Name) -> NameKey {
-  Spelling { text, all_words, words } = name.last_part
-  NameKey {
-    words: name.owner_words + if @twins.has(all_words) { all_words } else { words },
-    exact_text: if @restyled.has(text) { text } else { none },
   }
 }
 
@@ -70,7 +47,8 @@ pub fn Votes.points(self) -> Int {
 pub fn Habits.votes(self, caller: Size, name: Name, slots: [Landing]) -> List<Votes> {
   claim result.size == slots.size
 
-  by_parameter = @callers.get(@key_of(name)) else return List.filled(slots.size, Votes {})
+  by_parameter =
+    @callers.get(@lookalikes.key_of(name)) else return List.filled(slots.size, Votes {})
   var total = 0
   for _, callers in by_parameter { total += count_others(callers, caller) }
   slots.map(slot => {

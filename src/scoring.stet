@@ -151,7 +151,7 @@ fn callers_by_function(usages: [Usage]) -> Map<(Id, List<Text>), List<Size>> {
 }
 
 fn habits_of(callers: [Size], usages: [Usage], vocabulary: Vocabulary) -> Habits {
-  var habits = Habits.new(vocabulary.parameters)
+  var habits = Habits.new(vocabulary.lookalikes)
   for caller in callers {
     // A function's calls to itself may swap on purpose, so they set no example.
     usage = usages[caller]

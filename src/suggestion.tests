@@ -11,7 +11,7 @@ fn suggestion_for(
   parameters = module.functions[0].parameters
   slots = landing.land(arguments, parameters) else panic("the call doesn't fit")
   vocabulary = Vocabulary.of(parameters.map(each => each.name))
-  no_habits = Habits.new(vocabulary.parameters)
+  no_habits = Habits.new(vocabulary.lookalikes)
   argument_names = arguments.map(each => Name.of(each.name_parts))
   question = Question { caller: 0, names: argument_names, slots, vocabulary, habits: no_habits }
   found = try question.suggest(margin)
