@@ -87,7 +87,7 @@ fn findings_among(sites: [Site], margin: Margin) -> List<Finding> {
 fn usages_of(sites: [Site]) -> List<Usage> { sites.map(site => site.usage()) }
 
 fn Site.usage(self) -> Usage {
-  claim if @is_well_named() { result.has_own_names() }
+  claim if @has_own_names() { result.has_own_names() }
   claim if @has_plain_swap() { result.has_plain_swap() }
 
   Usage {

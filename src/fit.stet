@@ -121,7 +121,7 @@ pub fn Vocabulary.fit(self, reading: Reading, parameter: Size) -> Percent {
   }
 
   claim if result == 100 {
-    names.are_alike(reading.known_words, @parameters[parameter].words)
+    names.match_in_any_order(reading.known_words, @parameters[parameter].words)
       and not @is_reversal(reading.known_words, @parameters[parameter].words)
   }
 
@@ -158,7 +158,7 @@ pub proof fn own_name_fits_best(parameter_names: [Text], own: Size, other: Size)
   if Vocabulary.of(parameter_names) returns vocabulary {
     words = vocabulary.parameters[own].words
     others = vocabulary.parameters[other].words
-    if names.are_alike(words, others) {
+    if names.match_in_any_order(words, others) {
       pigeonhole(words, word => word, others)
       pigeonhole(others, word => word, words)
     }

@@ -58,8 +58,7 @@ pub spec fn are_unrelated(first: [Text], second: [Text]) -> Bool {
   every word in first { not second.has(word) }
 }
 
-// Whether they have the same words, in any order.
-pub spec fn are_alike(first: [Text], second: [Text]) -> Bool {
+pub spec fn match_in_any_order(first: [Text], second: [Text]) -> Bool {
   (every word in first { second.has(word) }) and every word in second { first.has(word) }
 }
 

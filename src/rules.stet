@@ -12,7 +12,7 @@ spec fn is_sound(finding: Finding, sites: [Site], margin: Margin) -> Bool {
     and finding.suggestion.gain >= margin
     and site.is_named_in(finding.suggestion.moves)
     and finding.suggestion.upholds_full_fits()
-    and not site.is_well_named()
+    and not site.has_own_names()
     and site.allows(finding.is_deliberate, finding.suggestion.moves)
 }
 
@@ -39,7 +39,7 @@ spec fn Site.is_named_in(self, moves: [Move]) -> Bool {
 }
 
 // Whether each argument that lands in a parameter has its name, as `boom` and `arm.boom` both do.
-spec fn Site.is_well_named(self) -> Bool {
+spec fn Site.has_own_names(self) -> Bool {
   every slot in @slots {
     @call.arguments[slot.argument].name_parts.last() == @callee.parameters[slot.parameter].name
   }

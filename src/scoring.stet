@@ -17,7 +17,7 @@ pub data Usage {
 }
 
 // Whether an argument spells a twin of the given parameter, or is exactly a restyling of it.
-pub spec fn Usage.spells_twin(self, argument: Size, parameter: Size) -> Bool {
+pub spec fn Usage.spells_lookalike(self, argument: Size, parameter: Size) -> Bool {
   @names.get(argument) is some(some(name))
     and @parameters.get(parameter) is some(wanted)
     and ((name.last_part.is_twin_of(Spelling.of(wanted))
@@ -26,14 +26,15 @@ pub spec fn Usage.spells_twin(self, argument: Size, parameter: Size) -> Bool {
         and any other in @parameters { Spelling.of(other).text == name.last_part.text }))
 }
 
-// Whether an argument's name has just a parameter's words, and doesn't spell its twin or restyling.
+// Whether an argument's name has just a parameter's words, and doesn't spell a lookalike of it.
 pub spec fn Usage.is_named(self, argument: Size, parameter: Size) -> Bool {
   @names.get(argument) is some(some(name))
     and @parameters.get(parameter) is some(wanted)
     and name.is_just(names.words_of(wanted))
-    and not @spells_twin(argument, parameter)
+    and not @spells_lookalike(argument, parameter)
 }
 
+// Whether each informative name is just its parameter's words, with no owner.
 spec fn Usage.is_well_named(self) -> Bool {
   every slot in @slots {
     @names.get(slot.argument) is some(none) or @is_named(slot.argument, slot.parameter)
@@ -46,19 +47,19 @@ pub spec fn Usage.has_own_names(self) -> Bool {
     @names.get(slot.argument) is some(name)
       and @parameters.get(slot.parameter) is some(wanted)
       and names.may_end_in(name, names.words_of(wanted))
-      and not @spells_twin(slot.argument, slot.parameter)
+      and not @spells_lookalike(slot.argument, slot.parameter)
   }
 }
 
 // Whether two arguments have the names of each other's parameters, which share no word, or are
-// twins or restylings.
+// lookalikes.
 pub spec fn Usage.has_plain_swap(self) -> Bool {
   any first in @slots {
     any second in @slots {
       @is_named(first.argument, second.parameter)
         and @is_named(second.argument, first.parameter)
-        and ((@spells_twin(first.argument, first.parameter)
-            and @spells_twin(second.argument, second.parameter))
+        and ((@spells_lookalike(first.argument, first.parameter)
+            and @spells_lookalike(second.argument, second.parameter))
           or names.are_unrelated(
             names.words_of(@parameters[first.parameter]),
             names.words_of(@parameters[second.parameter]),

@@ -89,7 +89,7 @@ pub data Question {
   habits: read Habits,
 }
 
-// Whether an argument's name has just a parameter's words, and doesn't spell its twin or restyling.
+// Whether an argument's name has just a parameter's words, and doesn't spell a lookalike of it.
 pub spec fn Question.is_named(self, argument: Size, parameter: Size) -> Bool {
   @names.get(argument) is some(some(name))
     and @vocabulary.parameters.get(parameter) is some(wanted)
@@ -97,25 +97,25 @@ pub spec fn Question.is_named(self, argument: Size, parameter: Size) -> Bool {
     and not @vocabulary.rules_out(name.last_part, parameter)
 }
 
-spec fn Question.spells_twin(self, slot: Landing) -> Bool {
+spec fn Question.spells_lookalike(self, slot: Landing) -> Bool {
   @names.get(slot.argument) is some(some(name))
     and @vocabulary.rules_out(name.last_part, slot.parameter)
 }
 
 // Whether two arguments have the names of each other's parameters, which share no word, or are
-// twins or restylings.
+// lookalikes.
 pub spec fn Question.is_plain_swap(self, first: Landing, second: Landing) -> Bool {
   @is_named(first.argument, second.parameter)
     and @is_named(second.argument, first.parameter)
-    and ((@spells_twin(first) and @spells_twin(second))
+    and ((@spells_lookalike(first) and @spells_lookalike(second))
       or names.are_unrelated(
         @vocabulary.parameters[first.parameter].words,
         @vocabulary.parameters[second.parameter].words,
       ))
 }
 
-// An argument gives no reason to move it if its name is uninformative, or fits fully where it is.
-spec fn Question.is_settled(self, own: Landing) -> Bool {
+// Whether an argument's name is uninformative, or fits fully where it is.
+spec fn Question.has_no_reason_to_move(self, own: Landing) -> Bool {
   if own.argument >= @names.size { return false }
   name = @names[own.argument] else return true
   if @is_named(own.argument, own.parameter) { return true }
@@ -129,7 +129,7 @@ fn Question.weigh(self, own: Landing) -> List<Evidence> {
   claim own.argument < @names.size
   claim if @names[own.argument] is none { result.all(evidence => evidence.points() == 0) }
 
-  claim if @is_settled(own) {
+  claim if @has_no_reason_to_move(own) {
     every at in 0..@slots.size {
       if @slots[at] == own { result.all(other => other.points() <= result[at].points()) }
     }
@@ -223,7 +223,7 @@ pub fn Question.suggest(self, margin: Margin) -> Suggestion? {
     }
   }
 
-  claim if every slot in @slots { @is_settled(slot) } { result is none }
+  claim if every slot in @slots { @has_no_reason_to_move(slot) } { result is none }
 
   claim every first in @slots {
     every second in @slots {
@@ -233,7 +233,10 @@ pub fn Question.suggest(self, margin: Margin) -> Suggestion? {
 
   evidence = @evidence()
   points = points_of(evidence)
-  prove if every slot in @slots { @is_settled(slot) } { ordering.is_best_as_written(points) }
+  prove if every slot in @slots { @has_no_reason_to_move(slot) } {
+    ordering.is_best_as_written(points)
+  }
+
   prove every first in 0..@slots.size {
     every second in 0..@slots.size {
       if @is_plain_swap(@slots[first], @slots[second]) {
