@@ -2,7 +2,7 @@
 part rules, proofs/analysis
 
 import ./landing { Landing }
-import ./names { Name }
+import ./names { Name, Spelling }
 import ./ordering { Margin }
 import ./resolver { Callee, Resolver }
 import ./scoring { Usage }

@@ -14,6 +14,7 @@ pub type Vocabulary {
   pub readonly lookalikes: Lookalikes,
   parameter_counts: Map<Text, Int>,  // How many of the parameters have each word.
 }
+  claim @lookalikes.has_just(@parameters, @parameters)
   claim every _, count in @parameter_counts { count >= 1 }
   claim every parameter in @parameters {
     every word in parameter.words { @parameter_counts.has(word) }
@@ -21,7 +22,7 @@ pub type Vocabulary {
 
 pub fn Vocabulary.of(parameter_names: [Text]) -> Vocabulary {
   claim result.parameters.size == parameter_names.size
-  claim every at, name in parameter_names { result.parameters[at].words == names.words_of(name) }
+  claim every name in parameter_names { Spelling.of(name) returns _ }
   claim every at, name in parameter_names { result.parameters[at] == Spelling.of(name) }
 
   parameters = parameter_names.map(name => Spelling.of(name))
@@ -101,8 +102,18 @@ fn Vocabulary.is_reversal(self, words: [Text], parameter_words: [Text]) -> Bool 
     and @parameters.any(other => other.words == words)
 }
 
-// Whether a name spells a lookalike of a parameter, and so isn't meant for it.
+// Whether a name spells a twin of a parameter, or is exactly a restyling of it.
+pub spec fn Vocabulary.spells_lookalike(self, spelling: Spelling, parameter: Size) -> Bool {
+  wanted = @parameters.get(parameter) else return false
+  (spelling.is_twin_of(wanted)
+      and any other in @parameters { other.all_words == spelling.all_words })
+    or (spelling.is_restyling_of(wanted)
+      and any other in @parameters { other.text == spelling.text })
+}
+
 pub fn Vocabulary.rules_out(self, spelling: Spelling, parameter: Size) -> Bool {
+  claim result == @spells_lookalike(spelling, parameter)
+
   @lookalikes.rules_out(spelling, @parameters[parameter])
 }
 
@@ -111,10 +122,10 @@ pub fn Vocabulary.rules_out(self, spelling: Spelling, parameter: Size) -> Bool {
 pub fn Vocabulary.fit(self, reading: Reading, parameter: Size) -> Percent {
   require parameter < @parameters.size
   claim if reading.is_just(@parameters[parameter].words) and not reading.known_words.is_empty() {
-    result == 100 or @rules_out(reading.last_part, parameter)
+    result == 100 or @spells_lookalike(reading.last_part, parameter)
   }
 
-  claim if @rules_out(reading.last_part, parameter) { result == 0 }
+  claim if @spells_lookalike(reading.last_part, parameter) { result == 0 }
 
   claim if every word in reading.known_words { not @parameters[parameter].words.has(word) } {
     result == 0
@@ -156,6 +167,17 @@ pub proof fn own_name_fits_best(parameter_names: [Text], own: Size, other: Size)
   }
 
   if Vocabulary.of(parameter_names) returns vocabulary {
+    prove vocabulary.parameters[own].text == parameter_names[own]
+    prove vocabulary.parameters[other].text == parameter_names[other]
+    prove if Name.of([parameter_names[own]]) is some(name) {
+      name.last_part == vocabulary.parameters[own]
+    }
+
+    prove if vocabulary.parameters[own].words == vocabulary.parameters[other].words
+        and parameter_names[own] != parameter_names[other] {
+      vocabulary.spells_lookalike(vocabulary.parameters[own], other)
+    }
+
     words = vocabulary.parameters[own].words
     others = vocabulary.parameters[other].words
     if names.match_in_any_order(words, others) {

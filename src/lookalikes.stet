@@ -8,13 +8,35 @@ pub type Lookalikes {
   restyled: Set<Text> = Set(),     // Each parameter that has a restyling.
 }
 
-pub fn Lookalikes.among(parameters: [Spelling]) -> Lookalikes {
-  var found = Lookalikes {}
-  for _, alike in parameters.group_by(each => each.words) {
-    for each in alike {
-      if alike.any(other => each.is_twin_of(other)) { found.twins.add(each.all_words) }
-      if alike.any(other => each.is_restyling_of(other)) { found.restyled.add(each.text) }
+// Whether it has just those of the chosen parameters that have a twin or a restyling among them
+// all.
+pub spec fn Lookalikes.has_just(self, chosen: [Spelling], parameters: [Spelling]) -> Bool {
+  opaque
+  (every all_words: List<Text> {
+    @twins.has(all_words) == any each in chosen {
+      each.all_words == all_words and any other in parameters { each.is_twin_of(other) }
     }
+  })
+    and every text: Text {
+      @restyled.has(text) == any each in chosen {
+        each.text == text and any other in parameters { each.is_restyling_of(other) }
+      }
+    }
+}
+
+pub fn Lookalikes.among(parameters: [Spelling]) -> Lookalikes {
+  claim result.has_just(parameters, parameters)
+
+  by_words = parameters.group_by(each => each.words)
+  var found = Lookalikes {}
+  for at, each in parameters {
+    invariant found.has_just(parameters[..at], parameters)
+
+    alike = by_words.get(each.words) else panic("every parameter is in a group")
+    prove every other in alike { parameters.has(other) }
+    prove every other in parameters { other.words != each.words or alike.has(other) }
+    if alike.any(other => each.is_twin_of(other)) { found.twins.add(each.all_words) }
+    if alike.any(other => each.is_restyling_of(other)) { found.restyled.add(each.text) }
   }
 
   found

@@ -19,9 +19,12 @@ pub type Spelling {
   pub readonly words: List<Text>,      // Just oil, for those.
 }
   claim are_distinct(@words)
+  claim split(@text) returns _ and @all_words == split(@text)
+  claim words_that_count(@all_words) returns _ and @words == words_that_count(@all_words)
 
 pub fn Spelling.of(identifier: Str) -> Spelling {
-  claim result.text == identifier and result.words == words_of(identifier)
+  claim result.text == identifier
+  claim if identifier.is_empty() { result.words.is_empty() }
 
   all_words = split(identifier)
   Spelling { text: identifier, all_words, words: words_that_count(all_words) }
@@ -64,14 +67,14 @@ pub spec fn match_in_any_order(first: [Text], second: [Text]) -> Bool {
 
 // Reads a name from its dotted parts. Returns none if it's uninformative.
 pub fn Name.of(parts: [Text]) -> Name? {
-  claim if result is some(name) and parts.size == 1 { name.is_just(words_of(parts[0])) }
-  claim if parts.last() is some(last) { may_end_in(result, words_of(last)) }
+  claim if result is some(name) and parts.size == 1 { name.is_just(Spelling.of(parts[0]).words) }
+  claim if parts.last() is some(last) { may_end_in(result, Spelling.of(last).words) }
   claim if result is some(name) and parts.last() is some(last) {
     name.last_part == Spelling.of(last)
   }
 
   last_part = Spelling.of(try parts.last())
-  owner_words = words_of(parts[..parts.size - 1].join("_"))
+  owner_words = Spelling.of(parts[..parts.size - 1].join("_")).words
   if not last_part.words.any(is_informative) and not owner_words.any(is_informative) { return none }
   Name { owner_words, last_part }
 }
@@ -88,14 +91,6 @@ fn is_informative(word: Text) -> Bool {
   word.size > 1 or word is "x" | "y" | "z"
 }
 
-// Returns an identifier's words in lower case, each once, without the filler words.
-pub fn words_of(identifier: Str) -> List<Text> {
-  claim if identifier.is_empty() { result.is_empty() }
-  claim are_distinct(result)
-
-  words_that_count(split(identifier))
-}
-
 fn words_that_count(all_words: [Text]) -> List<Text> {
   claim if all_words.is_empty() { result.is_empty() }
   claim are_distinct(result)
@@ -108,6 +103,7 @@ fn words_that_count(all_words: [Text]) -> List<Text> {
   kept
 }
 
+// Returns an identifier's words, in lower case.
 fn split(identifier: Str) -> List<Text> {
   claim if identifier.is_empty() { result.is_empty() }
 

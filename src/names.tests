@@ -1,4 +1,4 @@
-fn spaced(identifier: Str) -> Text { words_of(identifier).join(" ") }
+fn spaced(identifier: Str) -> Text { Spelling.of(identifier).words.join(" ") }
 
 test "every style of name gives the same words" {
   style = each("boom_angle", "boomAngle", "BoomAngle", "BOOM_ANGLE", "__boom__angle_", "boom angle")

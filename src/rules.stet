@@ -58,9 +58,9 @@ spec fn Site.has_plain_swap(self) -> Bool {
         and second_parts == [first_name]
         and Name.of(first_parts) is not none
         and Name.of(second_parts) is not none
-        and (names.are_unrelated(names.words_of(first_name), names.words_of(second_name))
+        and (names.are_unrelated(Spelling.of(first_name).words, Spelling.of(second_name).words)
           or (first_name != second_name
-            and names.words_of(first_name) == names.words_of(second_name)))
+            and Spelling.of(first_name).words == Spelling.of(second_name).words))
     }
   }
 }

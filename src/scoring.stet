@@ -30,7 +30,7 @@ pub spec fn Usage.spells_lookalike(self, argument: Size, parameter: Size) -> Boo
 pub spec fn Usage.is_named(self, argument: Size, parameter: Size) -> Bool {
   @names.get(argument) is some(some(name))
     and @parameters.get(parameter) is some(wanted)
-    and name.is_just(names.words_of(wanted))
+    and name.is_just(Spelling.of(wanted).words)
     and not @spells_lookalike(argument, parameter)
 }
 
@@ -46,7 +46,7 @@ pub spec fn Usage.has_own_names(self) -> Bool {
   every slot in @slots {
     @names.get(slot.argument) is some(name)
       and @parameters.get(slot.parameter) is some(wanted)
-      and names.may_end_in(name, names.words_of(wanted))
+      and names.may_end_in(name, Spelling.of(wanted).words)
       and not @spells_lookalike(slot.argument, slot.parameter)
   }
 }
@@ -61,8 +61,8 @@ pub spec fn Usage.has_plain_swap(self) -> Bool {
         and ((@spells_lookalike(first.argument, first.parameter)
             and @spells_lookalike(second.argument, second.parameter))
           or names.are_unrelated(
-            names.words_of(@parameters[first.parameter]),
-            names.words_of(@parameters[second.parameter]),
+            Spelling.of(@parameters[first.parameter]).words,
+            Spelling.of(@parameters[second.parameter]).words,
           ))
     }
   }
@@ -70,6 +70,7 @@ pub spec fn Usage.has_plain_swap(self) -> Bool {
 
 // In a plain swap, each name gains 100 by moving, and other callers can take none of it back.
 spec fn is_fair(verdict: Suggestion?, usage: Usage, margin: Margin) -> Bool {
+  opaque
   better = verdict else return not (usage.has_plain_swap() and margin <= 200)
   better.gain >= margin
     and better.is_consistent(usage.slots)
@@ -115,10 +116,6 @@ fn Usage.suggest(
   margin: Margin,
 ) -> Suggestion? {
   proved require vocabulary.parameters.size == @parameters.size
-  proved require every at, name in @parameters {
-    vocabulary.parameters[at].words == names.words_of(name)
-  }
-
   proved require every at, name in @parameters { vocabulary.parameters[at] == Spelling.of(name) }
   claim is_fair(result, self, margin)
 

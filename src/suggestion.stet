@@ -94,12 +94,12 @@ pub spec fn Question.is_named(self, argument: Size, parameter: Size) -> Bool {
   @names.get(argument) is some(some(name))
     and @vocabulary.parameters.get(parameter) is some(wanted)
     and name.is_just(wanted.words)
-    and not @vocabulary.rules_out(name.last_part, parameter)
+    and not @vocabulary.spells_lookalike(name.last_part, parameter)
 }
 
 spec fn Question.spells_lookalike(self, slot: Landing) -> Bool {
   @names.get(slot.argument) is some(some(name))
-    and @vocabulary.rules_out(name.last_part, slot.parameter)
+    and @vocabulary.spells_lookalike(name.last_part, slot.parameter)
 }
 
 // Whether two arguments have the names of each other's parameters, which share no word, or are
