@@ -167,17 +167,6 @@ pub proof fn own_name_fits_best(parameter_names: [Text], own: Size, other: Size)
   }
 
   if Vocabulary.of(parameter_names) returns vocabulary {
-    prove vocabulary.parameters[own].text == parameter_names[own]
-    prove vocabulary.parameters[other].text == parameter_names[other]
-    prove if Name.of([parameter_names[own]]) is some(name) {
-      name.last_part == vocabulary.parameters[own]
-    }
-
-    prove if vocabulary.parameters[own].words == vocabulary.parameters[other].words
-        and parameter_names[own] != parameter_names[other] {
-      vocabulary.spells_lookalike(vocabulary.parameters[own], other)
-    }
-
     words = vocabulary.parameters[own].words
     others = vocabulary.parameters[other].words
     if names.match_in_any_order(words, others) {
