@@ -1,1 +1,2 @@
-# syntax.py needs only Python's standard library.
+# syntax.py needs only Python's standard library, and its own parts.
+# files: src/reader

@@ -12,6 +12,11 @@ from stet import (
     NotPython, Parameter, ParameterKind, Passing, Reference, Scope, Step,
 )
 
+from reader.nodes import (
+    has_option, is_literal, last_name, options_of, printable, root_of, strings_in, without_subscript,
+)
+from reader.quoting import Quoter
+
 # The parser warns about such things as unknown escapes, which aren't this tool's business.
 warnings.simplefilter("ignore")
 
@@ -97,11 +102,10 @@ class Reader:
     """Walks a tree without recursion, since a long sum is a very deep one."""
 
     def __init__(self, text):
-        self.lines = text.encode().split(b"\n")  # The tree's columns count UTF-8 bytes.
+        self.quoter = Quoter(text)
         self.blocks, self.functions, self.calls, self.pending = [], [], [], []
         self.classes, self.star_imports, self.import_lines = [], [], []
         self.copies = []  # Each assignment of one name to another, with its block.
-        self.misplaced = {}  # For each node whose position may be wrong, the f-string that has it.
 
     def read(self, tree):
         self.visit(self.new_block("module", None), tree)
@@ -188,9 +192,7 @@ class Reader:
         self.read_children(node, block)
 
     def read_JoinedStr(self, node, block):
-        # Before 3.12, Python misplaces a string of several lines in a field, and all that it holds.
-        if node not in self.misplaced and any(map(has_string_of_lines, expressions_in(node))):
-            self.misplaced.update((inner, node) for inner in ast.walk(node) if inner is not node)
+        self.quoter.note_f_string(node)
         self.read_children(node, block)
 
     def read_FunctionDef(self, node, block):
@@ -271,7 +273,7 @@ class Reader:
         self.visit(block, node.annotation, node.value)
 
     def assign(self, target, value, block):
-        if is_constant(value, None):  # None can't be called, so it's never what a call reaches.
+        if is_literal(value, None):  # None can't be called, so it's never what a call reaches.
             bindings = []
         elif fields := named_tuple_fields(value):
             name = last_name(target) or "namedtuple"
@@ -340,17 +342,17 @@ class Reader:
 
     def finished_call(self, node, block):
         callee = reference_to(node.func, block)
-        place = self.misplaced.get(node, node)
+        line, column = self.quoter.place_of(node)
 
         # The arguments' ends are in order, even where their starts are misplaced.
         written = sorted(node.args + node.keywords, key=lambda each: (each.end_lineno, each.end_col_offset))
         return Call(
-            line=place.lineno,
-            column=len(self.lines[place.lineno - 1][:place.col_offset].decode()) + 1,
+            line=line,
+            column=column,
             within=block.within,
             holder=block.holder,
             callee=callee,
-            callee_text=self.text_of(node.func) if callee else "",
+            callee_text=self.quoter.text_of(node.func) if callee else "",
             arguments=[self.argument_of(each, block) for each in written],
         )
 
@@ -364,7 +366,7 @@ class Reader:
             passing = Passing.position
         variable, parts, path = self.name_of(node, block)
         local_to = variable and self.blocks[block.owner_of(block.mangled(variable))].function
-        return Argument(passing, self.text_of(node), self.unscaled_text(path), parts, local_to)
+        return Argument(passing, self.quoter.text_of(node), self.unscaled_text(path), parts, local_to)
 
     def name_of(self, node, block):
         """Returns the variable that a value comes from, if any, the names that describe it, and their path.
@@ -411,7 +413,7 @@ class Reader:
         text = None
         for inner, outer in pairwise(reversed(path)):
             if isinstance(outer, ast.BinOp):
-                text = text or self.text_of(inner)
+                text = text or self.quoter.text_of(inner)
             elif text:
                 text = self.text_around(text, outer)
         return text
@@ -427,28 +429,11 @@ class Reader:
             case ast.Attribute(attr=name):
                 return f"{owner}.{name}"
             case ast.Subscript(slice=key):
-                return f"{owner}[{self.text_of(key)}]"
+                return f"{owner}[{self.quoter.text_of(key)}]"
             case ast.Call(args=[]):
                 return f"{owner}()"
             case ast.Call(func=conversion, args=[_, *rest], keywords=keywords):
-                return f"{self.text_of(conversion)}({', '.join([text, *map(self.text_of, rest + keywords)])})"
-
-    def text_of(self, node):
-        """Returns an expression on one printable line, in a form that's valid as any argument."""
-        text = None if node in self.misplaced else self.source_of(node)
-        if text is None or not text.isprintable():
-            try:
-                return unparsed(node)
-            except (RecursionError, SyntaxError, ValueError):  # Python can't write it, so keep it as it is.
-                if text is None:
-                    raise NotPython(self.misplaced[node].lineno, "an f-string is too deeply nested to quote")
-        return f"({text})" if isinstance(node, (ast.NamedExpr, ast.Yield, ast.YieldFrom)) else text
-
-    def source_of(self, node):
-        first, *rest = self.lines[node.lineno - 1:node.end_lineno]
-        if not rest:
-            return first[node.col_offset:node.end_col_offset].decode()
-        return b"\n".join([first[node.col_offset:], *rest[:-1], rest[-1][:node.end_col_offset]]).decode()
+                return f"{self.quoter.text_of(conversion)}({', '.join([text, *map(self.quoter.text_of, rest + keywords)])})"
 
 
 def parts_of_key(key):
@@ -493,30 +478,6 @@ def is_constant_factor(node):
             case _:
                 return False
     return True
-
-
-def root_of(node):
-    """Returns what comes before the dots, such as `links[0]` in `links[0].pin.x`."""
-    while isinstance(node, ast.Attribute):
-        node = node.value
-    return node
-
-
-def unparsed(node):
-    text = ast.unparse(node)
-    if "\\" in text:
-        ast.parse(text)  # Before 3.12, Python may put an escape in an f-string's braces, where it can't be.
-    return printable(text)
-
-
-def expressions_in(string):
-    """Returns what an f-string has in braces, including in its formats."""
-    return [each.value for each in ast.walk(string) if isinstance(each, ast.FormattedValue)]
-
-
-def has_string_of_lines(node):
-    strings = (each for each in ast.walk(node) if isinstance(each, (ast.Constant, ast.JoinedStr)))
-    return any(string.lineno != string.end_lineno for string in strings)
 
 
 def names_set_by(statement):
@@ -678,40 +639,3 @@ def named_tuple_fields(node):
             return None
     has_default = "defaults" in options_of(node)
     return names and [Parameter(printable(name), has_default=has_default) for name in names]
-
-
-def strings_in(node):
-    """Returns the items of a list or a tuple of string literals, and None for anything else."""
-    if isinstance(node, (ast.List, ast.Tuple)):
-        if all(isinstance(item, ast.Constant) and isinstance(item.value, str) for item in node.elts):
-            return [printable(item.value) for item in node.elts]
-    return None
-
-
-def options_of(node):
-    """Returns a call's keyword arguments by name. Anything else has none."""
-    return {option.arg: option.value for option in getattr(node, "keywords", [])}
-
-
-def has_option(node, name, value):
-    return is_constant(options_of(node).get(name), value)
-
-
-def without_subscript(node):
-    return node.value if isinstance(node, ast.Subscript) else node
-
-
-def last_name(node):
-    """Returns cache for `cache`, `functools.cache` or `cache()`, and None if there's no such name."""
-    if isinstance(node, ast.Call):
-        node = node.func
-    return getattr(node, "id", None) or getattr(node, "attr", None)
-
-
-def is_constant(node, value):
-    return isinstance(node, ast.Constant) and node.value is value
-
-
-def printable(text):
-    """Escapes lone surrogates, which Stet's text can't hold."""
-    return text.encode(errors="backslashreplace").decode()

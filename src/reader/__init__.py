@@ -1,0 +1,1 @@
+"""The parts of syntax.py, which reads a Python file for syntax.stet."""
