@@ -1,21 +1,20 @@
 """The Python side of syntax.stet: lists a file's scopes, definitions and calls."""
 import ast
-import builtins
 import unicodedata
 import warnings
-from collections import defaultdict, namedtuple
 from importlib.util import decode_source
 from itertools import pairwise
 
 from stet import (
     Argument, Binding, Call, Class, Exports, Field, Function, FunctionKind, Module, ModuleName,
-    NotPython, Parameter, ParameterKind, Passing, Reference, Scope, Step,
+    NotPython, Parameter, ParameterKind, Passing,
 )
 
 from reader.nodes import (
     has_option, is_literal, last_name, options_of, printable, root_of, strings_in, without_subscript,
 )
 from reader.quoting import Quoter
+from reader.scopes import Alias, OpenClass, Scopes, reference_to
 
 # The parser warns about such things as unknown escapes, which aren't this tool's business.
 warnings.simplefilter("ignore")
@@ -32,12 +31,6 @@ IMPLICIT_CLASS_METHODS = {"__class_getitem__", "__init_subclass__"}
 # An annotation such as Optional[Arm] means the class in its brackets.
 TYPE_WRAPPERS = {"Annotated", "ClassVar", "Final", "Optional"}
 
-# A binding to an expression. It can't be made a Reference until every scope's names are known.
-Alias = namedtuple("Alias", "node block")
-
-# A class that's being read: its index, its node, and the blocks that `Class` has the scopes of.
-OpenClass = namedtuple("OpenClass", "index node body instance")
-
 
 def parse(source: bytes) -> Module:
     try:
@@ -52,131 +45,50 @@ def parse(source: bytes) -> Module:
     return Reader(text).read(tree)
 
 
-class Block:
-    """A scope that's being read. Its kind is module, class, function, comprehension or hidden."""
-
-    def __init__(self, index, kind, parent):
-        self.index, self.kind, self.parent = index, kind, parent
-        self.names, self.globals, self.nonlocals = {}, set(), set()
-        self.imported = set()  # Those of its names that an import binds.
-        self.open_class = parent and parent.open_class
-        self.function = None  # If it's the body of a `def`, that function's index.
-        self.within = parent.within if parent else []  # The index of each `def` whose body has it.
-        self.holder = parent.holder if parent else ""  # Those and the classes, as in `Arm.dig`.
-        self.receiver = None  # In a method and its inner functions, the name of its `self`.
-        self.first_parameter = parent.first_parameter if kind == "comprehension" else None
-        self.certain = set()  # In a class's body, the names that it binds under no condition.
-        self.doubtful = set()  # In a class's body, its names that may mean a global there.
-
-    def bind(self, name, *bindings):
-        self.names.setdefault(self.mangled(name), []).extend(bindings)
-
-    def bind_import(self, name, binding):
-        self.imported.add(self.mangled(name))
-        self.bind(name, binding)
-
-    def qualified(self, name):
-        return f"{self.holder}.{name}" if self.holder else name
-
-    def mangled(self, name):
-        """Returns what Python makes of a name here. In class Arm, `__solve` is `_Arm__solve`."""
-        if name[:2] != "__" or name[-2:] == "__" or not self.open_class:
-            return name
-        owner = self.open_class.node.name.lstrip("_")
-        return f"_{owner}{name}" if owner else name
-
-    def owner_of(self, name):
-        """Returns the index of the scope that a name used here belongs to, by Python's rules."""
-        block = self
-        while block.parent:
-            if block is self or block.kind != "class":
-                if name in block.globals:
-                    break
-                if name in block.names and name not in block.nonlocals:
-                    return block.index
-            block = block.parent
-        return 0
-
-
 class Reader:
     """Walks a tree without recursion, since a long sum is a very deep one."""
 
     def __init__(self, text):
-        self.quoter = Quoter(text)
-        self.blocks, self.functions, self.calls, self.pending = [], [], [], []
+        self.scopes, self.quoter = Scopes(), Quoter(text)
+        self.functions, self.calls, self.pending = [], [], []
         self.classes, self.star_imports, self.import_lines = [], [], []
-        self.copies = []  # Each assignment of one name to another, with its block.
 
     def read(self, tree):
-        self.visit(self.new_block("module", None), tree)
+        self.visit(self.scopes.module, tree)
         while self.pending:
             node, block = self.pending.pop()
             getattr(self, "read_" + type(node).__name__, self.read_children)(node, block)
 
-        self.mark_doubtful_names()
-        self.mark_copied_builtins()
-        scopes = [Scope({}) for _ in self.blocks]
-        for block in self.blocks:
-            for name, bindings in block.names.items():
-                owned = scopes[block.owner_of(name)].names.setdefault(name, [])
-                owned.extend(map(finished_binding, bindings))
-
+        scopes = self.scopes.finish(has_star_imports=bool(self.star_imports))
         calls = [self.finished_call(node, block) for node, block in self.calls]
         calls.sort(key=lambda call: (call.line, call.column))
         classes = [finished_class(open_class, block) for open_class, block in self.classes]
         return Module(scopes, self.functions, classes, calls, self.star_imports, self.exports())
 
-    def mark_doubtful_names(self):
-        """Where a class's body hasn't bound one of its names, a global or a base's member answers."""
-        outer = {name for block in self.blocks for name in block.names if block.owner_of(name) == 0}
-        outer.update(dir(builtins))
-        for (_, node, body, _), _ in self.classes:
-            names = set(body.names)
-            body.doubtful = names if self.star_imports else names & outer
-            if bases_of(node):
-                for name in names - body.certain - body.globals - body.nonlocals:
-                    body.bind(name, Binding.unknown)
-
-    def mark_copied_builtins(self):
-        """A global that's copied back to itself, as in `open = open`, may get the builtin of its name."""
-        origins = defaultdict(set)
-        for name, origin, block in self.copies:
-            if block.owner_of(name) == block.owner_of(origin) == 0:
-                origins[name].add(origin)
-        for name in origins.keys() & dir(builtins):
-            reached, newest = set(), {name}
-            while newest := {origin for each in newest for origin in origins[each]} - reached:
-                reached |= newest
-            if name in reached:
-                self.blocks[0].bind(name, Binding.unknown)
-
     def exports(self):
         if any(last_name(getattr(call.func, "value", None)) == "__all__" for call, _ in self.calls):
             return None  # It's changed by a call such as `__all__.extend(...)`.
-        match self.blocks[0].names.get("__all__"):
+        match self.scopes.module.names.get("__all__"):
             case [Alias(node=node)]:
                 if (names := strings_in(node)) is not None:
                     return Exports(names, any(line <= node.lineno for line in self.import_lines))
         return None
-
-    def new_block(self, kind, parent):
-        self.blocks.append(Block(len(self.blocks), kind, parent))
-        return self.blocks[-1]
 
     def add_function(self, name, node, kind, parameters):
         self.functions.append(Function(name, node.lineno, kind, parameters))
         return len(self.functions) - 1
 
     def add_class(self, node, block):
-        body = self.new_block("class", block)
+        """Returns the class's index, and the block for its body."""
+        body = self.scopes.add("class", block)
         body.holder = block.qualified(node.name)
-        body.open_class = OpenClass(len(self.classes), node, body, self.new_block("hidden", block))
+        body.open_class = OpenClass(len(self.classes), node, bases_of(node), body, self.scopes.add("hidden", block))
         self.classes.append((body.open_class, block))
-        return body.open_class
+        return body.open_class.index, body
 
     def add_named_tuple(self, name, call, fields, block):
         node = ast.ClassDef(name=name, bases=[], keywords=[], body=[], decorator_list=[])
-        index, _, body, _ = self.add_class(node, block)
+        index, body = self.add_class(node, block)
         new = self.add_function(name, call, FunctionKind.new, [Parameter("cls"), *fields])
         body.bind("__new__", Binding.function(new))
         return index
@@ -206,7 +118,7 @@ class Reader:
         elif "overload" not in decorators:
             block.bind(node.name, Binding.function(index))
 
-        body = self.new_block("function", block)
+        body = self.scopes.add("function", block)
         body.function, body.within = index, [*block.within, index]
         body.holder = block.qualified(node.name)
         if all(parameter.name != block.receiver for parameter in parameters):
@@ -229,14 +141,14 @@ class Reader:
     read_AsyncFunctionDef = read_FunctionDef
 
     def read_Lambda(self, node, block):
-        body = self.new_block("function", block)
+        body = self.scopes.add("function", block)
         for parameter in parameters_of(node.args):
             body.bind(parameter.name, Binding.unknown)
         self.visit(block, node.args)
         self.visit(body, node.body)
 
     def read_ClassDef(self, node, block):
-        index, _, body, _ = self.add_class(node, block)
+        index, body = self.add_class(node, block)
         block.bind(node.name, Binding.class_(index))
         self.add_generated_constructor(node, index, body)
         body.certain = {*body.names, *(body.mangled(name) for each in node.body for name in names_set_by(each))}
@@ -259,7 +171,7 @@ class Reader:
         first = node.generators[0]
         rest = [child for child in ast.iter_child_nodes(node) if child is not first]
         self.visit(block, first.iter)
-        self.visit(self.new_block("comprehension", block), first.target, *first.ifs, *rest)
+        self.visit(self.scopes.add("comprehension", block), first.target, *first.ifs, *rest)
 
     read_SetComp = read_DictComp = read_GeneratorExp = read_ListComp
 
@@ -281,7 +193,7 @@ class Reader:
         else:
             bindings = [Alias(value, block)]
         if isinstance(target, ast.Name) and isinstance(value, ast.Name):
-            self.copies.append((target.id, value.id, block))
+            self.scopes.note_copy(target.id, value.id, block)
         self.store(target, bindings, block)
 
     def store(self, target, bindings, block):
@@ -365,7 +277,7 @@ class Reader:
         else:
             passing = Passing.position
         variable, parts, path = self.name_of(node, block)
-        local_to = variable and self.blocks[block.owner_of(block.mangled(variable))].function
+        local_to = variable and block.owner_of(block.mangled(variable)).function
         return Argument(passing, self.quoter.text_of(node), self.unscaled_text(path), parts, local_to)
 
     def name_of(self, node, block):
@@ -405,7 +317,7 @@ class Reader:
         if not isinstance(root, ast.Name):
             return False
         name = block.mangled(root.id)
-        owner = self.blocks[block.owner_of(name)]
+        owner = block.owner_of(name)
         return root is function or name in owner.imported or name not in owner.names
 
     def unscaled_text(self, path):
@@ -527,7 +439,7 @@ def instance_of(annotation, block):
 
 
 def finished_class(open_class, block):
-    references = [reference_to(base, block) for base in bases_of(open_class.node)]
+    references = [reference_to(base, block) for base in open_class.bases]
     fields = fields_of(open_class.node) if dataclass_decorator(open_class.node) else None
     valued_names = [name for each in open_class.node.body if leaves_value(each) for name in names_set_by(each)]
     return Class(fields, valued_names, references, open_class.body.index, open_class.instance.index)
@@ -546,40 +458,6 @@ def leaves_value(statement):
 
 def is_field(node):
     return isinstance(node, ast.Call) and last_name(node) == "field"
-
-
-def finished_binding(binding):
-    if not isinstance(binding, Alias):
-        return binding
-    reference = reference_to(binding.node, binding.block)
-    return Binding.alias(reference) if reference else Binding.unknown
-
-
-def reference_to(node, block):
-    steps = []
-    while isinstance(node, (ast.Attribute, ast.Call)):
-        if isinstance(node, ast.Attribute):
-            steps.append(Step.attribute(block.mangled(node.attr)))
-            node = node.value
-        elif getattr(node.func, "id", None) == "super" and block.open_class:
-            steps.append(Step.parents(block.open_class.index))
-            node = receiver_of_super(node, block)
-        else:
-            steps.append(Step.call)
-            node = node.func
-    if isinstance(node, ast.Name) and (name := block.mangled(node.id)) not in block.doubtful:
-        return Reference(block.owner_of(name), name, steps[::-1])
-    return None
-
-
-def receiver_of_super(call, block):
-    """Returns the instance or the class that `super` binds to, or None if it names another class."""
-    match call.args:
-        case [] if block.first_parameter:
-            return ast.Name(block.first_parameter)
-        case [own_class, receiver] if last_name(own_class) == block.open_class.node.name:
-            return receiver
-    return None
 
 
 def parameters_of(arguments):
