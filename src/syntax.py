@@ -1,26 +1,22 @@
 """The Python side of syntax.stet: lists a file's scopes, definitions and calls."""
 import ast
-import unicodedata
 import warnings
 from importlib.util import decode_source
-from itertools import pairwise
 
 from stet import (
-    Argument, Binding, Call, Class, Exports, Field, Function, FunctionKind, Module, ModuleName,
-    NotPython, Parameter, ParameterKind, Passing,
+    Binding, Call, Class, Exports, Field, Function, FunctionKind, Module, ModuleName,
+    NotPython, Parameter, ParameterKind,
 )
 
+from reader.arguments import argument_of
 from reader.nodes import (
-    has_option, is_literal, last_name, options_of, printable, root_of, strings_in, without_subscript,
+    has_option, is_literal, last_name, options_of, printable, strings_in, without_subscript,
 )
 from reader.quoting import Quoter
 from reader.scopes import Alias, OpenClass, Scopes, reference_to
 
 # The parser warns about such things as unknown escapes, which aren't this tool's business.
 warnings.simplefilter("ignore")
-
-# A value that passes through one of these is still what its name says.
-CONVERSIONS = {"abs", "deg2rad", "degrees", "float", "int", "rad2deg", "radians", "round", "str"}
 
 # A function with one of these decorators isn't what a call of its name reaches.
 PROPERTIES = {"abstractproperty", "cached_property", "deleter", "getter", "property", "setter"}
@@ -265,131 +261,8 @@ class Reader:
             holder=block.holder,
             callee=callee,
             callee_text=self.quoter.text_of(node.func) if callee else "",
-            arguments=[self.argument_of(each, block) for each in written],
+            arguments=[argument_of(each, block, self.quoter) for each in written],
         )
-
-    def argument_of(self, node, block):
-        if isinstance(node, ast.keyword):
-            passing = Passing.keyword(node.arg) if node.arg else Passing.double_star
-            node = node.value
-        elif isinstance(node, ast.Starred):
-            passing, node = Passing.star, node.value
-        else:
-            passing = Passing.position
-        variable, parts, path = self.name_of(node, block)
-        local_to = variable and block.owner_of(block.mangled(variable)).function
-        return Argument(passing, self.quoter.text_of(node), self.unscaled_text(path), parts, local_to)
-
-    def name_of(self, node, block):
-        """Returns the variable that a value comes from, if any, the names that describe it, and their path.
-
-        For `-radians(arm["boom"] / 10)`, the variable is arm, and the names are arm and boom.
-        The path has the value's nodes, from the outermost to the last that gives a name.
-        """
-        parts, path, depth = [], [], 0
-        while True:
-            path.append(node)
-            match node:
-                case ast.Name(id=name):
-                    return name, [name, *reversed(parts)], path
-                case ast.Attribute(value=node, attr=name):
-                    parts.append(name)
-                    depth = len(path)
-                case ast.Subscript(value=node, slice=ast.Constant(value=str(key))):
-                    parts.extend(reversed(parts_of_key(key)))
-                    depth = len(path)
-                case ast.Subscript(value=node) | ast.Await(value=node) | ast.UnaryOp(op=ast.USub(), operand=node):
-                    pass
-                case ast.Call(func=node, args=[], keywords=[]):
-                    pass
-                case ast.Call(func=function, args=[first, *_]) if self.is_conversion(function, block):
-                    node = first
-                case ast.BinOp() if value := scaled_value(node):
-                    node = value
-                case _:
-                    return None, parts[::-1], path[:depth]
-
-    def is_conversion(self, function, block):
-        """`np.round(boom)` is still boom, but `boom.round(digits)` isn't digits."""
-        if last_name(function) not in CONVERSIONS:
-            return False
-        root = root_of(function)
-        if not isinstance(root, ast.Name):
-            return False
-        name = block.mangled(root.id)
-        owner = block.owner_of(name)
-        return root is function or name in owner.imported or name not in owner.names
-
-    def unscaled_text(self, path):
-        """Returns a value's text without the constants on its name's path, or None if there are none."""
-        text = None
-        for inner, outer in pairwise(reversed(path)):
-            if isinstance(outer, ast.BinOp):
-                text = text or self.quoter.text_of(inner)
-            elif text:
-                text = self.text_around(text, outer)
-        return text
-
-    def text_around(self, text, node):
-        """Returns the text of a node on a name's path, given that of the next node in."""
-        owner = f"({text})" if text.startswith(("-", "await ")) else text
-        match node:
-            case ast.UnaryOp():
-                return f"-{text}"
-            case ast.Await():
-                return f"await {owner}"
-            case ast.Attribute(attr=name):
-                return f"{owner}.{name}"
-            case ast.Subscript(slice=key):
-                return f"{owner}[{self.quoter.text_of(key)}]"
-            case ast.Call(args=[]):
-                return f"{owner}()"
-            case ast.Call(func=conversion, args=[_, *rest], keywords=keywords):
-                return f"{self.quoter.text_of(conversion)}({', '.join([text, *map(self.quoter.text_of, rest + keywords)])})"
-
-
-def parts_of_key(key):
-    """Returns `arm`, `boom_angle` and `max deg` for "/arm/boom_angle.max:deg"."""
-    parts = ("".join(map(unpunctuated, part)) for part in key.replace("/", ".").split("."))
-    return [printable(part) for part in parts if part.strip("_ ")]
-
-
-def unpunctuated(char):
-    """An underscore stays, since a key may be exactly a parameter's name."""
-    is_separator = char.isspace() or unicodedata.category(char)[0] in "PS"
-    return " " if is_separator and char != "_" else char
-
-
-def scaled_value(node):
-    """Returns what a product multiplies or divides by constants, or None if it has no one such value."""
-    value = node
-    while True:
-        match value:
-            case ast.BinOp(op=ast.Mult() | ast.Div(), left=left, right=right) if is_constant_factor(right):
-                value = left
-            case ast.BinOp(op=ast.Mult(), left=left, right=right) if is_constant_factor(left):
-                value = right
-            case _:
-                return None if isinstance(value, ast.BinOp) or is_constant_factor(value) else value
-
-
-def is_constant_factor(node):
-    """Numbers and names such as `math.pi` and `DEG` are, as are their negatives, products and quotients."""
-    pending = [node]
-    while pending:
-        match pending.pop():
-            case ast.BinOp(op=ast.Mult() | ast.Div(), left=left, right=right):
-                pending += left, right
-            case ast.UnaryOp(op=ast.USub(), operand=operand):
-                pending.append(operand)
-            case ast.Constant(value=number) if type(number) in (int, float):  # True is an instance of int.
-                pass
-            case (ast.Name(id=name) | ast.Attribute(attr=name)) as dotted if name == "pi" or name.isupper():
-                if not isinstance(root_of(dotted), ast.Name):
-                    return False
-            case _:
-                return False
-    return True
 
 
 def names_set_by(statement):
