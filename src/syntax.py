@@ -1,17 +1,18 @@
-"""The Python side of syntax.stet: lists a file's scopes, definitions and calls."""
+"""The Python side of syntax.stet: lists a file's scopes, definitions and calls.
+
+This file walks the tree. Each job that it needs done on the way has a module in reader/.
+"""
 import ast
 import warnings
 from importlib.util import decode_source
 
-from stet import (
-    Binding, Call, Class, Exports, Field, Function, FunctionKind, Module, ModuleName,
-    NotPython, Parameter, ParameterKind,
-)
+from stet import Binding, Call, Exports, Function, FunctionKind, Module, ModuleName, NotPython, Parameter
 
 from reader.arguments import argument_of
-from reader.nodes import (
-    has_option, is_literal, last_name, options_of, printable, strings_in, without_subscript,
-)
+from reader.classes import bases_of, finished_class, names_set_by
+from reader.fields import generated_constructor, named_tuple_fields
+from reader.functions import function_kind, instance_of, parameters_of
+from reader.nodes import is_literal, last_name, printable, strings_in
 from reader.quoting import Quoter
 from reader.scopes import Alias, OpenClass, Scopes, reference_to
 
@@ -20,12 +21,6 @@ warnings.simplefilter("ignore")
 
 # A function with one of these decorators isn't what a call of its name reaches.
 PROPERTIES = {"abstractproperty", "cached_property", "deleter", "getter", "property", "setter"}
-
-# Python makes these class methods, with no decorator.
-IMPLICIT_CLASS_METHODS = {"__class_getitem__", "__init_subclass__"}
-
-# An annotation such as Optional[Arm] means the class in its brackets.
-TYPE_WRAPPERS = {"Annotated", "ClassVar", "Final", "Optional"}
 
 
 def parse(source: bytes) -> Module:
@@ -146,22 +141,12 @@ class Reader:
     def read_ClassDef(self, node, block):
         index, body = self.add_class(node, block)
         block.bind(node.name, Binding.class_(index))
-        self.add_generated_constructor(node, index, body)
+        if constructor := generated_constructor(node, index):
+            method, kind, parameters = constructor
+            body.bind(method, Binding.function(self.add_function(node.name, node, kind, parameters)))
         body.certain = {*body.names, *(body.mangled(name) for each in node.body for name in names_set_by(each))}
         self.visit(block, *node.decorator_list, *node.bases, *node.keywords)
         self.visit(body, *node.body)
-
-    def add_generated_constructor(self, node, index, body):
-        decorator = dataclass_decorator(node)
-        has_init = any(isinstance(each, ast.FunctionDef) and each.name == "__init__" for each in node.body)
-        if "NamedTuple" in map(last_name, node.bases):
-            fields = [field.parameter for field in fields_of(node) if field.is_passed]
-            method, kind, parameters = "__new__", FunctionKind.new, [Parameter("cls"), *fields]
-        elif decorator and not has_init and not has_option(decorator, "init", False):
-            method, kind, parameters = "__init__", FunctionKind.dataclass_init(index), [Parameter("self")]
-        else:
-            return
-        body.bind(method, Binding.function(self.add_function(node.name, node, kind, parameters)))
 
     def read_ListComp(self, node, block):
         first = node.generators[0]
@@ -263,130 +248,3 @@ class Reader:
             callee_text=self.quoter.text_of(node.func) if callee else "",
             arguments=[argument_of(each, block, self.quoter) for each in written],
         )
-
-
-def names_set_by(statement):
-    """Returns the names that a definition or a plain assignment binds."""
-    match statement:
-        case ast.FunctionDef(name=name) | ast.AsyncFunctionDef(name=name) | ast.ClassDef(name=name):
-            return [name]
-        case ast.AnnAssign(target=ast.Name(id=name)):
-            return [name]
-        case ast.Assign(targets=targets):
-            return [target.id for target in targets if isinstance(target, ast.Name)]
-    return []
-
-
-def function_kind(name, decorators, block):
-    if block.kind != "class":
-        return FunctionKind.plain
-    if name == "__new__":
-        return FunctionKind.new
-    if decorators & {"staticmethod", "abstractstaticmethod"}:
-        return FunctionKind.static
-    if decorators & {"classmethod", "abstractclassmethod"} or name in IMPLICIT_CLASS_METHODS:
-        return FunctionKind.class_method
-    return FunctionKind.method
-
-
-def instance_of(annotation, block):
-    """Returns the binding for a name with this annotation, which is as if the class were called."""
-    node = annotation
-    while True:
-        match node:
-            case ast.Constant(value=str(text)):
-                try:
-                    node = ast.parse(text, mode="eval").body
-                except (SyntaxError, ValueError, RecursionError, MemoryError):
-                    return Binding.unknown  # An annotation may be any text.
-            case ast.BinOp(op=ast.BitOr(), left=ast.Constant(value=None), right=node):
-                pass
-            case ast.BinOp(op=ast.BitOr(), left=node, right=ast.Constant(value=None)):
-                pass
-            case ast.Subscript(value=wrapper, slice=inner) if last_name(wrapper) in TYPE_WRAPPERS:
-                node = inner.elts[0] if isinstance(inner, ast.Tuple) and inner.elts else inner
-            case ast.Subscript(value=node):
-                pass
-            case _:
-                return Alias(ast.Call(node, [], []), block)
-
-
-def finished_class(open_class, block):
-    references = [reference_to(base, block) for base in open_class.bases]
-    fields = fields_of(open_class.node) if dataclass_decorator(open_class.node) else None
-    valued_names = [name for each in open_class.node.body if leaves_value(each) for name in names_set_by(each)]
-    return Class(fields, valued_names, references, open_class.body.index, open_class.instance.index)
-
-
-def bases_of(node):
-    return [without_subscript(base) for base in node.bases if last_name(base) != "object"]
-
-
-def leaves_value(statement):
-    """A bare annotation leaves no value in its class, and nor does a `field()` with no default."""
-    if not isinstance(statement, ast.AnnAssign):
-        return True
-    return "default" in options_of(statement.value) if is_field(statement.value) else bool(statement.value)
-
-
-def is_field(node):
-    return isinstance(node, ast.Call) and last_name(node) == "field"
-
-
-def parameters_of(arguments):
-    positional = [(each, ParameterKind.positional_only) for each in arguments.posonlyargs]
-    positional += [(each, ParameterKind.ordinary) for each in arguments.args]
-    first_default = len(positional) - len(arguments.defaults)
-    parameters = []
-    for at, (each, kind) in enumerate(positional):
-        parameters.append(Parameter(each.arg, kind, at >= first_default))
-    if arguments.vararg:
-        parameters.append(Parameter(arguments.vararg.arg, ParameterKind.extra_positions, True))
-    for each, default in zip(arguments.kwonlyargs, arguments.kw_defaults):
-        parameters.append(Parameter(each.arg, ParameterKind.keyword_only, default is not None))
-    if arguments.kwarg:
-        parameters.append(Parameter(arguments.kwarg.arg, ParameterKind.extra_keywords, True))
-    return parameters
-
-
-def dataclass_decorator(node):
-    return next((each for each in node.decorator_list if last_name(each) == "dataclass"), None)
-
-
-def fields_of(node):
-    """Returns the fields that the annotations in a dataclass or a NamedTuple declare."""
-    fields, is_keyword_only = [], has_option(dataclass_decorator(node), "kw_only", True)
-    for each in node.body:
-        if not isinstance(each, ast.AnnAssign) or not isinstance(each.target, ast.Name):
-            continue
-        marker = marker_of(each.annotation)
-        field = each.value if is_field(each.value) else None
-        if marker == "KW_ONLY":
-            is_keyword_only = True
-        else:
-            is_passed = marker != "ClassVar" and not has_option(field, "init", False)
-            is_overridden = has_option(field, "kw_only", not is_keyword_only)
-            kind = ParameterKind.keyword_only if is_keyword_only != is_overridden else ParameterKind.ordinary
-            has_default = options_of(field).keys() & {"default", "default_factory"} if field else each.value
-            fields.append(Field(Parameter(each.target.id, kind, bool(has_default)), is_passed, not each.value))
-    return fields
-
-
-def marker_of(annotation):
-    """Returns ClassVar for `typing.ClassVar[int]`, even in quotes."""
-    if isinstance(annotation, ast.Constant) and isinstance(annotation.value, str):
-        return annotation.value.partition("[")[0].rpartition(".")[2].strip()
-    return last_name(without_subscript(annotation))
-
-
-def named_tuple_fields(node):
-    """Returns the parameters of `namedtuple("Pin", "x y")`, and None for any other expression."""
-    match node:
-        case ast.Call(args=[_, ast.Constant(value=str(text))]) if last_name(node) == "namedtuple":
-            names = text.replace(",", " ").split()
-        case ast.Call(args=[_, items]) if last_name(node) == "namedtuple":
-            names = strings_in(items)
-        case _:
-            return None
-    has_default = "defaults" in options_of(node)
-    return names and [Parameter(printable(name), has_default=has_default) for name in names]
