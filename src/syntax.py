@@ -48,7 +48,7 @@ class Reader:
         self.visit(self.scopes.module, tree)
         while self.pending:
             node, block = self.pending.pop()
-            getattr(self, "read_" + type(node).__name__, self.read_children)(node, block)
+            READ_METHODS.get(type(node), Reader.read_children)(self, node, block)
 
         scopes = self.scopes.finish(has_star_imports=bool(self.star_imports))
         calls = [self.finished_call(node, block) for node, block in self.calls]
@@ -73,7 +73,8 @@ class Reader:
         """Returns the class's index, and the block for its body."""
         body = self.scopes.add("class", block)
         body.holder = block.qualified(node.name)
-        body.open_class = OpenClass(len(self.classes), node, bases_of(node), body, self.scopes.add("hidden", block))
+        instance = self.scopes.add("hidden", block)
+        body.open_class = OpenClass(len(self.classes), node, bases_of(node), body, instance)
         self.classes.append((body.open_class, block))
         return body.open_class.index, body
 
@@ -90,15 +91,15 @@ class Reader:
     def read_children(self, node, block):
         self.visit(block, *ast.iter_child_nodes(node))
 
-    def read_Call(self, node, block):
+    def read_call(self, node, block):
         self.calls.append((node, block))
         self.read_children(node, block)
 
-    def read_JoinedStr(self, node, block):
+    def read_f_string(self, node, block):
         self.quoter.note_f_string(node)
         self.read_children(node, block)
 
-    def read_FunctionDef(self, node, block):
+    def read_function(self, node, block):
         parameters = parameters_of(node.args)
         decorators = set(map(last_name, node.decorator_list))
         kind = function_kind(node.name, decorators, block)
@@ -129,16 +130,14 @@ class Reader:
         self.visit(block, *node.decorator_list, node.args, node.returns)
         self.visit(body, *node.body)
 
-    read_AsyncFunctionDef = read_FunctionDef
-
-    def read_Lambda(self, node, block):
+    def read_lambda(self, node, block):
         body = self.scopes.add("function", block)
         for parameter in parameters_of(node.args):
             body.bind(parameter.name, Binding.unknown)
         self.visit(block, node.args)
         self.visit(body, node.body)
 
-    def read_ClassDef(self, node, block):
+    def read_class(self, node, block):
         index, body = self.add_class(node, block)
         block.bind(node.name, Binding.class_(index))
         if constructor := generated_constructor(node, index):
@@ -148,20 +147,18 @@ class Reader:
         self.visit(block, *node.decorator_list, *node.bases, *node.keywords)
         self.visit(body, *node.body)
 
-    def read_ListComp(self, node, block):
+    def read_comprehension(self, node, block):
         first = node.generators[0]
         rest = [child for child in ast.iter_child_nodes(node) if child is not first]
         self.visit(block, first.iter)
         self.visit(self.scopes.add("comprehension", block), first.target, *first.ifs, *rest)
 
-    read_SetComp = read_DictComp = read_GeneratorExp = read_ListComp
-
-    def read_Assign(self, node, block):
+    def read_assignment(self, node, block):
         for target in node.targets:
             self.assign(target, node.value, block)
         self.visit(block, node.value)
 
-    def read_AnnAssign(self, node, block):
+    def read_annotated_assignment(self, node, block):
         self.store(node.target, [instance_of(node.annotation, block)], block)
         self.visit(block, node.annotation, node.value)
 
@@ -188,21 +185,23 @@ class Reader:
             case _:
                 self.visit(block, target)
 
-    def read_NamedExpr(self, node, block):
+    def read_walrus(self, node, block):
         self.visit(block, node.value)
         while block.kind == "comprehension":
             block = block.parent
         block.bind(node.target.id, Binding.unknown)
 
-    def read_Name(self, node, block):
-        if isinstance(node.ctx, ast.Store) or (isinstance(node.ctx, ast.Del) and block.kind == "class"):
+    def read_variable(self, node, block):
+        if is_target(node, block):
+            block.bind(node.id, Binding.unknown)
+
+    def read_attribute(self, node, block):
+        if is_target(node, block):
             self.store(node, [Binding.unknown], block)
-        elif isinstance(node, ast.Attribute):
+        else:
             self.visit(block, node.value)
 
-    read_Attribute = read_Name
-
-    def read_Import(self, node, block):
+    def read_import(self, node, block):
         self.import_lines.append(node.lineno)
         for each in node.names:
             parts = each.name.split(".")
@@ -211,7 +210,7 @@ class Reader:
             else:
                 block.bind_import(each.asname or parts[0], Binding.module(ModuleName(0, parts[:1])))
 
-    def read_ImportFrom(self, node, block):
+    def read_from_import(self, node, block):
         self.import_lines.append(node.lineno)
         module = ModuleName(node.level, node.module.split(".") if node.module else [])
         for each in node.names:
@@ -220,17 +219,16 @@ class Reader:
             else:
                 block.bind_import(each.asname or each.name, Binding.imported(module, each.name))
 
-    def read_ExceptHandler(self, node, block):
+    def read_capture(self, node, block):
+        """An `except` or a pattern may give a name to what it catches."""
         if name := node.rest if isinstance(node, ast.MatchMapping) else node.name:
             block.bind(name, Binding.unknown)
         self.read_children(node, block)
 
-    read_MatchAs = read_MatchStar = read_MatchMapping = read_ExceptHandler
-
-    def read_Global(self, node, block):
+    def read_global(self, node, block):
         block.globals.update(map(block.mangled, node.names))
 
-    def read_Nonlocal(self, node, block):
+    def read_nonlocal(self, node, block):
         block.nonlocals.update(map(block.mangled, node.names))
 
     def finished_call(self, node, block):
@@ -248,3 +246,36 @@ class Reader:
             callee_text=self.quoter.text_of(node.func) if callee else "",
             arguments=[argument_of(each, block, self.quoter) for each in written],
         )
+
+
+# Of any other node, only the children are read.
+READ_METHODS = {
+    ast.Call: Reader.read_call,
+    ast.JoinedStr: Reader.read_f_string,
+    ast.FunctionDef: Reader.read_function,
+    ast.AsyncFunctionDef: Reader.read_function,
+    ast.Lambda: Reader.read_lambda,
+    ast.ClassDef: Reader.read_class,
+    ast.ListComp: Reader.read_comprehension,
+    ast.SetComp: Reader.read_comprehension,
+    ast.DictComp: Reader.read_comprehension,
+    ast.GeneratorExp: Reader.read_comprehension,
+    ast.Assign: Reader.read_assignment,
+    ast.AnnAssign: Reader.read_annotated_assignment,
+    ast.NamedExpr: Reader.read_walrus,
+    ast.Name: Reader.read_variable,
+    ast.Attribute: Reader.read_attribute,
+    ast.Import: Reader.read_import,
+    ast.ImportFrom: Reader.read_from_import,
+    ast.ExceptHandler: Reader.read_capture,
+    ast.MatchAs: Reader.read_capture,
+    ast.MatchStar: Reader.read_capture,
+    ast.MatchMapping: Reader.read_capture,
+    ast.Global: Reader.read_global,
+    ast.Nonlocal: Reader.read_nonlocal,
+}
+
+
+def is_target(node, block):
+    """Whether a name or an attribute is bound here. In a class's body, `del` uncovers something else."""
+    return isinstance(node.ctx, ast.Store) or (isinstance(node.ctx, ast.Del) and block.kind == "class")

@@ -20,7 +20,8 @@ def argument_of(node, block, quoter):
     else:
         passing = Passing.position
     path = name_path(node, block)
-    return Argument(passing, quoter.text_of(node), unscaled_text(path, quoter), name_parts(path), local_to(path, block))
+    text, unscaled = quoter.text_of(node), unscaled_text(path, quoter)
+    return Argument(passing, text, unscaled, name_parts(path), local_to(path, block))
 
 
 def name_path(value, block):
