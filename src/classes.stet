@@ -95,15 +95,6 @@ fn Resolver.definer(self, lineage: [Ancestor], name: Str) -> Id? {
   none
 }
 
-fn Resolver.binds(self, source: Size, scope: Size, name: Str) -> Bool {
-  @sources[source].module.scopes[scope].names.has(name)
-}
-
-// A name that's only ever set to None has no bindings.
-fn Resolver.gives_value(self, source: Size, scope: Size, name: Str) -> Bool {
-  @sources[source].module.scopes[scope].names.get(name) is some([_, ..])
-}
-
 // Returns the class and then its ancestors, in Python's method resolution order.
 fn Resolver.lineage(edit self, class: Id) -> List<Ancestor>? {
   max_depth max_chain
@@ -143,7 +134,7 @@ fn Resolver.is_empty_base(self, source: Size, base: Reference) -> Bool {
   }
 
   binders.all(binder => {
-    @sources[binder].module.scopes[base.scope].names.get(base.name) is some(bindings)
+    @sources[binder].bindings(base.scope, base.name) is some(bindings)
       and bindings.all(is_from_library)
   })
 }

@@ -14,7 +14,7 @@ pub fn Packages.of(sources: [Source]) -> Packages {
   var found = Packages {}
   for index, source in sources {
     found.folders.extend(folders_above(source.real_path))
-    if source.real_path.strip_suffix("/__init__.py") is some(folder) {
+    if source.package_folder() is some(folder) {
       found.packages.add(folder)
       found.modules[folder] = index
     } else if source.real_path.strip_suffix(".py") is some(path) and not found.packages.has(path) {

@@ -131,12 +131,21 @@ fn Resolver.module_attribute(edit self, path: Str, name: Str) -> Target? {
 
 // Importing a submodule binds its name in its package.
 fn Resolver.own_submodule(self, source: Size, name: Str) -> Text? {
-  @packages.submodule(try @sources[source].real_path.strip_suffix("/__init__.py"), name)
+  @packages.submodule(try @sources[source].package_folder(), name)
+}
+
+fn Resolver.binds(self, source: Size, scope: Size, name: Str) -> Bool {
+  @sources[source].bindings(scope, name) is not none
+}
+
+// A name that's only ever set to None has no bindings.
+fn Resolver.gives_value(self, source: Size, scope: Size, name: Str) -> Bool {
+  @sources[source].bindings(scope, name) is some([_, ..])
 }
 
 fn Resolver.bound_in(edit self, source: Size, scope: Size, name: Str) -> Target? {
   var targets = List<Target>()
-  for binding in try @sources[source].module.scopes[scope].names.get(name) {
+  for binding in try @sources[source].bindings(scope, name) {
     targets.push(try @bound_to(source, binding))
   }
 
@@ -186,8 +195,8 @@ fn Resolver.global(edit self, importer: Size, name: Str) -> Target? {
 // from . import fast` with a fallback. That import may find a submodule that isn't among the
 // sources, such as a compiled one.
 fn Resolver.may_be_unseen_submodule(self, source: Size, name: Str) -> Bool {
-  folder = @sources[source].real_path.strip_suffix("/__init__.py") else return false
-  bindings = @sources[source].module.scopes[0].names.get(name) else return false
+  folder = @sources[source].package_folder() else return false
+  bindings = @sources[source].bindings(0, name) else return false
   bindings.size > 1 and @packages.submodule(folder, name) is none and bindings.any(binding => {
     binding is :imported(module, imported)
       and imported == name
