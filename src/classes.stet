@@ -128,7 +128,7 @@ fn Resolver.is_empty_base(self, source: Size, base: Reference) -> Bool {
 
   if not empty_bases.has(name) { return false }
   binders: List<Size> = if base.scope == 0 {
-    @binders(source, base.name, is_early: true)
+    @possible_binders(source, base.name)
   } else {
     [source]
   }

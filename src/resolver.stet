@@ -1,6 +1,6 @@
 // Finds the function that a call reaches. It doesn't follow the order of statements, so a name
 // resolves only if everything that it's ever bound to agrees. When in doubt, it gives no answer.
-part classes, meanings
+part classes, globals, meanings
 
 import ./packages { Packages }
 import ./source { Source }
@@ -121,17 +121,12 @@ fn uncovered(target: Target) -> Target {
 fn Resolver.has_attribute(self, module: Str, name: Str) -> Bool {
   if @packages.submodule(module, name) is not none { return true }
   source = @packages.source_of(module) else return false
-  not @binders(source, name, is_early: true).is_empty()
+  not @possible_binders(source, name).is_empty()
 }
 
 fn Resolver.module_attribute(edit self, path: Str, name: Str) -> Target? {
   if @packages.source_of(path) is some(source) { return @look_up(source, 0, name) }
   :module(try @packages.submodule(path, name))
-}
-
-// Importing a submodule binds its name in its package.
-fn Resolver.own_submodule(self, source: Size, name: Str) -> Text? {
-  @packages.submodule(try @sources[source].package_folder(), name)
 }
 
 fn Resolver.binds(self, source: Size, scope: Size, name: Str) -> Bool {
@@ -167,68 +162,6 @@ fn agreed(first: Target, second: Target) -> Target? {
     (:hiding(submodule, _), :module(path)) if path == submodule => first
     else => if first == second { first } else { none }
   }
-}
-
-// What a module binds has to agree with all that `import *` may bring it.
-fn Resolver.global(edit self, importer: Size, name: Str) -> Target? {
-  if @binders(importer, name, is_early: false).is_empty() { return none }
-  var targets = List<Target>()
-  for source in @binders(importer, name, is_early: true) {
-    own = if @gives_value(source, 0, name) { some(try @bound_in(source, 0, name)) } else { none }
-    if own is some(:module(_) | :instance(_)) and @may_be_unseen_submodule(source, name) {
-      return none
-    }
-
-    targets.push(match (own, @own_submodule(source, name)) {
-      (some(:module(path)), some(submodule)) if path == submodule => :module(path)
-      (none | some(:pending), some(submodule)) => :module(submodule)
-      (some(target), some(submodule)) => :hiding(submodule, target)
-      (some(target), none) => target
-      (none, none) => panic("a binder has a value or a submodule")
-    })
-  }
-
-  unanimous(targets)
-}
-
-// Whether a package binds a name by importing it from itself and also in another way, as in `try:
-// from . import fast` with a fallback. That import may find a submodule that isn't among the
-// sources, such as a compiled one.
-fn Resolver.may_be_unseen_submodule(self, source: Size, name: Str) -> Bool {
-  folder = @sources[source].package_folder() else return false
-  bindings = @sources[source].bindings(0, name) else return false
-  bindings.size > 1 and @packages.submodule(folder, name) is none and bindings.any(binding => {
-    binding is :imported(module, imported)
-      and imported == name
-      and @locate(source, module) == folder
-  })
-}
-
-// Returns the sources that bind a module's global: itself, and those that it imports `*` from.
-// An import that's early, in a cycle, also gets what a late `__all__` leaves out.
-fn Resolver.binders(self, importer: Size, name: Str, is_early: Bool) -> List<Size> {
-  var waiting: List<Size> = [importer], seen = Set<Size>()
-  while waiting.pop() is some(source) {
-    module = @sources[source].module
-    if seen.has(source) or (source != importer and not is_exported(name, module, is_early)) {
-      continue
-    }
-
-    seen.add(source)
-    waiting.append(
-      module.star_imports.filter_map(each => @packages.source_of(try @locate(source, each)))
-    )
-  }
-
-  seen.keys().filter(source => {
-    @gives_value(source, 0, name) or @own_submodule(source, name) is not none
-  })
-}
-
-fn is_exported(name: Str, module: Module, is_early: Bool) -> Bool {
-  is_public = not name.starts_with("_")
-  exports = module.exports else return is_public
-  exports.names.has(name) or (is_public and is_early and exports.is_late)
 }
 
 fn Resolver.locate(self, source: Size, name: ModuleName) -> Text? {
