@@ -1,30 +1,41 @@
 // These tests run the real main, and the real Python, on a simulated machine.
 import server/scenarios { CommandResult, main_host, run_command, write_file }
 
-const solve = "def solve(boom_angle, bucket_angle): pass\n"
+pub type Files = List<(Text, Text)>
 
-fn with_tool(scene: fn()) {
+// Plays a scene on a machine that has only the given files, which are names and contents.
+pub fn with_files(files: Files, scene: fn()) {
   scenarios.run(main, autostart: false, () => {
-    write_file("code/right.py", solve + "solve(boom_angle, bucket_angle)\n")
-    write_file("code/deep/swapped.py", solve + "solve(bucket_angle, boom_angle)\n")
-    write_file("code/.venv/broken.py", "(")
-    write_file("code/env/site-packages/broken.py", "(")
-    write_file("code/notes.txt", "(")
-    write_file("docs/notes.txt", "")
-    write_file("broken.py", "x = 1\n)")
+    for (name, contents) in files { write_file("./{name}", contents) }
     scene()
   })
 }
 
+// Runs the command once on such a machine, and expects all that it prints.
+pub fn expect_run(files: Files, arguments: Str, expected: CommandResult) {
+  with_files(files, () => { expect run_command(arguments) == expected })
+}
+
+const solve = "def solve(boom_angle, bucket_angle): pass\n"
+
+// The folder `code` has a right call, a swap, and some broken files that are never read.
+pub const project: Files = [
+  ("code/right.py", solve + "solve(boom_angle, bucket_angle)\n"),
+  ("code/deep/swapped.py", solve + "solve(bucket_angle, boom_angle)\n"),
+  ("code/.venv/broken.py", "("),
+  ("code/env/site-packages/broken.py", "("),
+  ("code/notes.txt", "("),
+  ("docs/notes.txt", ""),
+  ("broken.py", "x = 1\n)"),
+]
+
 test "code with nothing suspicious exits with 0" with scenarios {
-  with_tool(() => {
-    expect run_command("code/right.py")
-      == CommandResult { stdout: "Checked 1 of 1 call in 1 file: 0 suspicious.\n" }
-  })
+  stdout = "Checked 1 of 1 call in 1 file: 0 suspicious.\n"
+  expect_run(project, "code/right.py", CommandResult { stdout })
 }
 
 test "a folder is searched, each file counts once, and a swap exits with 1" with scenarios {
-  with_tool(() => {
+  with_files(project, () => {
     ended = run_command(each("code", "code/", "code code/deep/swapped.py ./code"))
     expect ended.exit_code == 1 and ended.stderr == ""
     expect ended.stdout.contains("\ncode/deep/swapped.py:2:1: another order is better by 178")
@@ -33,7 +44,7 @@ test "a folder is searched, each file counts once, and a swap exits with 1" with
 }
 
 test "the margin can be chosen, from 1 up" with scenarios {
-  with_tool(() => {
+  with_files(project, () => {
     expect run_command("code --margin 178").exit_code == 1
     expect run_command("code -m 179").exit_code == 0
     refused = run_command("code --margin 0")
@@ -47,7 +58,7 @@ test "what can't be checked is named and exits with 2, and the rest is checked" 
     ("gone.py", "gone.py: no such file or folder"),
     ("docs", "docs: it has no Python files"),
   )
-  with_tool(() => {
+  with_files(project, () => {
     expect run_command("{operand} code") == CommandResult {
       exit_code: 2,
       stdout: run_command("code").stdout,
@@ -57,7 +68,7 @@ test "what can't be checked is named and exits with 2, and the rest is checked" 
 }
 
 test "what can't be parsed inside a folder is named too" with scenarios {
-  with_tool(() => {
+  with_files(project, () => {
     write_file("code/deep/swapped.py", "(")
     expect run_command("code") == CommandResult {
       exit_code: 2,
@@ -73,7 +84,7 @@ test "a folder that can't be listed is named" with scenarios {
     ("code/deep/swapped.py", "code/deep", "1 of 1 call in 1 file"),
     ("code/deep", "code", "0 of 0 calls in 0 files"),
   )
-  with_tool(() => {
+  with_files(project, () => {
     main_host().edit_disk(disk => disk.denied.push(denied))
     expect run_command("code") == CommandResult {
       exit_code: 2,
@@ -85,7 +96,7 @@ test "a folder that can't be listed is named" with scenarios {
 
 test "whichever call to the disk fails, the report is whole or says that it isn't" with scenarios {
   failing_call = each(0..40)
-  with_tool(() => {
+  with_files(project, () => {
     main_host().edit_disk(disk => disk.failing_calls.push(failing_call))
     ended = run_command("code")
     if ended.stderr == "" {
@@ -98,14 +109,14 @@ test "whichever call to the disk fails, the report is whole or says that it isn'
 }
 
 test "a path is required" with scenarios {
-  with_tool(() => {
+  with_files([], () => {
     expect run_command("").exit_code == 2
     expect run_command("--help").stdout.contains("--margin POINTS")
   })
 }
 
 test "a deliberate swap is listed apart, and exits with 0" with scenarios {
-  with_tool(() => {
+  with_files(project, () => {
     write_file("span.py", "def span(low, high):\n  return span(high, low) if low > high else 0\n")
     ended = run_command("span.py")
     expect ended.exit_code == 0 and not ended.stdout.contains("Suspicious")
@@ -117,14 +128,6 @@ test "a deliberate swap is listed apart, and exits with 0" with scenarios {
     both = run_command("span.py code")
     expect both.exit_code == 1 and both.stdout.starts_with("Suspicious calls:\n\ncode/deep")
     expect both.stdout.contains("calls itself:\n\nspan.py:2:10")
-  })
-}
-
-// Checks one file, arm.py, and expects all that the command prints.
-fn expect_report(code: Str, exit_code: u8, stdout: Str, options: Str = "") {
-  with_tool(() => {
-    write_file("arm.py", code)
-    expect run_command("{options} arm.py") == CommandResult { exit_code, stdout }
   })
 }
 
@@ -147,11 +150,9 @@ test "five copies of a swap are all flagged, and get no points from each other" 
 
 
     """)
-  expect_report(
-    reach + "{swapped_reach}\n".repeat(5),
-    1,
-    "Suspicious calls:\n\n{findings.join("")}Checked 5 of 5 calls in 1 file: 5 suspicious.\n",
-  )
+  code = reach + "{swapped_reach}\n".repeat(5)
+  stdout = "Suspicious calls:\n\n{findings.join("")}Checked 5 of 5 calls in 1 file: 5 suspicious.\n"
+  expect_run([("arm.py", code)], "arm.py", CommandResult { exit_code: 1, stdout })
 }
 
 test "right calls add to a swap's gain, and its copy takes nothing off" with scenarios {
@@ -169,17 +170,15 @@ test "right calls add to a swap's gain, and its copy takes nothing off" with sce
 
 
     """)
-  expect_report(
-    reach + "{right_reach}\n".repeat(2) + "{swapped_reach}\n".repeat(2),
-    1,
-    "Suspicious calls:\n\n{findings.join("")}Checked 4 of 4 calls in 1 file: 2 suspicious.\n",
-    options: "--margin 184",
-  )
+  code = reach + "{right_reach}\n".repeat(2) + "{swapped_reach}\n".repeat(2)
+  stdout = "Suspicious calls:\n\n{findings.join("")}Checked 4 of 4 calls in 1 file: 2 suspicious.\n"
+  expect_run([("arm.py", code)], "--margin 184 arm.py", CommandResult { exit_code: 1, stdout })
 }
 
 test "copies can still excuse names that fit only in part" with scenarios {
   code = reach + "reach(pose.stick, boom_length, pose.boom, stick_length)\n".repeat(2)
-  expect_report(code, 0, "Checked 2 of 2 calls in 1 file: 0 suspicious.\n")
+  stdout = "Checked 2 of 2 calls in 1 file: 0 suspicious.\n"
+  expect_run([("arm.py", code)], "arm.py", CommandResult { stdout })
 }
 
 test "parameters that differ only in filler words are told apart" with scenarios {
@@ -189,7 +188,7 @@ test "parameters that differ only in filler words are told apart" with scenarios
     def warm(temp, bar): ...
     warm(bar, temp)
     """
-  report = """
+  stdout = """
     Suspicious calls:
 
     arm.py:2:1: another order is better by 200 points
@@ -204,11 +203,12 @@ test "parameters that differ only in filler words are told apart" with scenarios
     Checked 2 of 2 calls in 1 file: 1 suspicious.
 
     """
-  expect_report(code, 1, report)
+  expect_run([("arm.py", code)], "arm.py", CommandResult { exit_code: 1, stdout })
 }
 
 test "a suggestion doesn't swap link and link_bar" with scenarios {
-  report = """
+  code = "def lift(link, link_bar, load): ...\nlift(load, link, link_bar)\n"
+  stdout = """
     Suspicious calls:
 
     arm.py:2:1: another order is better by 300 points
@@ -225,7 +225,7 @@ test "a suggestion doesn't swap link and link_bar" with scenarios {
     Checked 1 of 1 call in 1 file: 1 suspicious.
 
     """
-  expect_report("def lift(link, link_bar, load): ...\nlift(load, link, link_bar)\n", 1, report)
+  expect_run([("arm.py", code)], "arm.py", CommandResult { exit_code: 1, stdout })
 }
 
 test "a suggestion says when it has guessed where unnamed arguments go" with scenarios {
@@ -237,7 +237,7 @@ test "a suggestion says when it has guessed where unnamed arguments go" with sce
     def tip(boom, bucket, q1, q2): ...
     tip(bucket, boom, 0.5, 0.7)
     """
-  report = """
+  stdout = """
     Suspicious calls:
 
     arm.py:6:1: another order is better by 200 points
@@ -271,7 +271,7 @@ test "a suggestion says when it has guessed where unnamed arguments go" with sce
     Checked 3 of 3 calls in 1 file: 3 suspicious.
 
     """
-  expect_report(code, 1, report)
+  expect_run([("arm.py", code)], "arm.py", CommandResult { exit_code: 1, stdout })
 }
 
 test "a swap from an inner def is deliberate, unless the names are its own" with scenarios {
@@ -279,10 +279,10 @@ test "a swap from an inner def is deliberate, unless the names are its own" with
     (
       "back()",
       "Deliberate swaps, where a function calls itself",
-      u8(0),
+      0,
       "0 suspicious, and 1 deliberate swap",
     ),
-    ("piece(start, end)", "Suspicious calls", u8(1), "1 suspicious"),
+    ("piece(start, end)", "Suspicious calls", 1, "1 suspicious"),
   )
   code = """
     def sweep(start, end):
@@ -290,7 +290,7 @@ test "a swap from an inner def is deliberate, unless the names are its own" with
             return sweep(end, start)
         return {inner.cut('(').0}
     """
-  report = """
+  stdout = """
     {heading}:
 
     arm.py:3:16: another order is better by 200 points
@@ -305,7 +305,7 @@ test "a swap from an inner def is deliberate, unless the names are its own" with
     Checked 1 of 1 call in 1 file: {counts}.
 
     """
-  expect_report(code, exit_code, report)
+  expect_run([("arm.py", code)], "arm.py", CommandResult { exit_code, stdout })
 }
 
 test "a swap is seen through a change of units, and the constants move too" with scenarios {
@@ -314,7 +314,7 @@ test "a swap is seen through a change of units, and the constants move too" with
         pass
     tip(bucket_angle * DEG, boom_angle * DEG)
     """
-  report = """
+  stdout = """
     Suspicious calls:
 
     arm.py:3:1: another order is better by 178 points
@@ -329,7 +329,7 @@ test "a swap is seen through a change of units, and the constants move too" with
     Checked 1 of 1 call in 1 file: 1 suspicious.
 
     """
-  expect_report(code, 1, report)
+  expect_run([("arm.py", code)], "arm.py", CommandResult { exit_code: 1, stdout })
 }
 
 test "constants may be on either side, negative, or inside a conversion" with scenarios {
@@ -342,7 +342,7 @@ test "constants may be on either side, negative, or inside a conversion" with sc
     tip(bucket_angle * math.pi / 180, -(math.pi / 180) * boom_angle)
     reach(float(row["stick"]) / 1000, int(units.MM_PER_M * arm.boom))
     """
-  report = """
+  stdout = """
     Suspicious calls:
 
     arm.py:7:1: another order is better by 200 points
@@ -366,7 +366,7 @@ test "constants may be on either side, negative, or inside a conversion" with sc
     Checked 2 of 4 calls in 1 file: 2 suspicious.
 
     """
-  expect_report(code, 1, report)
+  expect_run([("arm.py", code)], "arm.py", CommandResult { exit_code: 1, stdout })
 }
 
 test "other arithmetic, and a product of constants alone, have no name" with scenarios {
@@ -381,7 +381,8 @@ test "other arithmetic, and a product of constants alone, have no name" with sce
     lift(boom_length * Scale, 0.5, tmp * 2)
     lift(ratio * 2, boom_length / 1000, boom_angle * DEG)
     """
-  expect_report(code, 0, "Checked 7 of 7 calls in 1 file: 0 suspicious.\n")
+  stdout = "Checked 7 of 7 calls in 1 file: 0 suspicious.\n"
+  expect_run([("arm.py", code)], "arm.py", CommandResult { stdout })
 }
 
 test "scaled values vote, and are voted on, by their names" with scenarios {
@@ -393,7 +394,7 @@ test "scaled values vote, and are voted on, by their names" with scenarios {
     tip(2 * lift, curl)
     tip(curl * DEG, lift)
     """
-  report = """
+  stdout = """
     Suspicious calls:
 
     arm.py:6:1: another order is better by 74 points
@@ -410,7 +411,7 @@ test "scaled values vote, and are voted on, by their names" with scenarios {
     Checked 4 of 4 calls in 1 file: 1 suspicious.
 
     """
-  expect_report(code, 1, report)
+  expect_run([("arm.py", code)], "arm.py", CommandResult { exit_code: 1, stdout })
 }
 
 test "a function that swaps its own scaled parameters is listed apart" with scenarios {
@@ -419,7 +420,7 @@ test "a function that swaps its own scaled parameters is listed apart" with scen
         if start > end:
             return sweep(end / 2, start / 2)
     """
-  report = """
+  stdout = """
     Deliberate swaps, where a function calls itself:
 
     arm.py:3:16: another order is better by 200 points
@@ -434,15 +435,7 @@ test "a function that swaps its own scaled parameters is listed apart" with scen
     Checked 1 of 1 call in 1 file: 0 suspicious, and 1 deliberate swap.
 
     """
-  expect_report(code, 0, report)
-}
-
-// Runs the command on a machine that has only the given files.
-fn expect_run(files: [(Text, Text)], arguments: Str, expected: CommandResult) {
-  scenarios.run(main, autostart: false, () => {
-    for (name, contents) in files { write_file("./{name}", contents) }
-    expect run_command(arguments) == expected
-  })
+  expect_run([("arm.py", code)], "arm.py", CommandResult { stdout })
 }
 
 test "--list prints the line of each suspicious call, sorted" with scenarios {
@@ -471,7 +464,7 @@ test "--list prints the line of each suspicious call, sorted" with scenarios {
     accept src/arm.py in Arm.retract: force(bore=_, head=self.rod, rod=self.head)
 
     """
-  files: List<(Text, Text)> = [("src/linkage.py", linkage), ("src/arm.py", arm)]
+  files: Files = [("src/linkage.py", linkage), ("src/arm.py", arm)]
   expect_run(files, "--list ./src", CommandResult { exit_code: 1, stdout })
 }
 
@@ -479,7 +472,7 @@ test "--list leaves the errors and the exit code as they are" with scenarios {
   (operands, is_swapped) = each(("code/right.py", false), ("code", true), ("broken.py code", true))
   line = "accept code/deep/swapped.py in <module>: "
     + "solve(boom_angle=bucket_angle, bucket_angle=boom_angle)\n"
-  with_tool(() => {
+  with_files(project, () => {
     expect run_command("--list {operands}")
       == CommandResult { ..run_command(operands), stdout: if is_swapped { line } else { "" } }
   })
@@ -517,7 +510,7 @@ test "an accepted call leaves the report, and a deliberate swap stays" with scen
     Checked 3 of 3 calls in 1 file: 0 suspicious, 2 accepted, and 1 deliberate swap.
 
     """
-  files: List<(Text, Text)> = [("arm.py", code), ("ok.txt", list)]
+  files: Files = [("arm.py", code), ("ok.txt", list)]
   expect_run(files, "--accept ok.txt arm.py", CommandResult { stdout })
 }
 
@@ -559,7 +552,7 @@ const tip = "def tip(boom, bucket): ...\ntip(bucket, boom)\n"
 const tip_line = "accept arm.py in <module>: tip(boom=bucket, bucket=boom)"
 
 test "an accepted call is still another caller, and a broken source exits with 2" with scenarios {
-  files: List<(Text, Text)> = [
+  files: Files = [
     ("arm.py", "{tip}def dig():\n    tip(bucket, boom)\n"),
     ("broken.py", "def (\n"),
     ("ok.txt", "{tip_line}\n"),
@@ -593,9 +586,8 @@ test "an accept file that can't be used is named, and nothing is printed" with s
     ("latin.txt", "latin.txt: it isn't UTF-8 text"),
   )
   options = each("", "--list")
-  with_tool(() => {
-    write_file("arm.py", tip)
-    write_file("ok.txt", "{tip_line}\narm.py:2:1\n")
+  files: Files = [("arm.py", tip), ("ok.txt", "{tip_line}\narm.py:2:1\n"), ("docs/notes.txt", "")]
+  with_files(files, () => {
     write_file("latin.txt", concat(["# H", [0xf6], "he\n"]))
     expect run_command("{options} --accept {file} arm.py")
       == CommandResult { exit_code: 2, stderr: "swapspot: {problem}\n" }
@@ -604,7 +596,7 @@ test "an accept file that can't be used is named, and nothing is printed" with s
 
 test "a call whose values now land elsewhere is reported, and its line is unused" with scenarios {
   line = "accept arm.py in <module>: tip(boom=bucket, stick=stick, bucket=boom)"
-  files: List<(Text, Text)> = [
+  files: Files = [
     ("arm.py", "def tip(stick, boom, bucket): ...\ntip(bucket, stick, boom)\n"),
     ("ok.txt", "# Reviewed when boom came first.\n{line}\n"),
   ]
@@ -651,9 +643,11 @@ test "a line's spare copies are unused, even at a margin that flags nothing" wit
 }
 
 test "unused lines follow the deliberate swaps, and can't drive the terminal" with scenarios {
-  with_tool(() => {
-    write_file("span.py", "def span(low, high): span(high, low)\n")
-    write_file("ok.txt", "accept \u{1b}[2J\ta\n")
+  files: Files = [
+    ("span.py", "def span(low, high): span(high, low)\n"),
+    ("ok.txt", "accept \u{1b}[2J\ta\n"),
+  ]
+  with_files(files, () => {
     ended = run_command("--accept ./ok.txt span.py")
     expect ended.exit_code == 0
       and ended.stdout.ends_with(
@@ -681,10 +675,7 @@ test "once the list is appended, nothing is suspicious, however the file ended" 
     ("# why", "\n"),
     (lift_line.trim(), "\n"),
   )
-  with_tool(() => {
-    write_file("arm/a\n\u{1b}\u{202e} .py", tip)
-    write_file("arm.py", torques)
-    write_file("ok.txt", before)
+  with_files([("arm/a\n\u{1b}\u{202e} .py", tip), ("arm.py", torques), ("ok.txt", before)], () => {
     listed = run_command("--list --accept ok.txt arm arm.py")
     expect listed.exit_code == 1 and listed.stdout.starts_with("{start}accept ")
 
@@ -705,7 +696,10 @@ test "--list leaves a value's constants out" with scenarios {
         def retract(self):
             force(tmp * 2, self.rod * 0.8, BAR * self.head / 10)
     """
-  expect_report(code, 1, retract_line, options: "--list")
+  expect_run([("arm.py", code)], "--list arm.py", CommandResult {
+    exit_code: 1,
+    stdout: retract_line,
+  })
 }
 
 test "a call stays accepted when its constants are tuned" with scenarios {
@@ -717,12 +711,12 @@ test "a call stays accepted when its constants are tuned" with scenarios {
             force(120 * MM, self.rod * 0.75, self.head)
     """
   stdout = "Checked 1 of 1 call in 1 file: 0 suspicious, 1 accepted.\n"
-  files: List<(Text, Text)> = [("arm.py", code), ("ok.txt", retract_line)]
+  files: Files = [("arm.py", code), ("ok.txt", retract_line)]
   expect_run(files, "--accept ok.txt arm.py", CommandResult { stdout })
 }
 
-test "an old line with _ for a scaled value no longer matches" with scenarios {
-  files: List<(Text, Text)> = [
+test "a line with _ for a scaled value doesn't accept its call" with scenarios {
+  files: Files = [
     ("arm.py", "def force(bore, head, rod):\n    pass\nforce(0.12, rod * 0.8, head)\n"),
     ("ok.txt", "accept arm.py in <module>: force(bore=_, head=_, rod=head)\n"),
   ]
@@ -757,7 +751,7 @@ test "a suggestion says when it has guessed where named arguments go" with scena
     def tip(boom_angle, stick_angle, bucket_angle): ...
     tip(bucket_angle, angles[0], angles[1])
     """
-  report = """
+  stdout = """
     Suspicious calls:
 
     arm.py:2:1: another order is better by 200 points
@@ -797,7 +791,7 @@ test "a suggestion says when it has guessed where named arguments go" with scena
     Checked 3 of 3 calls in 1 file: 3 suspicious.
 
     """
-  expect_report(code, 1, report)
+  expect_run([("arm.py", code)], "arm.py", CommandResult { exit_code: 1, stdout })
 }
 
 test "there's no warning if other callers settle a tie, or it's unmoved or written alike"
@@ -811,7 +805,7 @@ test "there's no warning if other callers settle a tie, or it's unmoved or writt
     def hold(low, high, load): ...
     hold(load, rod, rod)
     """
-  report = """
+  stdout = """
     Suspicious calls:
 
     arm.py:5:1: another order is better by 200 points
@@ -849,7 +843,7 @@ test "there's no warning if other callers settle a tie, or it's unmoved or writt
     Checked 4 of 4 calls in 1 file: 3 suspicious.
 
     """
-  expect_report(code, 1, report)
+  expect_run([("arm.py", code)], "arm.py", CommandResult { exit_code: 1, stdout })
 }
 
 test "parameters that differ only in a repeated word, or in case, are told apart" with scenarios {
@@ -863,7 +857,7 @@ test "parameters that differ only in a repeated word, or in case, are told apart
     ring(0.5, D_ROD)
     ring(self.D_rod, self.d_rod)
     """
-  report = """
+  stdout = """
     Suspicious calls:
 
     arm.py:2:1: another order is better by 300 points
@@ -889,7 +883,7 @@ test "parameters that differ only in a repeated word, or in case, are told apart
     Checked 5 of 5 calls in 1 file: 2 suspicious.
 
     """
-  expect_report(code, 1, report)
+  expect_run([("arm.py", code)], "arm.py", CommandResult { exit_code: 1, stdout })
 }
 
 test "--list shows whole the named values that would be shown alike" with scenarios {
@@ -903,13 +897,13 @@ test "--list shows whole the named values that would be shown alike" with scenar
     def hold():
         press(head * 2, rod, rod / 2, load * G, tmp * 2, tmp * 3)
     """
-  report = """
+  stdout = """
     accept arm.py in hold: press(bore=head, head=rod, rod=rod / 2, load=load, low=_, high=_)
     accept arm.py in pull: force(bore=head, head=rod * 1.2, rod=rod * 0.8)
     accept arm.py in push: force(bore=head, head=rod * 0.8, rod=rod * 1.2)
 
     """
-  expect_report(code, 1, report, options: "--list")
+  expect_run([("arm.py", code)], "--list arm.py", CommandResult { exit_code: 1, stdout })
 }
 
 test "an accepted call is reported again when two values of one name trade places" with scenarios {
@@ -945,7 +939,7 @@ test "an accepted call is reported again when two values of one name trade place
     Checked 2 of 2 calls in 1 file: 1 suspicious, 1 accepted.
 
     """
-  files: List<(Text, Text)> = [("arm.py", code), ("ok.txt", accepted)]
+  files: Files = [("arm.py", code), ("ok.txt", accepted)]
   expect_run(files, "--accept ok.txt arm.py", CommandResult { exit_code: 1, stdout })
 }
 
@@ -958,7 +952,7 @@ test "a key's punctuation hides no swap, and gets no right call flagged" with sc
     def turn(boom, angle): ...
     turn(link, row["boom.angle"])
     """
-  report = """
+  stdout = """
     Suspicious calls:
 
     arm.py:2:1: another order is better by 178 points
@@ -982,11 +976,11 @@ test "a key's punctuation hides no swap, and gets no right call flagged" with sc
     Checked 3 of 3 calls in 1 file: 2 suspicious.
 
     """
-  expect_report(code, 1, report)
+  expect_run([("arm.py", code)], "arm.py", CommandResult { exit_code: 1, stdout })
 }
 
 test "a class is still checked when its package's module imports it back" with scenarios {
-  files: List<(Text, Text)> = [
+  files: Files = [
     ("linkage/__init__.py", "from .core import *\nfrom .paths import *\n"),
     ("linkage/core.py", "class Arm:\n    def tip(self, boom_angle, bucket_angle): ...\n"),
     ("linkage/paths.py", "from linkage import Arm\n"),
@@ -1025,7 +1019,7 @@ test "a variable that's assigned from itself is checked if it keeps its class" w
         link = link.pin
         link.turn(stick, boom)
     """
-  report = """
+  stdout = """
     Suspicious calls:
 
     arm.py:8:5: another order is better by 200 points
@@ -1040,7 +1034,7 @@ test "a variable that's assigned from itself is checked if it keeps its class" w
     Checked 1 of 2 calls in 1 file: 1 suspicious.
 
     """
-  expect_report(code, 1, report)
+  expect_run([("arm.py", code)], "arm.py", CommandResult { exit_code: 1, stdout })
 }
 
 test "a dataclass and a function are reached through their package" with scenarios {
@@ -1083,7 +1077,7 @@ test "a dataclass and a function are reached through their package" with scenari
     Checked 2 of 2 calls in 4 files: 2 suspicious.
 
     """
-  files: List<(Text, Text)> = [
+  files: Files = [
     ("linkage/__init__.py", "from .pose import Pose\nfrom .tip import tip\n"),
     ("linkage/pose.py", pose),
     ("linkage/tip.py", "def tip(boom, bucket): ...\n"),
@@ -1179,11 +1173,7 @@ test "a call isn't checked if its name has two meanings, or its arguments don't 
     Checked 1 of 4 calls in 3 files: 1 suspicious.
 
     """
-  files: List<(Text, Text)> = [
-    ("limits.py", "def clamp(low, high): ...\n"),
-    ("old.py", old),
-    ("dig.py", dig),
-  ]
+  files: Files = [("limits.py", "def clamp(low, high): ...\n"), ("old.py", old), ("dig.py", dig)]
   expect_run(files, ".", CommandResult { exit_code: 1, stdout })
 }
 
@@ -1274,7 +1264,7 @@ test "installed packages are skipped, and a folder with no Python files is named
 
     """
   stderr = "swapspot: docs: it has no Python files\n"
-  files: List<(Text, Text)> = [
+  files: Files = [
     ("src/arm.py", "def tip(boom, bucket): ...\ntip(bucket, boom)\n"),
     ("src/.venv/broken.py", "("),
     ("src/env/site-packages/other.py", "def tip(boom, bucket): ...\ntip(bucket, boom)\n"),
@@ -1286,7 +1276,7 @@ test "installed packages are skipped, and a folder with no Python files is named
 
 test "an accept line doesn't cover what goes to *args" with scenarios {
   stdout = "Checked 1 of 1 call in 1 file: 0 suspicious, 1 accepted.\n"
-  files: List<(Text, Text)> = [
+  files: Files = [
     ("arm.py", "def force(bore, head, *rest): ...\nforce(head, rod * 1.2, rod * 0.8)\n"),
     (
       "ok.txt",
@@ -1298,6 +1288,6 @@ test "an accept line doesn't cover what goes to *args" with scenarios {
 
 test "a margin of 0 is refused, and nothing is checked" with scenarios {
   stderr = "swapspot: --margin: must be at least 1 (see --help)\n"
-  files: List<(Text, Text)> = [("arm.py", "def tip(boom, bucket): ...\ntip(bucket, boom)\n")]
+  files: Files = [("arm.py", "def tip(boom, bucket): ...\ntip(bucket, boom)\n")]
   expect_run(files, "--margin 0 arm.py", CommandResult { exit_code: 2, stderr })
 }
