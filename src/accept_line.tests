@@ -1,9 +1,9 @@
-import ./helpers { sources_of }
+import ./helpers { Analyzed, analyzed }
 
 // Returns the line of the one call that's checked.
 fn line_in(code: Str, file: Str = "a.py") -> Text {
-  sources = sources_of([(file, code)])
-  [site] = analysis.analyze(sources, 60).sites else panic("there should be one checked call")
+  Analyzed { sources, found } = analyzed(code, file: file)
+  [site] = found.sites else panic("there should be one checked call")
   of(site, sources)
 }
 

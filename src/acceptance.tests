@@ -1,4 +1,4 @@
-import ./helpers { sources_of }
+import ./helpers { Analyzed, analyzed }
 import ./report
 
 table Shape  | code: Str                     | landings: Str {
@@ -26,8 +26,7 @@ test "the review agrees with a slow model, and the list completes the file" (
     "def {holder.name}(start, end):\n  pass\n{statements.join("")}"
   })
 
-  sources = sources_of([("a.py", bodies.join(""))])
-  found = analysis.analyze(sources, if is_margin_high { 200 } else { 60 })
+  Analyzed { sources, found } = analyzed(bodies.join(""), if is_margin_high { 200 } else { 60 })
   text = listed.map(each => "# why\n{each.line()}\n").join("")
   reviewed = review(found, sources, accept_file.parse("ok.txt", text))
 

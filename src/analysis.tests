@@ -1,13 +1,9 @@
-import ./helpers { sources_of }
+import ./helpers { analyzed, sources_of }
 
-// Returns each finding's line and its better order.
-fn outline(findings: [Finding], sites: [Site]) -> List<Text> {
-  findings.map(each => "{sites[each.site].call.line}: {each.values.join(", ")}")
-}
-
+// Returns each suspicious call's line and its better order.
 fn suspicious_in(code: Str, margin: Margin = 60) -> List<Text> {
-  found = analyze(sources_of([("a.py", code)]), margin)
-  outline(found.suspicious, found.sites)
+  found = analyzed(code, margin).found
+  found.suspicious.map(each => "{found.sites[each.site].call.line}: {each.values.join(", ")}")
 }
 
 test "self and cls take no argument, unless the call writes one" {
@@ -211,7 +207,7 @@ test "a function that swaps its own parameters is listed apart" {
     "def f(node, node_value, depth): f(depth, node, node_value)",
     "def f(load, boom_angle, boom_angles=()): f(boom_angles, load)",
   )
-  found = analyze(sources_of([("a.py", code)]), 60)
+  found = analyzed(code).found
   expect found.suspicious.is_empty() and found.deliberate.size == 1
 }
 
@@ -224,7 +220,7 @@ test "any other swap in or of a recursive function is suspicious" {
     "def f(boom, bucket): f(boom, bucket)\ndef g(boom, bucket): f(bucket, boom)",
     "class A:\n  def f(self, low, high): pass\nclass B(A):\n  def f(self, low, high): super().f(high, low)",
   )
-  found = analyze(sources_of([("a.py", code)]), 60)
+  found = analyzed(code).found
   expect found.suspicious.size == 1 and found.deliberate.is_empty()
 }
 
@@ -276,7 +272,7 @@ test "inner calls at any depth set no example, and just the function's parameter
   header = "def sweep(start, end, a, b):"
   owner = if is_inside_another { "{header} pass\ndef other(start, end):" } else { header }
   code = "sweep(0, 0, curl, lift)\n{owner}\n  {body.replace("\n", "\n  ")}"
-  found = analyze(sources_of([("a.py", code)]), 60)
+  found = analyzed(code).found
   is_excused = not is_inside_another
     and definitions.all(each => each.end is :same)
     and expressions.all(each => each.end is :same)
@@ -336,15 +332,14 @@ fn Scaled.text(self) -> Text {
 }
 
 // The calls that are inside the function have to come first.
-fn findings_in(calls: [DrawnCall], margin: Margin, text_of: fn(Scaled) -> Text) -> List<Finding> {
+fn code_with(calls: [DrawnCall], text_of: fn(Scaled) -> Text) -> Text {
   var code = "def f(boom, stick, bucket):\n  pass\n"
   for call in calls {
     indent = if call.is_recursive { "  " } else { "" }
     code.add("{indent}f({call.arguments.map(argument => text_of(argument)).join(", ")})\n")
   }
 
-  found = analyze(sources_of([("a.py", code)]), margin)
-  found.suspicious + found.deliberate
+  code
 }
 
 test "scaling any arguments changes no finding, and each one's constants move with it" (
@@ -353,12 +348,13 @@ test "scaling any arguments changes no finding, and each one's constants move wi
 ) {
   calls = drawn.sorted_by(call => not call.is_recursive)
   margin = Int(points) % 100 + 1
-  expected = findings_in(calls, margin, argument => copy argument.value.text).map(plain => Finding {
+  unscaled = analyzed(code_with(calls, argument => copy argument.value.text), margin)
+  expected = unscaled.findings().map(plain => Finding {
     ..plain,
     values: plain.suggestion.order.map(from => calls[plain.site].arguments[from].text()),
   })
 
-  expect findings_in(calls, margin, argument => argument.text()) == expected
+  expect analyzed(code_with(calls, argument => argument.text()), margin).findings() == expected
 }
 
 // Every ASCII punctuation mark but the dot and the slash, and a few other marks and spaces.
@@ -381,10 +377,6 @@ fn word_break(choice: u8) -> Text {
   "\\u{Int(chars[Int(choice) % chars.size]).hex(4)}"
 }
 
-fn suggestions_in(code: Str) -> List<Suggestion> {
-  analyze(sources_of([("a.py", code)]), 1).suspicious.map(finding => finding.suggestion)
-}
-
 test "a key counts as the attributes that it spells, whatever its punctuation" (
   parts: List<KeyPart>,
   owner: KeyWord,
@@ -403,6 +395,9 @@ test "a key counts as the attributes that it spells, whatever its punctuation" (
   }
 
   code = "def f(boom_angle, boom_length, pin2_höhe, कोण): pass\nf(0, @, 0, 0)\nf(0, 0, @, 0)\nf(0, 0, 0, @)"
-  (keyed, dotted) = ("{owner.text}['{key}']", owner.text + attributes)
-  expect suggestions_in(code.replace("@", keyed)) == suggestions_in(code.replace("@", dotted))
+  suggestions = ["{owner.text}['{key}']", owner.text + attributes].map(value => {
+    analyzed(code.replace("@", value), 1).findings().map(finding => finding.suggestion)
+  })
+
+  expect suggestions[0] == suggestions[1]
 }

@@ -1,10 +1,4 @@
-import ./helpers { sources_of }
-
-fn report_on(code: Str) -> Text {
-  sources = sources_of([("a.py", code)])
-  found = analysis.analyze(sources, 60)
-  text(found, acceptance.review(found, sources, none), sources)
-}
+import ./helpers { analyzed }
 
 test "suspicious calls are listed with their evidence, the clearest first" {
   code = """
@@ -14,7 +8,7 @@ test "suspicious calls are listed with their evidence, the clearest first" {
     tip = solve(arm.bucket.angle, bucket_angle=boom)
     print(tip)
     """
-  expect report_on(code) == """
+  expect analyzed(code).report() == """
     Suspicious calls:
 
     a.py:4:7: another order is better by 169 points
@@ -42,24 +36,24 @@ test "suspicious calls are listed with their evidence, the clearest first" {
 }
 
 test "a call that doesn't fit its function isn't checked" {
-  expect report_on("def f(boom, bucket): pass\nf(bucket, boom, 1)")
+  expect analyzed("def f(boom, bucket): pass\nf(bucket, boom, 1)").report()
     == "Checked 0 of 1 call in 1 file: 0 suspicious.\n"
 }
 
 test "control characters in the code don't reach the terminal" {
   escape = Char(u8(27))
-  report = report_on("def f(boom, bucket): pass\nf(bucket, '{escape}[2J')")
+  report = analyzed("def f(boom, bucket): pass\nf(bucket, '{escape}[2J')").report()
   expect report.contains("[2J") and not report.contains("{escape}")
 }
 
 test "a tab in an argument is still a tab in the suggestion" {
-  report = report_on("def f(boom, bucket): pass\nf(bucket, g(1,\t'a\tb'))")
+  report = analyzed("def f(boom, bucket): pass\nf(bucket, g(1,\t'a\tb'))").report()
   expect report.contains(`better:  f(g(1, 'a\tb'), bucket)`)
 }
 
 test "a warning leaves out what can't move, and keeps each copy of a value" {
   code = "def f(a, b, load, *rest, c, d=0): pass\nf(load, 0, 0, 1, *xs, 2, c=q1, **more)"
-  expect report_on(code).contains("where these go: 0, 0, q1\n\n")
+  expect analyzed(code).report().contains("where these go: 0, 0, q1\n\n")
 }
 
 const warning = "  check by hand: names don't say where these go: "
@@ -91,17 +85,11 @@ test "advice that guesses lists every value that it cannot place, and no other a
   })
 
   indent = if is_recursive { "    " } else { "" }
-  sources = sources_of([
-    (
-      "a.py",
-      "class Arm:\n  def f(self, {parameters.join(", ")}, **more):\n    pass\n"
-        + "{indent}Arm.f(a, {arguments.join(", ")}, extra=7)",
-    ),
-  ])
-  found = analysis.analyze(sources, 60)
-  [finding] = (found.suspicious + found.deliberate) else return
-  lines =
-    text(found, acceptance.review(found, sources, none), sources).lines().map(line => copy line)
+  code = "class Arm:\n  def f(self, {parameters.join(", ")}, **more):\n    pass\n"
+    + "{indent}Arm.f(a, {arguments.join(", ")}, extra=7)"
+  checked = analyzed(code)
+  [finding] = checked.findings() else return
+  lines = checked.report().lines().map(line => copy line)
 
   unnamed = order.filter_map(at => copy try meant[at]?.shown)
   is_moved = lines.has("    it has no informative name, and only makes room")

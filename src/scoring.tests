@@ -1,9 +1,5 @@
 // Compares whole analyses with a slow model of the README's scores, which shares no code with them.
-import ./acceptance
-import ./analysis
-import ./helpers { sources_of }
-import ./report
-import ./source { Source }
+import ./helpers { analyzed }
 
 table Function | parameter_list: Str {
   f            | "boom_angle, bucket_angle, a"
@@ -98,14 +94,14 @@ fn model_gain(calls: [Drawn], own: Size) -> Int {
 }
 
 // The calls have to be sorted by their callers.
-fn sources_with(calls: [Drawn]) -> List<Source> {
+fn code_with(calls: [Drawn]) -> Text {
   var code = ""
   for function in Function.all {
     code.add("def {function.name}({function.parameter_list}):\n  pass\n")
     for call in calls.filter(call => call.caller == function) { code.add("  {call.text()}\n") }
   }
 
-  sources_of([("a.py", code)])
+  code
 }
 
 test "just the calls that a plain model flags are found, with its gains" (
@@ -114,10 +110,9 @@ test "just the calls that a plain model flags are found, with its gains" (
 ) {
   calls = drawn.sorted_by(call => call.caller.name)
   margin = Int(threshold) + 1
-  found = analysis.analyze(sources_with(calls), margin)
-  findings = found.suspicious + found.deliberate
-  expect found.sites.size == calls.size
-  expect findings.map(finding => (finding.site, finding.suggestion.gain)).sorted()
+  checked = analyzed(code_with(calls), margin)
+  expect checked.found.sites.size == calls.size
+  expect checked.findings().map(finding => (finding.site, finding.suggestion.gain)).sorted()
     == List
       .filled_by(calls.size, at => (Size(at), model_gain(calls, at)))
       .filter(((_, gain)) => gain >= margin)
@@ -141,14 +136,13 @@ test "a finding warns of just the values that an equally good order puts elsewhe
   drawn: List<Drawn>,
 ) {
   calls = drawn.sorted_by(call => call.caller.name)
-  sources = sources_with(calls)
-  found = analysis.analyze(sources, 1)
-  printed = report.text(found, acceptance.review(found, sources, none), sources)
+  checked = analyzed(code_with(calls), 1)
+  printed = checked.report()
   warnings = printed.split_text("\n\n")
     .filter(paragraph => paragraph.starts_with("a.py:"))
     .map(paragraph => paragraph.cut_text("  check by hand: names don't say where these go: ").1)
 
-  findings = found.suspicious + found.deliberate
+  findings = checked.findings()
   expect warnings.size == findings.size
   for at, finding in findings {
     expect warnings[at] == model_guesses(calls, finding.site, finding.suggestion.order)
