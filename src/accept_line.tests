@@ -1,4 +1,4 @@
-import ./helpers { Analyzed, analyzed }
+import ./helpers { Analyzed, Scaled, analyzed }
 
 // Returns the line of the one call that's checked.
 fn line_in(code: Str, file: Str = "a.py") -> Text {
@@ -133,29 +133,22 @@ table Form  | text: Str {
   owner     | "(@).x"
 }
 
-table Scaling | text: Str {
-  unscaled    | "@"
-  less        | "@ * 0.8"
-  more        | "@ * 1.2"
-  leading     | "-2 * @"
-  divided     | "@ / MM"
+data Named { form: Form, variable: Scaled<Variable> }
+
+fn Named.text(self) -> Text {
+  @form.text.replace("@", @variable.around(@variable.value.name))
 }
 
-data Scaled { variable: Variable, form: Form, scaling: Scaling }
-
-fn Scaled.text(self) -> Text {
-  @form.text.replace("@", @scaling.text.replace("@", @variable.name))
-}
-
-fn line_of_scaled(values: [Scaled; 3]) -> Text {
+fn line_of_named(values: [Named; 3]) -> Text {
   line_in("{force}force({values.map(value => value.text()).join(", ")})")
 }
 
 test "a line changes whenever two named values that are written differently trade places" (
-  values: [Scaled; 3],
+  values: [Named; 3],
 ) {
   (first, second) = each((0, 1), (0, 2), (1, 2))
   var swapped = values
   swapped.swap(first, second)
-  expect (line_of_scaled(swapped) == line_of_scaled(values)) == (values[first] == values[second])
+  is_alike = values[first].text() == values[second].text()
+  expect (line_of_named(swapped) == line_of_named(values)) == is_alike
 }

@@ -1,4 +1,4 @@
-import ./helpers { analyzed, sources_of }
+import ./helpers { Scaled, analyzed, sources_of }
 
 // Returns each suspicious call's line and its better order.
 fn suspicious_in(code: Str, margin: Margin = 60) -> List<Text> {
@@ -313,26 +313,12 @@ table Value | text: Str {
   scaled    | "DEG * bucket"
 }
 
-table Scaling | before: Str            | after: Str {
-  times       | ""                     | " * 0.8"
-  divided     | ""                     | " / 1000"
-  negative    | ""                     | " * -2"
-  leading     | "2 * "                 | ""
-  grouped     | "-(math.pi / 180) * (" | ")"
-  units       | "("                    | ") / units.MM_PER_M"
-}
+data DrawnCall { arguments: [Scaled<Value>; 3], is_recursive: Bool }
 
-data Scaled { value: Value, scalings: List<Scaling> }
-data DrawnCall { arguments: [Scaled; 3], is_recursive: Bool }
-
-fn Scaled.text(self) -> Text {
-  var text = copy @value.text
-  for scaling in @scalings { text = "{scaling.before}{text}{scaling.after}" }
-  text
-}
+fn scaled_text(argument: Scaled<Value>) -> Text { argument.around(argument.value.text) }
 
 // The calls that are inside the function have to come first.
-fn code_with(calls: [DrawnCall], text_of: fn(Scaled) -> Text) -> Text {
+fn code_with(calls: [DrawnCall], text_of: fn(Scaled<Value>) -> Text) -> Text {
   var code = "def f(boom, stick, bucket):\n  pass\n"
   for call in calls {
     indent = if call.is_recursive { "  " } else { "" }
@@ -351,10 +337,10 @@ test "scaling any arguments changes no finding, and each one's constants move wi
   unscaled = analyzed(code_with(calls, argument => copy argument.value.text), margin)
   expected = unscaled.findings().map(plain => Finding {
     ..plain,
-    values: plain.suggestion.order.map(from => calls[plain.site].arguments[from].text()),
+    values: plain.suggestion.order.map(from => scaled_text(calls[plain.site].arguments[from])),
   })
 
-  expect analyzed(code_with(calls, argument => argument.text()), margin).findings() == expected
+  expect analyzed(code_with(calls, scaled_text), margin).findings() == expected
 }
 
 // Every ASCII punctuation mark but the dot and the slash, and a few other marks and spaces.

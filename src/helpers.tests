@@ -26,3 +26,29 @@ pub fn Analyzed.findings(self) -> List<Finding> { @found.suspicious + @found.del
 pub fn Analyzed.report(self) -> Text {
   report.text(@found, acceptance.review(@found, @sources, none), @sources)
 }
+
+// A change of units, around the value that `@` stands for.
+pub table Scaling | text: Str {
+  less            | "@ * 0.8"
+  more            | "@ * 1.2"
+  divided         | "@ / 1000"
+  named           | "@ / MM"
+  negative        | "@ * -2"
+  leading         | "2 * @"
+  negated         | "-2 * @"
+  grouped         | "-(math.pi / 180) * (@)"
+  dotted          | "(@) / units.MM_PER_M"
+}
+
+// Python refuses more than 200 nested brackets, and the call and its value take two.
+pub type Scalings = List<Scaling> where it.count(each => each is :grouped | :dotted) <= 198
+
+// A drawn value, and any changes of units, innermost first.
+pub data Scaled<T> { value: T, scalings: Scalings }
+
+// Returns its text, given its value's.
+pub fn Scaled.around(self, value_text: Str) -> Text {
+  var text = copy value_text
+  for scaling in @scalings { text = scaling.text.replace("@", text) }
+  text
+}
