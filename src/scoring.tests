@@ -8,45 +8,47 @@ table Function | parameter_list: Str {
   k            | "link, Link, link_link"
 }
 
-// Values with the same meaning count as one name. One with no meaning is uninformative. The last
-// two columns are for h, whose parameters differ in a filler word.
-table Value  | text: Str         | meaning: Str   | fits: [Int; 3] | h_meaning: Str | h_fits: [Int; 3] {
-  boom       | "boom_angle"      | "boom angle"   | [100, 11, 0]   | "boom angle"   | [0, 0, 0]
-  own_boom   | "self.boomAngle"  | "boom angle"   | [100, 11, 0]   | "boom angle"   | [0, 0, 0]
-  bucket     | "bucket_angle"    | "bucket angle" | [11, 100, 0]   | "bucket angle" | [0, 0, 0]
-  own_bucket | "-bucket.angle"   | "bucket angle" | [11, 100, 0]   | "bucket angle" | [0, 0, 0]
-  partial    | "bucket"          | "bucket"       | [0, 80, 0]     | "bucket"       | [0, 0, 0]
-  lift       | "lift"            | "lift"         | [0, 0, 0]      | "lift"         | [0, 0, 0]
-  own_lift   | "float(tmp_lift)" | "lift"         | [0, 0, 0]      | "lift"         | [0, 0, 0]
-  curl       | "curl"            | "curl"         | [0, 0, 0]      | "curl"         | [0, 0, 0]
-  link       | "link"            | "link"         | [0, 0, 0]      | "link"         | [100, 0, 0]
-  link_bar   | "link_bar"        | "link"         | [0, 0, 0]      | "link bar"     | [0, 100, 0]
-  own_bar    | "self.linkBar"    | "link"         | [0, 0, 0]      | "link bar"     | [0, 100, 0]
-  link_tmp   | "link_tmp"        | "link"         | [0, 0, 0]      | "link"         | [100, 100, 0]
-  capital    | "self.Link"       | "link"         | [0, 0, 0]      | "link"         | [100, 0, 0]
-  capitals   | "LINK"            | "link"         | [0, 0, 0]      | "link"         | [100, 0, 0]
-  repeated   | "linkLink"        | "link"         | [0, 0, 0]      | "link"         | [100, 100, 0]
-  letter     | "a"               | ""             | [0, 0, 0]      | ""             | [0, 0, 0]
-  filler     | "self.tmp"        | ""             | [0, 0, 0]      | ""             | [0, 0, 0]
-  bar        | "bar"             | ""             | [0, 0, 0]      | ""             | [0, 0, 0]
-  literal    | "0.5"             | ""             | [0, 0, 0]      | ""             | [0, 0, 0]
+// Values with the same meaning count as one name. One with no meaning is uninformative.
+table Value  | text: Str         | meaning: Str {
+  boom       | "boom_angle"      | "boom angle"
+  own_boom   | "self.boomAngle"  | "boom angle"
+  bucket     | "bucket_angle"    | "bucket angle"
+  own_bucket | "-bucket.angle"   | "bucket angle"
+  partial    | "bucket"          | "bucket"
+  lift       | "lift"            | "lift"
+  own_lift   | "float(tmp_lift)" | "lift"
+  curl       | "curl"            | "curl"
+  link       | "link"            | "link"
+  link_bar   | "link_bar"        | "link"
+  own_bar    | "self.linkBar"    | "link"
+  link_tmp   | "link_tmp"        | "link"
+  capital    | "self.Link"       | "link"
+  capitals   | "LINK"            | "link"
+  repeated   | "linkLink"        | "link"
+  letter     | "a"               | ""
+  filler     | "self.tmp"        | ""
+  bar        | "bar"             | ""
+  literal    | "0.5"             | ""
 }
 
-// Returns a value's meaning and its fits. k's parameters differ in case and in a repeated word.
-fn Value.reading_in(self, callee: Function) -> (Str, [Int; 3]) {
-  match (callee, self) {
-    (:f | :g, _) => (@meaning, @fits)
-    (:h, _) => (@h_meaning, @h_fits)
-    (:k, :link) => ("just link", [100, 0, 0])
-    (:k, :capital) => ("just Link", [0, 100, 0])
-    (:k, :capitals) => ("link", [100, 100, 0])
-    (:k, :repeated) => ("link link", [0, 0, 100])
-    (:k, :link_bar | :own_bar | :link_tmp) => ("link", [100, 100, 100])
-    (:k, _) => (@meaning, [0, 0, 0])
-  }
+// Returns what a value means to a function, and its fit in each parameter. h's parameters differ in
+// a filler word, and k's in case and in a repeated word, so they tell more meanings apart.
+table reading_of(callee: Function, value: Value) -> (Str, [Int; 3]) {
+  :f or :g | :boom or :own_boom                 => ("boom angle", [100, 11, 0])
+  :f or :g | :bucket or :own_bucket             => ("bucket angle", [11, 100, 0])
+  :f or :g | :partial                           => ("bucket", [0, 80, 0])
+  :h       | :link or :capital or :capitals     => ("link", [100, 0, 0])
+  :h       | :link_bar or :own_bar              => ("link bar", [0, 100, 0])
+  :h       | :link_tmp or :repeated             => ("link", [100, 100, 0])
+  :k       | :link                              => ("just link", [100, 0, 0])
+  :k       | :capital                           => ("just Link", [0, 100, 0])
+  :k       | :capitals                          => ("link", [100, 100, 0])
+  :k       | :repeated                          => ("link link", [0, 0, 100])
+  :k       | :link_bar or :own_bar or :link_tmp => ("link", [100, 100, 100])
+  _        | _                                  => (value.meaning, [0, 0, 0])
 }
 
-fn Value.meaning_in(self, callee: Function) -> Str { @reading_in(callee).0 }
+fn Value.meaning_in(self, callee: Function) -> Str { reading_of(callee, self).0 }
 
 // A call is in the body of one function, and passes a value to each parameter of one.
 data Drawn { caller: Function, callee: Function, values: [Value; 3], has_keywords: Bool }
@@ -66,7 +68,7 @@ fn Drawn.text(self) -> Text {
 fn model_points(calls: [Drawn], own: Size, from: Size, to: Size) -> Int {
   callee = calls[own].callee
   value = calls[own].values[from]
-  (meaning, fits) = value.reading_in(callee)
+  (meaning, fits) = reading_of(callee, value)
   if meaning == "" { return 0 }
   if fits[from] == 100 { return fits[to] }
   if fits.has(100) and fits[to] != 100 { return fits[to] }
