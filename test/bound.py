@@ -4,15 +4,15 @@
 Each argument is then named for a parameter that another one lands in. The built program has to put
 those right, leave the rest where they are, and say nothing of a call that Python would refuse.
 
-To search further, run it by hand in an empty folder: PROGRAM=... bound.py FIRST_SEED COUNT
+harness.py says how to try other seeds.
 """
 import inspect
-import os
 import random
-import re
-import subprocess
 import sys
 from pathlib import Path
+
+sys.dont_write_bytecode = True
+from harness import chosen_seeds, expect_none, run_program
 
 NAMES = ["boom", "stick", "bucket", "link", "pin"]
 PLAIN_FIELDS = ["int", "int", "int", "int = -1", "ClassVar[int]", "'ClassVar[int]'", "InitVar[int]"]
@@ -123,17 +123,15 @@ def draw(seed):
     return lines, expected
 
 
-first_seed, count = map(int, sys.argv[1:] or [0, 1500])
+seeds = chosen_seeds(default_count=1500)
 expected = {}
-for seed in range(first_seed, first_seed + count):
+for seed in seeds:
     lines, calls = draw(seed)
     Path(f"s{seed}.py").write_text("\n".join(lines))
     expected.update({f"s{seed}.py:{line}": call for line, call in calls.items()})
 
-ended = subprocess.run([os.environ["PROGRAM"], "."], capture_output=True, text=True)
-assert ended.returncode == 1 and ended.stderr == "", ended.stderr
-advice = dict(re.findall(r"^(\S+:\d+):\d+: .*\n.*\n  better:  (.*)", ended.stdout, re.M))
+advice = {f"{each.file}:{each.line}": each.better for each in run_program()}
 places = sorted({place for place, _ in advice.items() ^ expected.items()})
 mistakes = [f"{place}: advised {advice.get(place)}, and not {expected.get(place)}" for place in places]
-assert not mistakes, f"{len(mistakes)} mistakes, such as:\n" + "\n".join(mistakes[:20])
-assert len(advice) > count, len(advice)
+expect_none(mistakes)
+assert len(advice) > len(seeds), len(advice)

@@ -1,15 +1,15 @@
 #!/usr/bin/env python3
 """Draws awkward arguments, and has Python check that each printed suggestion still means them.
 
-To search further, run it by hand in an empty folder: PROGRAM=... quoted.py FIRST_SEED COUNT
+harness.py says how to try other seeds.
 """
 import ast
-import os
 import random
-import re
-import subprocess
 import sys
 from pathlib import Path
+
+sys.dont_write_bytecode = True
+from harness import chosen_seeds, expect_none, run_program
 
 SPACES = ["", " ", "\t", "\f", "\n", "  # why\n", "\\\n"]
 PIECES = ["a", "é", " ", "{{", "\\n", "\\\n", "\n", "\t", "\x1b", "\x7f", "\x85", "\xa0", "\u200f", "\u2028", "\u202e"]
@@ -52,14 +52,12 @@ def tree_of(advice):
         return None
 
 
-first_seed, count = map(int, sys.argv[1:] or [0, 2000])
+seeds = chosen_seeds(default_count=2000)
 expected = {}
-for seed in range(first_seed, first_seed + count):
+for seed in seeds:
     call, expected[f"s{seed}.py"] = draw(seed)
     Path(f"s{seed}.py").write_bytes(f"def f(boom, bucket): pass\n{call}\n".encode())
 
-ended = subprocess.run([os.environ["PROGRAM"], "."], capture_output=True, encoding="utf-8")
-assert ended.returncode == 1 and ended.stderr == "", ended.stderr
-advice = dict(re.findall(r"^(\S+):2:1: .*\n.*\n  better:  (.*)", ended.stdout, re.M))
+advice = {each.file: each.better for each in run_program() if (each.line, each.column) == ("2", "1")}
 mistakes = [f"{name}: {advice.get(name)}" for name, tree in expected.items() if tree_of(advice.get(name, "")) != tree]
-assert not mistakes, f"{len(mistakes)} mistakes, such as:\n" + "\n".join(mistakes[:20])
+expect_none(mistakes)

@@ -5,7 +5,7 @@ Every function takes (boom, bucket) and every call passes (bucket, boom), so the
 reports each call that it resolves. It must never name a function other than the one that Python
 reached. A tidy project gives no name two meanings, and there it must also resolve every call.
 
-To search further, run it by hand in an empty folder: PROGRAM=... reached.py FIRST_SEED COUNT
+harness.py says how to try other seeds.
 Seeds 3154 and 9439 go against what NOTES.md assumes of a base that can't be resolved.
 """
 import builtins
@@ -13,14 +13,13 @@ import contextlib
 import importlib
 import linecache
 import os
-import re
-import subprocess
 import sys
 from collections import Counter, defaultdict
 from pathlib import Path
 
 sys.dont_write_bytecode = True
 from drawn_project import FEW_NAMES, METHODS, MODULES, Project
+from harness import chosen_seeds, expect_none, run_program
 
 
 class Witness:
@@ -68,9 +67,9 @@ class Witness:
         self.depth -= 1
 
 
-first_seed, count = map(int, sys.argv[1:] or [0, 300])
+seeds = chosen_seeds(default_count=300)
 reached, tidy_folders = {}, set()
-for seed in range(first_seed, first_seed + count):
+for seed in seeds:
     project, witness = Project(seed, is_tidy=seed % 3 == 0), Witness()
     for name, lines in project.files.items():
         Path(f"p{seed}", name).parent.mkdir(parents=True, exist_ok=True)
@@ -80,9 +79,7 @@ for seed in range(first_seed, first_seed + count):
     if project.is_tidy:
         tidy_folders.add(f"p{seed}")
 
-ended = subprocess.run([os.environ["PROGRAM"], "."], capture_output=True, text=True)
-assert ended.returncode == 1 and ended.stderr == "", ended.stderr
-resolved = dict(re.findall(r"^(\S+:\d+):\d+: .*\n.*\n.*\n  reaches: \S+ at (\S+)", ended.stdout, re.M))
+resolved = {f"{each.file}:{each.line}": each.reaches for each in run_program()}
 
 mistakes, confirmed = [], Counter()
 for call, functions in reached.items():
@@ -95,7 +92,7 @@ for call, functions in reached.items():
         mistakes.append(f"{call}: {code} reached {sorted(functions)}, and not {resolved.get(call)}")
 
 print(f"Python confirmed {confirmed[True]} calls in tidy projects, and {confirmed[False]} in others.")
-assert not mistakes, f"{len(mistakes)} mistakes, such as:\n" + "\n".join(mistakes[:20])
+expect_none(mistakes)
 
 # The projects ignore their own errors, so make sure that they did get to run.
-assert min(confirmed[True], confirmed[False]) > 10 * count
+assert min(confirmed[True], confirmed[False]) > 10 * len(seeds)
