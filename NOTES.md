@@ -9,8 +9,8 @@
 5. A call whose arguments all have their parameters' names, as `boom` or as `arm.boom`, is never
    flagged, whatever other callers do.
 6. No order fits better than the one that's suggested.
-7. A file that couldn't be checked is never passed over in silence, and my code is never run or
-   changed.
+7. A file that I name or that a search finds is never passed over in silence if it can't be read or
+   parsed. My code is never run or changed.
 8. Other callers never lower what an argument gains by moving to a parameter that its name fits
    100%, however often the mistake is copied.
 9. An accept line accepts at most one call, and only one that has exactly that line. If a named
@@ -82,7 +82,7 @@
   loses its own, so for `lift(link, link_bar)`, `link_tmp` fits both and is voted on as `link`.
 - Where parameters have just the same words, a name whose last part is exactly one of them is voted
   on apart from every other. So for `area(D_rod, d_rod)`, `D_ROD` shares no votes with either.
-- A word of three letters or more matches a longer one that it begins, as `len` does `length`, if
+- A word of three bytes or more matches a longer one that it begins, as `len` does `length`, if
   only one of the parameters' words could be meant.
 - Other callers aren't consulted about a name that fits 100% where it stands. A function's calls to
   itself, and a name that's passed twice in one call, set no example.

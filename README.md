@@ -9,8 +9,9 @@ the folder that's built beside the program, since that has its Python.
     out/swapspot [--margin POINTS] [--accept FILE] [--list] PATH...
 
 Each PATH is a Python file or a folder. Name the whole project, because a call is checked only if its
-function is in one of the files. It exits with 0 if nothing is suspicious, 1 if something is, and 2
-if a file couldn't be checked, the accept file can't be used or an option is wrong.
+function is in one of the files, and an import can be misread if some are left out. It exits with 0
+if nothing is suspicious, 1 if something is, and 2 if a file couldn't be checked, the accept file
+can't be used or an option is wrong.
 
     $ out/swapspot example
     Suspicious calls:
@@ -56,9 +57,9 @@ these, and fails only on other calls. When you've reviewed those too, the second
 does, without a leading `./`, so `src` and `./src` agree, but an absolute path doesn't.
 - **A line** has the file, the functions and classes that hold the call (or `<module>`), the function
   that it reaches, and the value in each parameter, with `_` for one that has no informative name.
-  So you can move a call within its function, wrap it, add its keywords or tune a number. If a named
-  value lands in another parameter, or is shown differently, as `pins[1]` for `pins[0]`, you're told
-  again.
+  So you can move a call within its function, wrap it between arguments, add its keywords or tune a
+  literal argument. If a named value lands in another parameter, or is shown differently, as
+  `pins[1]` for `pins[0]`, you're told again.
 - **A value's constants are left out,** so `self.rod * 0.8` is `self.rod`, and you can tune them. An
   older line that has `_` or the constants there no longer matches, so list that call again.
 - **Named values that would be shown alike are shown whole,** as in `force(bore=head, head=rod * 0.8,
@@ -86,24 +87,39 @@ Each argument scores points in each parameter that the call fills.
   and `d_rod`. A name whose last part is exactly one of them fits the others 0%. `D_ROD` fits both.
 - **Other callers give up to 50,** by how many of them pass that name to that parameter. If the name
   fits 100% another parameter that the call fills, they give points only where it fits 100%, so
-  copies of a mistake can't hide each other. Their line keeps its true counts, and may show `+0`.
+  copies of a mistake take nothing off that name's move. Their line keeps its true counts, and may
+  show `+0`.
 - **A value keeps its name through a change of units,** if it's only multiplied by constants, on
   either side, or divided by them. So `bucket_angle * math.pi / 180`, `-(1000 * arm.boom)` and
   `float(row["stick"] / MM)` count as the values inside them do, and their constants move with them.
+- **A constant** is a whole or decimal number, a plain or dotted name whose last part is `pi` or has
+  a capital and no small letter (`DEG`, `units.MM_PER_M`), or a negative, product or quotient of
+  constants. A product of constants alone, such as `30 * DEG`, has no name.
 - **A key is part of a name.** A dot or a slash in it separates parts, so `row["arm/boom.angle"]`
   counts as `row.arm.boom.angle`. A part with no words is ignored. Any other punctuation separates
   words, as a space does.
 - **An uninformative name** (`tmp`, `a`, `arg2`), a literal or a sum scores nothing anywhere.
 
 A call is flagged if the best order scores at least the margin more than the one that's written. The
-default, 60, catches one well-named argument in the wrong place. From 150 up, it takes at least two.
+default, 60, lets one well-named argument be enough. From 150 up, it takes at least two.
 On Python 3.11's library and its tests (1,781 files, about 20 seconds), 60 flags 198 of 164,000
 checked calls, nearly all of them harmless, and 150 flags 4. NOTES.md has the finer rules.
 
 ## Limits
+### Finding the function
 - **The advice can be wrong if something redirects the call.** A call is checked against the `def`
   that the code names, even where a decorator, an override, patching or a base class that can't be
   resolved might send it elsewhere. Check that the `reaches:` line names the function that runs.
+- **A call may go unchecked, or be checked against the wrong module.** That can happen with a linked
+  file or folder, an `__init__.py` that's missing or isn't among the paths, a module that can't be
+  parsed, an `__all__` that's added to or annotated, a stray module such as `math.py`, or a copy of
+  your code in a build folder. Often only the summary's counts show that something went unchecked.
+- **A swap can be missed** in a class's function that has no `self`, whose first argument is
+  ignored, or in a named tuple or a `__new__` behind `__init__(self, *args)`.
+- **A call to the same method of another object counts as a call to itself.** So in `Arm.tip`, a swap
+  in `self.follower.tip(stick, boom)` is listed as deliberate if the follower is an `Arm` too.
+
+### What names can't show
 - **Names can't settle every order.** An argument is unsettled if another order that scores just as
   well as the suggestion, other callers' points included, puts it in a different parameter. If a
   suggestion moves one, it may have guessed wrongly, and the wrong call would then pass. So the
@@ -115,21 +131,46 @@ checked calls, nearly all of them harmless, and 150 flags 4. NOTES.md has the fi
 
   Move any other arguments as it says, and place the listed ones yourself. Two uninformative
   arguments, such as `q1` and `q2`, always tie, so a swap of them is never flagged.
-- **Only `*` and `/` by constants keep a name.** A constant is a whole or decimal number, a plain or
-  dotted name whose last part is `pi` or has a capital and no small letter (`DEG`, `units.MM_PER_M`),
-  or a negative, product or quotient of constants. So `1 / ratio`, `boom_length * scale`,
-  `boom_length // 2` and `boom_angle * DEG + 0.1` have no name. Nor has a product of constants alone,
-  such as `30 * DEG` or `BOOM_LENGTH / 1000`, though `BOOM_LENGTH` by itself has.
+- **Skipping a parameter that has a default isn't caught,** because arguments only trade places among
+  the parameters that the call fills. For `def tip(boom, stick=0, bucket=0)`, `tip(boom, bucket)`
+  passes.
+- **A name can fit the wrong parameter,** and get a right call flagged. That happens to
+  `fk(theta0, theta1, theta2)` for `def fk(theta1, theta2, theta3)`, to `arc(0.5, rad)` for
+  `def arc(radius, angle)`, and to `write(None, frame.data)` for `def write(frame, data)`.
+- **Extra words can hide a swap.** For `def tip(boom_angle, bucket_angle)`, `tip(cmd_bucket_rad,
+  cmd_boom_rad)` passes at the default margin. `row.get("boom_angle")` has no name at all.
+- **Outside ASCII, two letters can count as an abbreviation,** as `уг` does for `угол`. The three
+  letters that one needs are really counted in UTF-8 bytes.
+
+### Constants
+- **Only `*` and `/` by constants keep a name.** So `1 / ratio`, `boom_length * scale`,
+  `boom_length // 2` and `boom_angle * DEG + 0.1` have no name.
+- **A name in capitals is taken for a constant in any product.** So `BOOM_LENGTH / 1000` and `p.X * 2`
+  have no name, though `BOOM_LENGTH` by itself has, and `BOOM_LENGTH * scale` counts as `scale`.
 - **Constants are never evidence.** A swap of `rod * 0.8` and `rod * 1.2` isn't flagged, though it
-  changes the call's accept line.
-- **An accept line covers only the values that land in a named parameter,** and not those that go to
-  `*args` or `**kwargs`. For `def force(bore, head, *rest)`, `force(head, rod * 0.8, rod * 1.2)` keeps
-  its line if the last two are swapped.
-- **Copies can still excuse a name that fits only in part.** For `def reach(boom_angle, boom_length,
+  changes the call's accept line if both land in named parameters.
+
+### Copied calls
+- **Copies of a mistake can excuse it through a name that fits nowhere fully.** For
+  `def tip(boom_angle, bucket_angle)`, two copies of `tip(bucket_angle, lift)` are flagged, and three
+  pass, since they vote for `lift` where it stands. For `def reach(boom_angle, boom_length,
   stick_angle, stick_length)`, one `reach(pose.stick, boom_length, pose.boom, stick_length)` is
   flagged, and two pass.
-- **Copies can't excuse a right call whose name fits another parameter 100%.** So
+- **Copies don't vouch for a name that fits another parameter 100%,** even if the call is right. So
   `Popen(cmd, stdout=subprocess.PIPE, stderr=subprocess.STDOUT)` can be flagged, usual as it is.
+
+### Accept lines
+- **A line covers only the values that land in a named parameter,** and not those that go to `*args`
+  or `**kwargs`. For `def force(bore, head, *rest)`, `force(head, rod * 0.8, rod * 1.2)` keeps its
+  line if the last two are swapped.
+- **A harmless edit can change a line.** Wrapping inside an argument can, since it's then quoted as
+  Python would write it. So does tuning a number that isn't a factor, as in `round(x, 2)`.
+
+### Files and speed
+- **An editor's hidden files can fail the run.** Emacs's `.#a.py` and macOS's `._a.py` are found in a
+  folder like any other, and can't be checked.
+- **`import *` from a large package is slow,** and can take minutes if thousands of files do it with
+  hundreds of modules. A single line with many thousands of calls is slow too.
 
 ## What's proved
 The proofs begin with a call that has been parsed, resolved and found to fit its function, and end
@@ -180,10 +221,10 @@ all end in its parameters' words.
 - **Seeing a name through constants,** and so that scaling an argument changes no finding, and that
   its constants move with it. Drawn calls are compared with the same calls unscaled.
 - **Which function a call reaches.** test/reached.py draws scopes, imports and class trees, and has
-  Python run them. No call may be resolved wrongly, and where no name has two meanings, none may be
-  missed, even if names are imported back. Its projects keep to what NOTES.md assumes, such as that
-  nothing is patched from outside. Variables that are assigned from each other, as in `link =
-  link.parent`, are tested against a slow model.
+  Python run them. None of their calls may be resolved wrongly, and where no name has two meanings,
+  none may be missed, even if names are imported back. Its projects keep to what NOTES.md assumes,
+  such as that nothing is patched from outside, and avoid the limits above. Variables that are
+  assigned from each other, as in `link = link.parent`, are tested against a slow model.
 - **Which calls fit, which have a receiver, and a dataclass's parameters.** test/bound.py draws
   signatures, members, dataclasses and calls, and asks Python where each argument lands.
 - **Splitting names, which are uninformative, and how well a name fits,** and so finding any swap
