@@ -1,17 +1,19 @@
 # Swapped Argument Spotter
 
-Finds calls in Python code whose arguments would fit much better in another order, such as a bucket
-angle that's passed as the boom angle.
+This program reads Python code, and finds calls whose arguments would fit much better in another
+order. If a routine takes a row of plain numbers, passing the bucket angle as the boom angle raises
+no error, but the names give it away. For each such call, it prints the better order and the
+evidence. It never runs or changes your code.
 
-Build it with `stet release -o out/swapspot`, which needs Python 3.11 or later and a C compiler. Keep
-the folder that's built beside the program, since that has its Python.
+## Checking a project
+Build it with `stet release -o out/swapspot`, which needs Python 3.11 or later and a C compiler.
+Keep the folder that's built beside the program, since that has its Python. Then run it like this:
 
     out/swapspot [--margin POINTS] [--accept FILE] [--list] PATH...
 
-Each PATH is a Python file or a folder. Name the whole project, because a call is checked only if its
-function is in one of the files, and an import can be misread if some are left out. It exits with 0
-if nothing is suspicious, 1 if something is, and 2 if a file couldn't be checked, the accept file
-can't be used or an option is wrong.
+Each PATH is a Python file or a folder. Name the whole project, because a call is checked only if
+its function is in one of the files, and an import can be misread if some are left out. You can try
+it on the folder `example`, from the top of this repository.
 
     $ out/swapspot example
     Suspicious calls:
@@ -40,44 +42,59 @@ can't be used or an option is wrong.
 
     Checked 4 of 4 calls in 2 files: 1 suspicious, and 1 deliberate swap.
 
+Each finding shows the call as it's written, the better order, the function that the call reaches,
+and the points that each argument gains by moving. The greatest gain comes first. A function that
+calls itself with its own parameters swapped usually means to, so that is listed apart and isn't
+counted as suspicious.
+
+The program exits with 0 if nothing is suspicious, and with 1 if something is. It exits with 2 if a
+file couldn't be checked, the accept file can't be used or an option is wrong.
+
 ## Accepting reviewed calls
-To adopt the tool on an old project, review what it flags, mend the real swaps, and list the rest.
+Some flagged calls are right. Once you've reviewed the findings and mended the real swaps, `--list`
+prints a line for each call that's left. Suppose that the swap in example/dig.py was meant.
 
-    $ out/swapspot --list src > accepted.txt
+    $ out/swapspot --list example > accepted.txt
     $ cat accepted.txt
-    accept src/arm.py in Arm.retract: force(bore=_, head=self.rod, rod=self.head)
+    accept example/dig.py in dig: tip_position(boom_angle=pose.bucket, stick_angle=pose.stick, bucket_angle=pose.boom)
 
-Commit that file, with your reasons on lines that start with `#`. The build then runs the first of
-these, and fails only on other calls. When you've reviewed those too, the second adds their lines.
+Commit that file, with your reasons on lines that start with `#`. Your build can then pass it to
+`--accept`, and fails only on other calls.
 
-    out/swapspot --accept accepted.txt src
-    out/swapspot --accept accepted.txt --list src >> accepted.txt
+    $ out/swapspot --accept accepted.txt example | tail -n 1
+    Checked 4 of 4 calls in 2 files: 0 suspicious, 1 accepted, and 1 deliberate swap.
 
-**Give the paths the same way each time,** from the same folder. A line names its file as the report
-does, without a leading `./`, so `src` and `./src` agree, but an absolute path doesn't.
-- **A line** has the file, the functions and classes that hold the call (or `<module>`), the function
-  that it reaches, and the value in each parameter, with `_` for one that has no informative name.
-  So you can move a call within its function, wrap it between arguments, add its keywords or tune a
-  literal argument. If a named value lands in another parameter, or is shown differently, as
-  `pins[1]` for `pins[0]`, you're told again.
-- **A value's constants are left out,** so `self.rod * 0.8` is `self.rod`, and you can tune them. An
-  older line that has `_` or the constants there no longer matches, so list that call again.
-- **Named values that would be shown alike are shown whole,** as in `force(bore=head, head=rod * 0.8,
-  rod=rod * 1.2)`, so that a swap of them changes the line. List such a call again when you tune it,
-  or if its line is an older one without the constants.
-- **An accepted call** leaves the report, is counted in the summary, and is still another caller.
-  Deliberate swaps stay in their own list.
+When you've reviewed more calls, this adds their lines.
+
+    $ out/swapspot --accept accepted.txt --list example >> accepted.txt
+
+- **Give the paths the same way each time,** from the same folder. A line names its file as the
+  report does, without a leading `./`, so `example` and `./example` agree, but an absolute path
+  doesn't.
+- **A line says what lands where.** It has the file, the functions and classes that hold the call
+  (or `<module>`), the function that it reaches, and the value in each named parameter, with `_` for
+  one that has no informative name. So you can move a call within its function, wrap it between
+  arguments, add its keywords or tune a literal argument. If a named value lands in another
+  parameter, or is shown differently, as `pins[1]` for `pins[0]`, the call is reported again.
+- **A line leaves out a value's constants,** so `self.rod * 0.8` is `self.rod`, and you can tune
+  them. But named values that would then be shown alike are shown whole, as in `force(bore=head,
+  head=rod * 0.8, rod=rod * 1.2)`, so that a swap of them changes the line. List such a call again
+  when you tune it.
+- **An accepted call leaves the report,** and is counted in the summary. It's still evidence about
+  other calls. Deliberate swaps stay in their own list.
 - **Each line accepts one call.** If more suspicious calls have a line than the file has copies of
   it, none of them is accepted, and each finding ends with a line such as
   `not accepted: the list allows 1 of these 2 calls`.
-- **Unused lines** are those that no checked call has, flagged or not, and spare copies. They're
-  listed before the summary, and don't change the exit code. The lines for a source that couldn't be
-  checked show as unused too, so mend that before you delete them.
-- **`--list`** prints the lines that the suspicious calls still need, sorted, and exits as the report
-  would. It writes no file. If the accept file's last line has no line break, it prints one first.
+- **Unused lines are listed before the summary,** and don't change the exit code. They're the lines
+  that no checked call has, flagged or not, and any spare copies. The lines for a source that
+  couldn't be checked show as unused too, so mend that before you delete them.
+- **`--list` prints the lines that the suspicious calls still need,** sorted, and exits as the
+  report would. It writes no file. If the accept file's last line has text and no line break, it
+  prints a line break first.
 
 ## How a call is scored
-Each argument scores points in each parameter that the call fills.
+Each argument scores points in each parameter that the call fills, and the program finds the order
+with the highest total. Of equally good orders, it suggests the one that moves the fewest arguments.
 - **Its name gives up to 100,** for the words that it shares with the parameter's. A word that only
   one parameter has weighs four times as much as one that two have. Filler words such as `tmp`,
   `temp` and `bar` are ignored, and so are repeats, except between parameters that differ in nothing
@@ -98,12 +115,14 @@ Each argument scores points in each parameter that the call fills.
 - **A key is part of a name.** A dot or a slash in it separates parts, so `row["arm/boom.angle"]`
   counts as `row.arm.boom.angle`. A part with no words is ignored. Any other punctuation separates
   words, as a space does.
-- **An uninformative name** (`tmp`, `a`, `arg2`), a literal or a sum scores nothing anywhere.
+- **An uninformative argument scores nothing anywhere,** though it may be moved to make room. That's
+  a literal, a sum, or a name such as `tmp`, `a` or `arg2`.
 
-A call is flagged if the best order scores at least the margin more than the one that's written. The
-default, 60, lets one well-named argument be enough. From 150 up, it takes at least two.
-On Python 3.11's library and its tests (1,781 files, about 20 seconds), 60 flags 198 of 164,000
-checked calls, nearly all of them harmless, and 150 flags 4. NOTES.md has the finer rules.
+A call is flagged if the best order scores at least the margin more than the one that's written.
+With the default of 60, one well-named argument in the wrong place can be enough. From 150 up, it
+takes at least two. Python 3.11's library and its tests have 1,781 files, and take about 20 seconds.
+There a margin of 60 flags 198 of 164,000 checked calls, nearly all of them harmless, and 150 flags
+4. NOTES.md has the finer rules.
 
 ## Limits
 ### Finding the function
@@ -116,8 +135,8 @@ checked calls, nearly all of them harmless, and 150 flags 4. NOTES.md has the fi
   your code in a build folder. Often only the summary's counts show that something went unchecked.
 - **A swap can be missed** in a class's function that has no `self`, whose first argument is
   ignored, or in a named tuple or a `__new__` behind `__init__(self, *args)`.
-- **A call to the same method of another object counts as a call to itself.** So in `Arm.tip`, a swap
-  in `self.follower.tip(stick, boom)` is listed as deliberate if the follower is an `Arm` too.
+- **A call to the same method of another object counts as a call to itself.** So in `Arm.tip`, a
+  swap in `self.follower.tip(stick, boom)` is listed as deliberate if the follower is an `Arm` too.
 
 ### What names can't show
 - **Names can't settle every order.** An argument is unsettled if another order that scores just as
@@ -131,9 +150,9 @@ checked calls, nearly all of them harmless, and 150 flags 4. NOTES.md has the fi
 
   Move any other arguments as it says, and place the listed ones yourself. Two uninformative
   arguments, such as `q1` and `q2`, always tie, so a swap of them is never flagged.
-- **Skipping a parameter that has a default isn't caught,** because arguments only trade places among
-  the parameters that the call fills. For `def tip(boom, stick=0, bucket=0)`, `tip(boom, bucket)`
-  passes.
+- **Skipping a parameter that has a default isn't caught,** because arguments only trade places
+  among the parameters that the call fills. For `def tip(boom, stick=0, bucket=0)`,
+  `tip(boom, bucket)` passes.
 - **A name can fit the wrong parameter,** and get a right call flagged. That happens to
   `fk(theta0, theta1, theta2)` for `def fk(theta1, theta2, theta3)`, to `arc(0.5, rad)` for
   `def arc(radius, angle)`, and to `write(None, frame.data)` for `def write(frame, data)`.
@@ -145,14 +164,15 @@ checked calls, nearly all of them harmless, and 150 flags 4. NOTES.md has the fi
 ### Constants
 - **Only `*` and `/` by constants keep a name.** So `1 / ratio`, `boom_length * scale`,
   `boom_length // 2` and `boom_angle * DEG + 0.1` have no name.
-- **A name in capitals is taken for a constant in any product.** So `BOOM_LENGTH / 1000` and `p.X * 2`
-  have no name, though `BOOM_LENGTH` by itself has, and `BOOM_LENGTH * scale` counts as `scale`.
+- **A name in capitals is taken for a constant in any product.** So `BOOM_LENGTH / 1000` and
+  `p.X * 2` have no name, though `BOOM_LENGTH` by itself has, and `BOOM_LENGTH * scale` counts as
+  `scale`.
 - **Constants are never evidence.** A swap of `rod * 0.8` and `rod * 1.2` isn't flagged, though it
   changes the call's accept line if both land in named parameters.
 
 ### Copied calls
-- **Copies of a mistake can excuse it through a name that fits nowhere fully.** For
-  `def tip(boom_angle, bucket_angle)`, two copies of `tip(bucket_angle, lift)` are flagged, and three
+- **Copies of a mistake can excuse it through a name that fits nowhere fully.** For `def
+  tip(boom_angle, bucket_angle)`, two copies of `tip(bucket_angle, lift)` are flagged, and three
   pass, since they vote for `lift` where it stands. For `def reach(boom_angle, boom_length,
   stick_angle, stick_length)`, one `reach(pose.stick, boom_length, pose.boom, stick_length)` is
   flagged, and two pass.
@@ -167,12 +187,14 @@ checked calls, nearly all of them harmless, and 150 flags 4. NOTES.md has the fi
   Python would write it. So does tuning a number that isn't a factor, as in `round(x, 2)`.
 
 ### Files and speed
-- **An editor's hidden files can fail the run.** Emacs's `.#a.py` and macOS's `._a.py` are found in a
-  folder like any other, and can't be checked.
+- **An editor's hidden files can fail the run.** Emacs's `.#a.py` and macOS's `._a.py` are found in
+  a folder like any other, and can't be checked.
 - **`import *` from a large package is slow,** and can take minutes if thousands of files do it with
   hundreds of modules. A single line with many thousands of calls is slow too.
 
 ## What's proved
+Stet's compiler proves the rules in this section for every input.
+
 The proofs begin with a call that has been parsed, resolved and found to fit its function, and end
 with the findings, before they're printed. So they take the reading of your code as given: each
 argument's name and whose variable it is, a name's words and which of them say nothing, and which
@@ -201,7 +223,8 @@ in src/acceptance.stet.
 - A swap is never listed as deliberate if the call is from outside the function, or if an argument
   that gains is neither one of its parameters nor a part of one, such as `end.angle`.
 
-The proofs about accepting take as given each call's line, and the lines that were read from the file.
+The proofs about accepting take as given each call's line, and the lines that were read from the
+file.
 - A suspicious call is accepted just when the file has exactly its line, at least as often as
   suspicious calls do. So a line accepts at most one call.
 - The other suspicious calls keep their findings, unchanged and in the same order.
@@ -216,34 +239,39 @@ It's only tested that the table is the right one, and that a call goes unscored 
 all end in its parameters' words.
 
 ## What's only tested
-- **Parsing,** including arguments' names, calls in nests of f-strings, and whose variable a name is
-  in nests of inner functions. Drawn keys are compared with the attributes that they spell.
-- **Seeing a name through constants,** and so that scaling an argument changes no finding, and that
-  its constants move with it. Drawn calls are compared with the same calls unscaled.
-- **Which function a call reaches.** test/reached.py draws scopes, imports and class trees, and has
-  Python run them. None of their calls may be resolved wrongly, and where no name has two meanings,
-  none may be missed, even if names are imported back. Its projects keep to what NOTES.md assumes,
-  such as that nothing is patched from outside, and avoid the limits above. Variables that are
-  assigned from each other, as in `link = link.parent`, are tested against a slow model.
-- **Which calls fit, which have a receiver, and a dataclass's parameters.** test/bound.py draws
-  signatures, members, dataclasses and calls, and asks Python where each argument lands.
-- **Splitting names, which are uninformative, and how well a name fits,** and so finding any swap
-  but a plain one.
-- **Other callers' votes, and so the gains,** against a slow model on drawn calls.
-- **That ties go to the order with the fewest moves, and which arguments are unsettled,** against
-  trying every order of up to six.
-- **The printed call.** test/shuffled.py shuffles calls in a project of 20,000, applies the advice,
-  and has Python run the result. slow/shuffled.sh does that with 40,000, and is run by hand.
-  test/quoted.py has Python read back awkward arguments.
-- **The `check by hand` line,** on drawn shuffles of named and unnamed arguments, and against the
-  slow model of the votes.
-- **A call's accept line,** and so that it changes when a named value lands in another parameter, and
-  doesn't when the call is rewrapped or an uninformative argument changes. That's on drawn calls too,
-  as is that it changes when two scaled values trade places. Which constants it leaves out is tested
-  on examples.
-- **Reading the accept file, its unused lines, and the order of `--list`.** The last two are tested
-  against a slow model. test/shuffled.py also lists and accepts all of its shuffled calls.
-- **The report and the exit codes,** and that a file which can't be read or parsed is named.
+The rest is tested on examples and on drawn inputs, which are generated at random. A slow model is a
+second, simpler version of a rule, which shares no code with the program.
+- **Parsing is tested,** including arguments' names, calls in nests of f-strings, and whose variable
+  a name is in nests of inner functions. Drawn keys are compared with the attributes that they
+  spell.
+- **Scaled calls are compared with the same calls unscaled.** That tests that a name is seen through
+  constants, that scaling an argument changes no finding, and that its constants move with it.
+- **Python judges which function a call reaches.** test/reached.py draws scopes, imports and class
+  trees, and has Python run them. None of their calls may be resolved wrongly, and where no name has
+  two meanings, none may be missed, even if names are imported back. Its projects keep to what
+  NOTES.md assumes, such as that nothing is patched from outside, and avoid the limits above.
+  Variables that are assigned from each other, as in `link = link.parent`, are tested against a slow
+  model.
+- **Python judges where each argument lands.** test/bound.py draws signatures, members, dataclasses
+  and calls, to test which calls fit, which have a receiver, and what a dataclass's parameters are.
+- **Names are tested** for how they're split, which are uninformative, and how well each fits. So
+  finding any swap but a plain one is only tested.
+- **Other callers' votes are compared with a slow model** on drawn calls, and so are the gains.
+- **Ties are compared with trying every order** of up to six arguments. That tests that the order
+  with the fewest moves wins, and which arguments are unsettled. The `check by hand` line is tested
+  on drawn shuffles of named and unnamed arguments, and against the slow model of the votes.
+- **Python judges the printed call.** test/shuffled.py shuffles calls in a project of 20,000,
+  applies the advice, and has Python run the result. slow/shuffled.sh does that with 40,000, and is
+  run by hand. test/quoted.py has Python read back awkward arguments.
+- **Accept lines are tested on drawn calls.** A line has to change when a named value lands in
+  another parameter or two scaled values trade places, and mustn't when an uninformative argument
+  changes. Rewrapping a call, and which constants a line leaves out, are tested on examples.
+- **Reading the accept file is tested on examples.** Its unused lines and the order of `--list` are
+  compared with a slow model, and test/shuffled.py lists and accepts all of its shuffled calls.
+- **The report and the exit codes are tested on whole runs,** in src/main.tests and src/end_to_end/.
+  Those also test that a file which can't be read or parsed is named.
 
 At run time, the program may only read the paths that it's given. Python parses their bytes in a
 sandbox, and doesn't run them.
+
+To check a change, run `stet prove --thorough`, and then `stet test --thorough --scripts`.
