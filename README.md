@@ -121,8 +121,8 @@ with the highest total. Of equally good orders, it suggests the one that moves t
 A call is flagged if the best order scores at least the margin more than the one that's written.
 With the default of 60, one well-named argument in the wrong place can be enough. From 150 up, it
 takes at least two. Python 3.11's library and its tests have 1,781 files, and take about 20 seconds.
-There a margin of 60 flags 198 of 164,000 checked calls, nearly all of them harmless, and 150 flags
-4. NOTES.md has the finer rules.
+There a margin of 60 flags 198 of 164,000 checked calls, nearly all of them harmless, and a margin
+of 150 flags 4. NOTES.md has the finer rules.
 
 ## Limits
 ### Finding the function
@@ -158,8 +158,8 @@ There a margin of 60 flags 198 of 164,000 checked calls, nearly all of them harm
   `def arc(radius, angle)`, and to `write(None, frame.data)` for `def write(frame, data)`.
 - **Extra words can hide a swap.** For `def tip(boom_angle, bucket_angle)`, `tip(cmd_bucket_rad,
   cmd_boom_rad)` passes at the default margin. `row.get("boom_angle")` has no name at all.
-- **Outside ASCII, two letters can count as an abbreviation,** as `уг` does for `угол`. The three
-  letters that one needs are really counted in UTF-8 bytes.
+- **Outside ASCII, two letters can count as an abbreviation,** as `уг` does for `угол`. An
+  abbreviation needs three letters, but those are counted in UTF-8 bytes.
 
 ### Constants
 - **Only `*` and `/` by constants keep a name.** So `1 / ratio`, `boom_length * scale`,
@@ -171,9 +171,9 @@ There a margin of 60 flags 198 of 164,000 checked calls, nearly all of them harm
   changes the call's accept line if both land in named parameters.
 
 ### Copied calls
-- **Copies of a mistake can excuse it through a name that fits nowhere fully.** For `def
-  tip(boom_angle, bucket_angle)`, two copies of `tip(bucket_angle, lift)` are flagged, and three
-  pass, since they vote for `lift` where it stands. For `def reach(boom_angle, boom_length,
+- **Copies of a mistake can still excuse it,** if one of its names fits no parameter 100%. For
+  `def tip(boom_angle, bucket_angle)`, two copies of `tip(bucket_angle, lift)` are flagged, and
+  three pass, since they vote for `lift` where it stands. For `def reach(boom_angle, boom_length,
   stick_angle, stick_length)`, one `reach(pose.stick, boom_length, pose.boom, stick_length)` is
   flagged, and two pass.
 - **Copies don't vouch for a name that fits another parameter 100%,** even if the call is right. So
